@@ -1,0 +1,33 @@
+test "the bottom line is the first row" {
+  grid = parse("##.\n..#\n")
+  expect grid.rows == [[false, false, true], [true, true, false]]
+  expect grid.column(2) == [true, false]
+}
+
+test "every way to write a cell" {
+  expect parse("#Xx1.-0").rows == [[true, true, true, true, false, false, false]]
+}
+
+test "what an editor may add is ignored" {
+  expect parse("\u{feff}#. \r\n\r\n.#\t\r\n \n") == parse("#.\n.#")
+}
+
+test "a mistake is reported where it is in the file" {
+  expect parse(" \n\n") fails :empty
+  expect parse("##\n\n#?") fails :not_a_cell(3, 2)
+  expect parse("# #") fails :not_a_cell(1, 2)
+  expect parse("#\n #") fails :not_a_cell(2, 1)
+  expect parse("#█") fails :not_a_cell(1, 2)
+  expect parse("##\n\n#") fails :uneven(3, 1, 2)
+}
+
+test "any grid reads back as it was written" (first: [Bool; 5], rest: List<[Bool; 5]>) {
+  rows = [copy first[..]] + rest.map(row => copy row[..])
+  lines = rows.map(row => row.map(is_over => if is_over { "#" } else { "." }).join(""))
+  expect parse(lines.join("\n")).rows == rows.reversed()
+}
+
+test "any text is read or refused" (text: Text) {
+  grid = parse(text) catch _ { return }
+  expect grid.height() == text.lines().count(line => not line.is_blank())
+}
