@@ -14,10 +14,13 @@ pub fn Grid.of_rows(take rows: List<List<Bool>>) -> Grid? {
 
 pub fn Grid.height(self) -> Size { @rows.size }
 
+pub spec fn Grid.cells_of(self, thread: Int) -> List<Bool> {
+  @rows.map(cells => cells.get(thread) == true)
+}
+
 pub fn Grid.column(self, thread: Size) -> List<Bool> {
   require thread < @width
-  claim result.size == @rows.size
-  claim every row in 0..@rows.size { result[row] == @rows[row][thread] }
+  claim result == @cells_of(thread)
 
   @rows.map(cells => cells[thread])
 }
