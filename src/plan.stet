@@ -1,0 +1,42 @@
+// Everything that the weaver has to do to get her pattern from her loom.
+import ./grid { Grid }
+import ./threading { Threading, different_columns }
+import ./tie_up
+import ./treadling { Treadling, raises }
+
+pub data Loom { frames: Size, pedals: Size }
+pub data TooFewFrames { needed: Int }
+
+pub type Plan {
+  pub readonly grid: Grid,
+  pub readonly threading: Threading,
+  pub readonly treadling: Treadling,
+}
+  claim @threading.suits(@grid)
+  claim @treadling.presses.size == @grid.rows.size
+  claim every press in @treadling.presses { press.is_within(@treadling.ties.size) }
+
+  // The cloth matches the grid: a row's pedals raise a thread's frame just where it's to be on top.
+  claim every row, cells in @grid.rows {
+    every thread, is_over in cells {
+      raises(@treadling.ties, @treadling.presses[row], @threading.frame_of[thread]) == is_over
+    }
+  }
+
+pub fn Plan.new(grid: Grid, loom: Loom) -> Plan {
+  claim if succeeds { result.grid == grid }
+  claim if succeeds {
+    result.threading.frame_count() <= loom.frames and result.treadling.ties.size <= loom.pedals
+  }
+
+  claim (fails TooFewFrames) == (different_columns(grid, grid.width) > loom.frames)
+  claim if fails TooFewFrames(refusal) { refusal.needed == different_columns(grid, grid.width) }
+
+  frames = Threading.of(grid)
+  if frames.frame_count() > loom.frames { fail TooFewFrames { needed: frames.frame_count() } }
+
+  lifts = grid.rows.map(cells => frames.lift_for(cells))
+  ties = tie_up.choose(lifts, loom.pedals)
+  pedals = Treadling.of(ties, lifts) else panic("the tie-up was chosen to make every lift")
+  Plan { grid, threading: frames, treadling: pedals }
+}

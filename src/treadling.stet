@@ -1,0 +1,82 @@
+// What the pedals do: which frames each is tied to, and which pedals are pressed for each row.
+import ./threading { Lift }
+
+// The pedals that are down for a row. She has two feet, so there's no case for more. In `two`, the
+// left foot's pedal comes first.
+pub type Press = rest | one(Size) | two(Size, Size)
+
+pub data Treadling {
+  ties: List<Lift>,      // for each pedal, from left to right
+  presses: List<Press>,  // for each row
+}
+
+spec fn is_tied(ties: [Lift], pedal: Int, frame: Int) -> Bool {
+  0 <= pedal < ties.size and ties[pedal].get(frame) == true
+}
+
+// How the loom works: a frame rises if it's tied to a pedal that's down.
+pub spec fn raises(ties: [Lift], press: Press, frame: Int) -> Bool {
+  match press {
+    :rest => false
+    :one(pedal) => is_tied(ties, pedal, frame)
+    :two(left, right) => is_tied(ties, left, frame) or is_tied(ties, right, frame)
+  }
+}
+
+pub spec fn Press.is_within(self, pedal_count: Int) -> Bool {
+  match self {
+    :rest => true
+    :one(pedal) => pedal < pedal_count
+    :two(left, right) => left < right < pedal_count
+  }
+}
+
+pub spec fn gives(ties: [Lift], press: Press, lift: [Bool]) -> Bool {
+  press.is_within(ties.size) and every frame, is_up in lift { raises(ties, press, frame) == is_up }
+}
+
+pub spec fn Treadling.gives_all(self, lifts: [Lift]) -> Bool {
+  @presses.size == lifts.size and every row, lift in lifts { gives(@ties, @presses[row], lift) }
+}
+
+fn add_up_to(a: [Bool], b: [Bool], lift: [Bool]) -> Bool {
+  a.size == lift.size
+    and b.size == lift.size
+    and every frame in 0..lift.size { lift[frame] == (a[frame] or b[frame]) }
+}
+
+// Returns a way to make this lift with as few pedals as possible.
+fn find_press(ties: [Lift], lift: Lift) -> Press? {
+  claim if result is some(press) { gives(ties, press, lift) }
+  claim if result is some(:two(_, _)) { not ties.has(lift) }
+
+  if not lift.has(true) { return :rest }
+  if ties.find(lift) is some(pedal) { return :one(pedal) }
+  for right in 0..ties.size {
+    for left in 0..right {
+      if add_up_to(ties[left], ties[right], lift) { return :two(left, right) }
+    }
+  }
+
+  none
+}
+
+// Returns none if these pedals can't make one of the lifts.
+pub fn Treadling.of(ties: [Lift], lifts: [Lift]) -> Treadling? {
+  claim if result is some(treadling) { treadling.ties == ties and treadling.gives_all(lifts) }
+
+  var presses = List<Press>()
+  for lift in lifts { presses.push(try find_press(ties, lift)) }
+  Treadling { ties, presses }
+}
+
+// Returns true if the pedals of this row raise the frame.
+pub fn Treadling.is_up(self, row: Size, frame: Size) -> Bool {
+  claim result == raises(@ties, @presses[row], frame)
+
+  match @presses[row] {
+    :rest => false
+    :one(pedal) => @ties[pedal][frame]
+    :two(left, right) => @ties[left][frame] or @ties[right][frame]
+  }
+}
