@@ -3,16 +3,32 @@ import cli
 import io
 import system
 import ./grid
+import ./instructions
+import ./plan { Loom, Plan, TooFewFrames }
+import ./tie_up { TooFewPedals }
+
+type Count = u32 where it >= 1, "has to be at least 1"
 
 // Works out how to weave a pattern.
 data Options {
   pattern: cli.FileOrDash,  // a grid of # (lengthwise thread on top) and . (underneath)
+  frames: Count = 4,        // how many frames your loom has
+  pedals: Count?,           // how many pedals it has (default: two more than its frames)
 }
 
-Options is cli.Cli { pattern as "PATTERN" }
+Options is cli.Cli {
+  pattern as "PATTERN", frames as "-f --frames", pedals as "-p --pedals"
+}
 
-table Trouble | exit_code: u8 {
-  bad_input   | 2
+// Most floor looms are built with two more pedals than frames.
+fn Options.loom(self) -> Loom {
+  Loom { frames: @frames, pedals: if @pedals is some(pedals) { pedals } else { Int(@frames) + 2 } }
+}
+
+table Trouble    | exit_code: u8 {
+  loom_too_small | 1
+  bad_input      | 2
+  lost_output    | 3
 }
 
 type Failure { trouble: Trouble, message: Text }
@@ -27,9 +43,28 @@ fn read_pattern(path: Path?) -> grid.Grid {
   }
 }
 
+fn too_small(needed: Str, has: Int) -> Failure {
+  Failure {
+    trouble: :loom_too_small,
+    message: "this pattern needs {needed}, but the loom has {has}",
+  }
+}
+
+fn make_plan(pattern: grid.Grid, loom: Loom) -> Plan {
+  Plan(pattern, loom) catch e {
+    fail match e {
+      TooFewFrames(refusal) => too_small("{refusal.needed} frames", loom.frames)
+      TooFewPedals(refusal) => too_small("{refusal.needed} pedals", loom.pedals)
+    }
+  }
+}
+
 fn run(options: Options) {
   pattern = read_pattern(options.pattern.path())
-  Console.print("{pattern.width} lengthwise threads, {pattern.height()} rows")
+  weaving = make_plan(pattern, options.loom())
+  io.write_stdout(instructions.write(weaving)) catch e {
+    fail Failure { trouble: :lost_output, message: "{e}" }
+  }
 }
 
 fn main() -> u8 {

@@ -25,3 +25,48 @@ test "a pattern that can't be read is refused" with scenarios {
       == refusal(2, "line 2 has 1 cell, but the lines above it have 2")
   })
 }
+
+test "the instructions for a twill" with scenarios {
+  with_tool(() => {
+    expect run_command("twill").stdout == """
+      4 lengthwise threads and 4 rows, on 4 frames and 4 pedals.
+
+      Threading: each lengthwise thread's frame, from the left. Frame 1 is nearest you.
+        1 2 3 4
+
+      Tie-up: the frames that each pedal lifts. Pedal 1 is on your left.
+        pedal 1: frames 1 2
+        pedal 2: frames 2 3
+        pedal 3: frames 3 4
+        pedal 4: frames 1 4
+
+      Pedal sequence: row 1 is the bottom line of your grid, as cloth grows away from you.
+        row 1: pedal 1, lifting frames 1 2
+        row 2: pedal 2, lifting frames 2 3
+        row 3: pedal 3, lifting frames 3 4
+        row 4: pedal 4, lifting frames 1 4
+
+      """
+  })
+}
+
+test "a loom with too few frames is told how many it needs" with scenarios {
+  satin = "#....\n..#..\n....#\n.#...\n...#.\n"
+  with_tool(() => {
+    expect run_command("-", input: satin)
+      == refusal(1, "this pattern needs 5 frames, but the loom has 4")
+    expect run_command("- --frames 2", input: satin)
+      == refusal(1, "this pattern needs 5 frames, but the loom has 2")
+    expect run_command("- --frames 5", input: satin).exit_code == 0
+  })
+}
+
+test "a count is checked where it comes in" with scenarios {
+  with_tool(() => {
+    for option in ["--frames 0", "--pedals -1", "--frames 99999999999999999999"] {
+      expect run_command("twill {option}").exit_code == 2
+    }
+
+    expect run_command("twill --frames 4294967295") == run_command("twill")
+  })
+}

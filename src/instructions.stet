@@ -1,0 +1,77 @@
+// The plan in words. The code counts threads, frames, pedals and rows from 0, and these from 1.
+import ./plan { Plan }
+
+fn numbered(indexes: [Int]) -> Text { indexes.map(index => "{index + 1}").join(" ") }
+
+fn frames_where(plan: Plan, is_wanted: fn(Size) -> Bool) -> Text {
+  var frames = List<Int>()
+  for frame in 0..plan.threading.frame_count() {
+    if is_wanted(frame) { frames.push(frame) }
+  }
+
+  match frames.size {
+    0 => "no frames"
+    1 => "frame {numbered(frames)}"
+    else => "frames {numbered(frames)}"
+  }
+}
+
+pub fn frames_lifted(plan: Plan, row: Size) -> Text {
+  frames_where(plan, frame => plan.treadling.is_up(row, frame))
+}
+
+pub fn pedals_pressed(plan: Plan, row: Size) -> Text {
+  match plan.treadling.presses[row] {
+    :rest => "no pedal"
+    :one(pedal) => "pedal {pedal + 1}"
+    :two(left, right) => "pedals {left + 1} + {right + 1}"
+  }
+}
+
+pub fn summary(plan: Plan) -> Text {
+  threads = plan.grid.width.with_noun("lengthwise thread", "lengthwise threads")
+  rows = plan.grid.height().with_noun("row", "rows")
+  frames = plan.threading.frame_count().with_noun("frame", "frames")
+  pedals = plan.treadling.ties.size.with_noun("pedal", "pedals")
+  "{threads} and {rows}, on {frames} and {pedals}"
+}
+
+// Threads come in fives, so that she can keep her place.
+fn threading_section(plan: Plan) -> Text {
+  var text = "Threading: each lengthwise thread's frame, from the left. Frame 1 is nearest you.\n"
+  for line in plan.threading.frame_of.chunks(20) {
+    text.add("  {line.chunks(5).map(frames => numbered(frames)).join("   ")}\n")
+  }
+
+  text
+}
+
+fn tie_up_section(plan: Plan) -> Text {
+  var text = "Tie-up: the frames that each pedal lifts. Pedal 1 is on your left.\n"
+  for pedal, tie in plan.treadling.ties {
+    text.add("  pedal {pedal + 1}: {frames_where(plan, frame => tie[frame])}\n")
+  }
+
+  text
+}
+
+fn sequence_section(plan: Plan) -> Text {
+  var text =
+    "Pedal sequence: row 1 is the bottom line of your grid, as cloth grows away from you.\n"
+  digits = "{plan.grid.height()}".size
+  for row in 0..plan.grid.height() {
+    number = "{row + 1}".pad_start(digits)
+    text.add("  row {number}: {pedals_pressed(plan, row)}, lifting {frames_lifted(plan, row)}\n")
+  }
+
+  text
+}
+
+pub fn write(plan: Plan) -> Text {
+  [
+    "{summary(plan)}.\n",
+    threading_section(plan),
+    tie_up_section(plan),
+    sequence_section(plan),
+  ].join("\n")
+}
