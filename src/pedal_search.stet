@@ -1,0 +1,154 @@
+// Looks for a tie-up that has fewer pedals than there are lifts, so that some lifts take two
+// pedals.
+//
+// No quick way to do that is known, so this is a branch-and-bound search with a limit on its work.
+// It gives each lift a pedal or a pair in turn, and keeps a range of possible ties for each pedal.
+import bitset { BitSet }
+
+// A set of frames, and how many rows lift just those.
+pub data Demand { frames: BitSet, rows: Int }
+
+pub type Outcome = found(List<BitSet>) | impossible | gave_up
+
+// `most` is the frames that all of this pedal's lifts have. `least` is those that some lift can
+// only get from this pedal.
+type Pedal { least: BitSet, most: BitSet }
+
+type Move = alone(Size) | together(Size, Size)
+type Pair { first: Size, second: Size, demand: Size }
+
+// A tie-up in the making. Tying each pedal to its `most` makes every lift that has been settled.
+type Draft {
+  pedals: List<Pedal> = [],
+  pairs: List<Pair> = [],
+  unsettled: List<Size>,  // positions of demands
+  one_pedal_rows: Int = 0,
+}
+
+// Lists the ways to make a lift that don't spoil a settled one. Pedals that aren't in use yet are
+// all alike, so only the next one or two are tried. Moves with one pedal come first.
+fn Draft.moves(self, lift: BitSet, pedal_limit: Size, edit steps: Int) -> List<Move> {
+  next = @pedals.size
+  var moves = List<Move>(), partners = List<Size>()
+  for at, pedal in @pedals {
+    if not lift.has_all(pedal.least) { continue }
+    if pedal.most.has_all(lift) { moves.push(:alone(at)) }
+
+    // A pair is pointless if one of its pedals makes the whole lift.
+    if not pedal.least.has_all(lift) { partners.push(at) }
+  }
+
+  steps += 1 + next + partners.size * partners.size
+  if next < pedal_limit { moves.push(:alone(next)) }
+  if lift.count() == 1 { return moves }
+
+  for at, first in partners {
+    var missing = copy lift
+    missing.remove_all(@pedals[first].most)
+    for second in partners[at + 1..] {
+      if @pedals[second].most.has_all(missing) and not @has_pair(first, second) {
+        moves.push(:together(first, second))
+      }
+    }
+  }
+
+  if next < pedal_limit {
+    for first in partners { moves.push(:together(first, next)) }
+  }
+
+  if next + 1 < pedal_limit { moves.push(:together(next, next + 1)) }
+  moves
+}
+
+fn Draft.has_pair(self, first: Size, second: Size) -> Bool {
+  @pairs.any(pair => pair.first == first and pair.second == second)
+}
+
+fn Draft.keep_within(edit self, pedal: Size, lift: BitSet) {
+  if pedal == @pedals.size {
+    @pedals.push(Pedal { least: BitSet.new(), most: lift })
+  } else {
+    @pedals[pedal].most.retain_all(lift)
+  }
+}
+
+// What one pedal of a pair can't raise, the other has to.
+fn Draft.make_up_for(edit self, pedal: Size, partner: Size, lift: BitSet) {
+  var missing = copy lift
+  missing.remove_all(@pedals[partner].most)
+  @pedals[pedal].least.add_all(missing)
+}
+
+fn Draft.settle(edit self, demands: [Demand], demand: Size, move: Move) {
+  lift = demands[demand].frames
+  @unsettled.retain(other => other != demand)
+  match move {
+    :alone(pedal) => {
+      @keep_within(pedal, lift)
+      @pedals[pedal].least = lift
+      @one_pedal_rows += demands[demand].rows
+    }
+    :together(first, second) => {
+      @keep_within(first, lift)
+      @keep_within(second, lift)
+      @pairs.push(Pair { first, second, demand })
+    }
+  }
+
+  for pair in copy @pairs {
+    @make_up_for(pair.first, pair.second, demands[pair.demand].frames)
+    @make_up_for(pair.second, pair.first, demands[pair.demand].frames)
+  }
+}
+
+type Search {
+  demands: [Demand],
+  pedal_limit: Size,
+  step_limit: Int,
+  steps: Int = 0,
+  best: Draft? = none,
+}
+
+// Settles the lift with the fewest moves first, so that a dead end shows early.
+fn Search.explore(edit self, draft: Draft) {
+  var tightest: (Size, List<Move>)? = none
+  var gains = List<Int>()
+  for demand in draft.unsettled {
+    moves = draft.moves(@demands[demand].frames, @pedal_limit, edit @steps)
+    if moves.is_empty() { return }
+    if moves[0] is :alone(_) { gains.push(@demands[demand].rows) }
+    if tightest is some((_, fewest)) and fewest.size <= moves.size { continue }
+    tightest = (demand, moves)
+  }
+
+  // At best, each pedal that makes no lift alone yet takes one of the commonest that still could.
+  alone_count = @demands.size - draft.unsettled.size - draft.pairs.size
+  gains.sort()
+  hope = draft.one_pedal_rows + gains.last_items(@pedal_limit - alone_count).sum()
+  if @best is some(best) and hope <= best.one_pedal_rows { return }
+
+  (demand, moves) = tightest else {
+    @best = draft
+    return
+  }
+
+  for move in moves {
+    if @steps > @step_limit { return }
+    var next = copy draft
+    next.settle(@demands, demand, move)
+    @explore(next)
+  }
+}
+
+// Finds the tie-up that leaves the fewest rows needing two pedals, or the best that it has seen
+// when it runs out of steps. The demands have to be different from each other, and not empty.
+pub fn search(demands: [Demand], pedal_limit: Size, step_limit: Int) -> Outcome {
+  // Each lift needs a pedal or a pair to itself.
+  if pedal_limit * (pedal_limit + 1) / 2 < demands.size { return :impossible }
+
+  ordered = demands.sorted_by(demand => (demand.frames.count(), -demand.rows))
+  var state = Search { demands: ordered, pedal_limit, step_limit }
+  state.explore(Draft { unsettled: List.filled_by(demands.size, at => Size(at)) })
+  if state.best is some(best) { return :found(best.pedals.map(pedal => pedal.most)) }
+  if state.steps > step_limit { :gave_up } else { :impossible }
+}
