@@ -5,7 +5,7 @@ import system
 import ./grid
 import ./instructions
 import ./plan { Loom, Plan, TooFewFrames }
-import ./tie_up { TooFewPedals }
+import ./tie_up { NoTieUp }
 
 type Count = u32 where it >= 1, "has to be at least 1"
 
@@ -13,7 +13,8 @@ type Count = u32 where it >= 1, "has to be at least 1"
 data Options {
   pattern: cli.FileOrDash,  // a grid of # (lengthwise thread on top) and . (underneath)
   frames: Count = 4,        // how many frames your loom has
-  pedals: Count?,           // how many pedals it has (default: two more than its frames)
+  pedals: Count?,           // how many pedals it has (two more than its frames by default)
+  effort: Count = 1,        // search N times as long for a way to manage with few pedals
 }
 
 Options is cli.Cli {
@@ -29,6 +30,7 @@ table Trouble    | exit_code: u8 {
   loom_too_small | 1
   bad_input      | 2
   lost_output    | 3
+  undecided      | 4
 }
 
 type Failure { trouble: Trouble, message: Text }
@@ -50,18 +52,31 @@ fn too_small(needed: Str, has: Int) -> Failure {
   }
 }
 
-fn make_plan(pattern: grid.Grid, loom: Loom) -> Plan {
-  Plan(pattern, loom) catch e {
+fn no_tie_up(needed: NoTieUp, pedals: Int) -> Failure {
+  if needed.at_least == needed.enough { return too_small("{needed.enough} pedals", pedals) }
+  if needed.at_least > pedals {
+    return too_small("from {needed.at_least} to {needed.enough} pedals", pedals)
+  }
+
+  Failure {
+    trouble: :undecided,
+    message: "{needed.enough} pedals can weave this pattern, but the search for a way with "
+      + "{pedals} gave up. A higher --effort searches longer",
+  }
+}
+
+fn make_plan(pattern: grid.Grid, loom: Loom, effort: Count) -> Plan {
+  Plan(pattern, loom, effort) catch e {
     fail match e {
       TooFewFrames(refusal) => too_small("{refusal.needed} frames", loom.frames)
-      TooFewPedals(refusal) => too_small("{refusal.needed} pedals", loom.pedals)
+      NoTieUp(needed) => no_tie_up(needed, loom.pedals)
     }
   }
 }
 
 fn run(options: Options) {
   pattern = read_pattern(options.pattern.path())
-  weaving = make_plan(pattern, options.loom())
+  weaving = make_plan(pattern, options.loom(), options.effort)
   io.write_stdout(instructions.write(weaving)) catch e {
     fail Failure { trouble: :lost_output, message: "{e}" }
   }

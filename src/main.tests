@@ -1,6 +1,6 @@
 // These tests run the real main on a simulated machine.
 import server/scenarios { CommandResult, run_command }
-import ./samples { twill }
+import ./samples { noise, twill }
 
 fn with_tool(scene: fn()) {
   scenarios.run(main, autostart: false, files: [("twill", twill)], scene)
@@ -69,4 +69,23 @@ test "a count is checked where it comes in" with scenarios {
 
     expect run_command("twill --frames 4294967295") == run_command("twill")
   })
+}
+
+test "a loom with too few pedals is told how many it needs" with scenarios {
+  with_tool(() => {
+    expect run_command("twill --pedals 2")
+      == refusal(1, "this pattern needs 4 pedals, but the loom has 2")
+  })
+}
+
+test "a search that gives up says only what it knows" {
+  pattern = grid.parse(noise(12, 30))
+  expect Plan(pattern, Loom { frames: 12, pedals: 14 }, effort: 0) fails NoTieUp {
+    at_least: 1,
+    enough: 30,
+  }
+
+  expect no_tie_up(NoTieUp { at_least: 1, enough: 30 }, 14).trouble == :undecided
+  expect no_tie_up(NoTieUp { at_least: 15, enough: 30 }, 14).message
+    == "this pattern needs from 15 to 30 pedals, but the loom has 14"
 }

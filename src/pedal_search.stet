@@ -15,6 +15,14 @@ pub type Outcome = found(List<BitSet>) | impossible | gave_up
 type Pedal { least: BitSet, most: BitSet }
 
 type Move = alone(Size) | together(Size, Size)
+
+spec fn Move.is_within(self, pedal_limit: Int) -> Bool {
+  match self {
+    :alone(pedal) => pedal < pedal_limit
+    :together(first, second) => first < pedal_limit and second < pedal_limit
+  }
+}
+
 type Pair { first: Size, second: Size, demand: Size }
 
 // A tie-up in the making. Tying each pedal to its `most` makes every lift that has been settled.
@@ -28,6 +36,10 @@ type Draft {
 // Lists the ways to make a lift that don't spoil a settled one. Pedals that aren't in use yet are
 // all alike, so only the next one or two are tried. Moves with one pedal come first.
 fn Draft.moves(self, lift: BitSet, pedal_limit: Size, edit steps: Int) -> List<Move> {
+  claim if @pedals.size <= pedal_limit {
+    every move in result { move.is_within(pedal_limit) }
+  }
+
   next = @pedals.size
   var moves = List<Move>(), partners = List<Size>()
   for at, pedal in @pedals {
@@ -80,6 +92,10 @@ fn Draft.make_up_for(edit self, pedal: Size, partner: Size, lift: BitSet) {
 }
 
 fn Draft.settle(edit self, demands: [Demand], demand: Size, move: Move) {
+  claim every limit: Int {
+    if old @pedals.size <= limit and move.is_within(limit) { @pedals.size <= limit }
+  }
+
   lift = demands[demand].frames
   @unsettled.retain(other => other != demand)
   match move {
@@ -108,12 +124,20 @@ type Search {
   steps: Int = 0,
   best: Draft? = none,
 }
+  claim if @best is some(best) { best.pedals.size <= @pedal_limit }
 
 // Settles the lift with the fewest moves first, so that a dead end shows early.
 fn Search.explore(edit self, draft: Draft) {
+  proved require draft.pedals.size <= @pedal_limit
+  claim @pedal_limit == old @pedal_limit
+
   var tightest: (Size, List<Move>)? = none
   var gains = List<Int>()
   for demand in draft.unsettled {
+    invariant if tightest is some((_, fewest)) {
+      every move in fewest { move.is_within(@pedal_limit) }
+    }
+
     moves = draft.moves(@demands[demand].frames, @pedal_limit, edit @steps)
     if moves.is_empty() { return }
     if moves[0] is :alone(_) { gains.push(@demands[demand].rows) }
@@ -143,6 +167,8 @@ fn Search.explore(edit self, draft: Draft) {
 // Finds the tie-up that leaves the fewest rows needing two pedals, or the best that it has seen
 // when it runs out of steps. The demands have to be different from each other, and not empty.
 pub fn search(demands: [Demand], pedal_limit: Size, step_limit: Int) -> Outcome {
+  claim if result is :found(ties) { ties.size <= pedal_limit }
+
   // Each lift needs a pedal or a pair to itself.
   if pedal_limit * (pedal_limit + 1) / 2 < demands.size { return :impossible }
 

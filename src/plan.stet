@@ -23,7 +23,11 @@ pub type Plan {
     }
   }
 
-pub fn Plan.new(grid: Grid, loom: Loom) -> Plan {
+// About half a second's work.
+const steps_per_effort = 50_000_000
+
+// `effort` limits each search for a tie-up.
+pub fn Plan.new(grid: Grid, loom: Loom, effort: u32 = 1) -> Plan {
   claim if succeeds { result.grid == grid }
   claim if succeeds {
     result.threading.frame_count() <= loom.frames and result.treadling.ties.size <= loom.pedals
@@ -36,7 +40,7 @@ pub fn Plan.new(grid: Grid, loom: Loom) -> Plan {
   if frames.frame_count() > loom.frames { fail TooFewFrames { needed: frames.frame_count() } }
 
   lifts = grid.rows.map(cells => frames.lift_for(cells))
-  ties = tie_up.choose(lifts, loom.pedals)
+  ties = tie_up.choose(lifts, loom.pedals, Int(effort) * steps_per_effort)
   pedals = Treadling.of(ties, lifts) else panic("the tie-up was chosen to make every lift")
   Plan { grid, threading: frames, treadling: pedals }
 }

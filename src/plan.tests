@@ -1,3 +1,4 @@
+import random
 import ./grid { parse }
 import ./samples { Sample, twill }
 
@@ -28,4 +29,25 @@ test "with a pedal for each kind of row, no row takes two" (sample: Sample) {
   plan = Plan(pattern, Loom { frames: 6, pedals: kinds })
   expect plan.weave() == pattern.rows
   expect not plan.treadling.presses.any(press => press is :two(_, _))
+}
+
+test "two pedals at once make up for a missing one" {
+  pattern = parse("##\n.#\n#.")
+  plan = Plan(pattern, Loom { frames: 2, pedals: 2 })
+  expect plan.treadling.presses == [:one(0), :one(1), :two(0, 1)]
+  expect plan.weave() == pattern.rows
+}
+
+test "the number of pedals in a refusal is enough, and one fewer isn't" {
+  var rng = random.new(u64(each(0..40)))
+  rows = List.filled_by(6 + rng.below(12), _ => List.filled_by(5, _ => rng.below(2) == 0))
+  pattern = Grid.of_rows(rows) else panic("the rows have one width")
+  _ = Plan(pattern, Loom { frames: 5, pedals: 1 }) catch tie_up.NoTieUp(needed) {
+    expect needed.at_least == needed.enough
+    expect Plan(pattern, Loom { frames: 5, pedals: needed.enough }).weave() == rows
+    expect Plan(pattern, Loom { frames: 5, pedals: needed.enough - 1 }) fails tie_up.NoTieUp { .. }
+    return
+  }
+
+  panic("one pedal can't make different rows")
 }

@@ -1,7 +1,11 @@
-// Chooses which frames to tie to each pedal.
+// Chooses which frames to tie to each pedal, or says how many pedals the pattern needs.
+import bitset { BitSet }
+import ./pedal_search { Demand, search }
 import ./threading { Lift }
 
-pub data TooFewPedals { needed: Int }
+// The pattern needs from `at_least` to `enough` pedals. They differ only if a search gave up, and
+// then `at_least` may be no more than the loom has.
+pub data NoTieUp { at_least: Int, enough: Int }
 
 // Counts the rows that need each lift. A row that lifts nothing needs no pedal, so it's left out.
 fn count_rows(lifts: [Lift]) -> Map<Lift, Int> {
@@ -13,10 +17,44 @@ fn count_rows(lifts: [Lift]) -> Map<Lift, Int> {
   rows
 }
 
-pub fn choose(lifts: [Lift], pedals: Size) -> List<Lift> {
+fn raised_frames(lift: [Bool]) -> BitSet {
+  var frames = BitSet.new()
+  for frame, is_up in lift {
+    if is_up { frames.add(frame) }
+  }
+
+  frames
+}
+
+// Bisects between a count that has been tried without success and a pedal for each lift.
+fn pedals_needed(demands: [Demand], tried: Size, at_least: Int, step_limit: Int) -> NoTieUp {
+  var needed = NoTieUp { at_least, enough: demands.size }, untried = tried + 1
+  while untried < needed.enough {
+    count = (untried + needed.enough) / 2
+    match search(demands, count, step_limit) {
+      :found(ties) => needed.enough = ties.size
+      :impossible => {
+        needed.at_least = count + 1
+        untried = count + 1
+      }
+      :gave_up => untried = count + 1
+    }
+  }
+
+  needed
+}
+
+// Gives each kind of row its own pedal if there are enough, and otherwise searches.
+pub fn choose(lifts: [Lift], pedals: Size, step_limit: Int) -> List<Lift> {
   claim if succeeds { result.size <= pedals }
 
   rows = count_rows(lifts)
-  if rows.size > pedals { fail TooFewPedals { needed: rows.size } }
-  rows.keys()
+  if rows.size <= pedals { return rows.keys() }
+
+  demands = rows.map((lift, count) => Demand { frames: raised_frames(lift), rows: count })
+  match search(demands, pedals, step_limit) {
+    :found(ties) => ties.map(tie => List.filled_by(lifts[0].size, frame => tie.has(frame)))
+    :impossible => fail pedals_needed(demands, pedals, pedals + 1, step_limit)
+    :gave_up => fail pedals_needed(demands, pedals, 1, step_limit)
+  }
 }
