@@ -23,8 +23,8 @@ pub fn frames_lifted(plan: Plan, row: Size) -> Text {
 pub fn pedals_pressed(plan: Plan, row: Size) -> Text {
   match plan.treadling.presses[row] {
     :rest => "no pedal"
-    :one(pedal) => "pedal {pedal + 1}"
-    :two(left, right) => "pedals {left + 1} + {right + 1}"
+    :one(pedal) => "{plan.foot_for(pedal).name} foot on {pedal + 1}"
+    :two(left, right) => "both feet on {left + 1} and {right + 1}"
   }
 }
 
@@ -49,7 +49,30 @@ fn threading_section(plan: Plan) -> Text {
 fn tie_up_section(plan: Plan) -> Text {
   var text = "Tie-up: the frames that each pedal lifts. Pedal 1 is on your left.\n"
   for pedal, tie in plan.treadling.ties {
-    text.add("  pedal {pedal + 1}: {frames_where(plan, frame => tie[frame])}\n")
+    frames = frames_where(plan, frame => tie[frame])
+    text.add("  pedal {pedal + 1} ({plan.foot_for(pedal).name} foot): {frames}\n")
+  }
+
+  text
+}
+
+fn footwork(plan: Plan) -> Text {
+  presses = plan.treadling.presses
+  var text = "", steps = 0, changes = 0
+  for row, press in presses {
+    if press is :one(pedal) and presses.get(row + 1) is some(:one(next)) and next != pedal {
+      steps += 1
+      if plan.foot_for(pedal) != plan.foot_for(next) { changes += 1 }
+    }
+  }
+
+  if steps > 0 {
+    text.add("  Steps from one pedal to another that change feet: {changes} of {steps}.\n")
+  }
+
+  doubles = presses.count(press => press is :two(_, _))
+  if doubles > 0 {
+    text.add("  Rows that take both feet: {doubles} of {presses.size}.\n")
   }
 
   text
@@ -64,7 +87,7 @@ fn sequence_section(plan: Plan) -> Text {
     text.add("  row {number}: {pedals_pressed(plan, row)}, lifting {frames_lifted(plan, row)}\n")
   }
 
-  text
+  text + footwork(plan)
 }
 
 pub fn write(plan: Plan) -> Text {

@@ -35,16 +35,17 @@ test "the instructions for a twill" with scenarios {
         1 2 3 4
 
       Tie-up: the frames that each pedal lifts. Pedal 1 is on your left.
-        pedal 1: frames 1 2
-        pedal 2: frames 2 3
-        pedal 3: frames 3 4
-        pedal 4: frames 1 4
+        pedal 1 (left foot): frames 3 4
+        pedal 2 (left foot): frames 1 2
+        pedal 3 (right foot): frames 2 3
+        pedal 4 (right foot): frames 1 4
 
       Pedal sequence: row 1 is the bottom line of your grid, as cloth grows away from you.
-        row 1: pedal 1, lifting frames 1 2
-        row 2: pedal 2, lifting frames 2 3
-        row 3: pedal 3, lifting frames 3 4
-        row 4: pedal 4, lifting frames 1 4
+        row 1: left foot on 2, lifting frames 1 2
+        row 2: right foot on 3, lifting frames 2 3
+        row 3: left foot on 1, lifting frames 3 4
+        row 4: right foot on 4, lifting frames 1 4
+        Steps from one pedal to another that change feet: 3 of 3.
 
       """
   })

@@ -1,4 +1,5 @@
 // Everything that the weaver has to do to get her pattern from her loom.
+import ./feet { Foot }
 import ./grid { Grid }
 import ./threading { Threading, different_columns }
 import ./tie_up
@@ -11,10 +12,11 @@ pub type Plan {
   pub readonly grid: Grid,
   pub readonly threading: Threading,
   pub readonly treadling: Treadling,
+  pub readonly left_pedals: Size,
 }
   claim @threading.suits(@grid)
   claim @treadling.presses.size == @grid.rows.size
-  claim every press in @treadling.presses { press.is_within(@treadling.ties.size) }
+  claim @treadling.is_sound()
 
   // The cloth matches the grid: a row's pedals raise a thread's frame just where it's to be on top.
   claim every row, cells in @grid.rows {
@@ -42,5 +44,11 @@ pub fn Plan.new(grid: Grid, loom: Loom, effort: u32 = 1) -> Plan {
   lifts = grid.rows.map(cells => frames.lift_for(cells))
   ties = tie_up.choose(lifts, loom.pedals, Int(effort) * steps_per_effort)
   pedals = Treadling.of(ties, lifts) else panic("the tie-up was chosen to make every lift")
-  Plan { grid, threading: frames, treadling: pedals }
+  arranged = feet.arrange(pedals)
+  Plan { grid, threading: frames, treadling: arranged.treadling, left_pedals: arranged.left_pedals }
+}
+
+// The foot that presses this pedal when it's the only one.
+pub fn Plan.foot_for(self, pedal: Size) -> Foot {
+  if pedal < @left_pedals { :left } else { :right }
 }

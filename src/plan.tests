@@ -11,8 +11,8 @@ fn Plan.weave(self) -> List<List<Bool>> {
 
 test "a twill has a pedal for each row" {
   plan = Plan(parse(twill), Loom { frames: 4, pedals: 4 })
-  expect plan.treadling.presses == [:one(0), :one(1), :one(2), :one(3)]
-  expect plan.treadling.ties[0] == [true, true, false, false]
+  expect plan.treadling.presses == [:one(1), :one(2), :one(0), :one(3)]
+  expect plan.treadling.ties[1] == [true, true, false, false]
 }
 
 test "a pattern with too many different columns is refused with their number" {

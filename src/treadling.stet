@@ -5,6 +5,14 @@ import ./threading { Lift }
 // left foot's pedal comes first.
 pub type Press = rest | one(Size) | two(Size, Size)
 
+pub fn Press.pedals(self) -> List<Size> {
+  match self {
+    :rest => []
+    :one(pedal) => [pedal]
+    :two(left, right) => [left, right]
+  }
+}
+
 pub data Treadling {
   ties: List<Lift>,      // for each pedal, from left to right
   presses: List<Press>,  // for each row
@@ -37,6 +45,19 @@ pub spec fn gives(ties: [Lift], press: Press, lift: [Bool]) -> Bool {
 
 pub spec fn Treadling.gives_all(self, lifts: [Lift]) -> Bool {
   @presses.size == lifts.size and every row, lift in lifts { gives(@ties, @presses[row], lift) }
+}
+
+// Every row presses only pedals that exist.
+pub spec fn Treadling.is_sound(self) -> Bool {
+  every press in @presses { press.is_within(@ties.size) }
+}
+
+pub spec fn Treadling.lifts_as(self, other: Treadling) -> Bool {
+  @is_sound() and @presses.size == other.presses.size and every row, press in @presses {
+    every frame: Int {
+      raises(@ties, press, frame) == raises(other.ties, other.presses[row], frame)
+    }
+  }
 }
 
 fn add_up_to(a: [Bool], b: [Bool], lift: [Bool]) -> Bool {

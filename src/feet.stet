@@ -1,0 +1,124 @@
+// Shares the pedals between her feet, and lays them out so that she can walk through the pattern.
+import ./treadling { Press, Treadling }
+
+pub type Foot = left | right
+
+// Two pedals that would best be under different feet, and how much that matters.
+type Link { first: Size, second: Size, weight: Int }
+
+// Reaching across to the other foot's side is worse than using one foot twice in a row.
+const in_turn_weight = 1
+const together_weight = 2
+
+const most_pedals_to_try_all = 16
+
+fn links_in(presses: [Press]) -> List<Link> {
+  var weights = Map<(Size, Size), Int>()
+  for row, press in presses {
+    if press is :two(left, right) {
+      weights.get_or_insert((left, right), 0) += together_weight
+    } else if press is :one(pedal) and presses.get(row + 1) is some(:one(next)) and next != pedal {
+      weights.get_or_insert((min(pedal, next), max(pedal, next)), 0) += in_turn_weight
+    }
+  }
+
+  weights.map((pair, weight) => Link { first: pair.0, second: pair.1, weight })
+}
+
+fn Foot.other(self) -> Foot {
+  if self == :left { :right } else { :left }
+}
+
+fn ease(feet: [Foot], links: [Link]) -> Int {
+  links.sum(link => if feet[link.first] != feet[link.second] { link.weight } else { 0 })
+}
+
+fn best_split(pedal_count: Size, links: [Link]) -> List<Foot> {
+  require pedal_count <= most_pedals_to_try_all
+
+  splits = List.filled_by(1 << pedal_count, bits => {
+    List.filled_by(pedal_count, pedal => if (bits >> pedal) & 1 == 0 { Foot.left } else { :right })
+  })
+
+  splits.max_by(feet => ease(feet, links)) else panic("there is always a split")
+}
+
+// Gives each pedal, when it's first pressed, the foot that's free. Then moves one pedal at a time
+// across for as long as that helps.
+fn good_split(pedal_count: Size, presses: [Press], links: [Link]) -> List<Foot> {
+  var chosen = Map<Size, Foot>(), free = Foot.left
+  for press in presses {
+    for pedal in press.pedals() { free = chosen.get_or_insert(pedal, free).other() }
+  }
+
+  var feet = List.filled_by(pedal_count, pedal => chosen.get(pedal) else Foot.left)
+  loop {
+    var gains = List.filled(pedal_count, 0)
+    for link in links {
+      gain = if feet[link.first] == feet[link.second] { link.weight } else { -link.weight }
+      gains[link.first] += gain
+      gains[link.second] += gain
+    }
+
+    pedal = gains.find_where(gain => gain > 0) else return feet
+    feet[pedal] = feet[pedal].other()
+  }
+}
+
+// Moves the pedals without changing what any row lifts. `order` has the old number of each pedal.
+fn reordered(before: Treadling, order: [Size]) -> Treadling {
+  proved require before.is_sound()
+  claim result.ties.size == order.size and result.lifts_as(before)
+
+  ties = order.map(pedal => before.ties[pedal])
+  var presses = List<Press>()
+  for press in before.presses {
+    presses.push(match press {
+      :rest => :rest
+      :one(pedal) => :one(place_of(pedal, order))
+      :two(first, second) => {
+        (a, b) = (place_of(first, order), place_of(second, order))
+        :two(min(a, b), max(a, b))
+      }
+    })
+  }
+
+  Treadling { ties, presses }
+}
+
+fn place_of(pedal: Size, order: [Size]) -> Size {
+  order.find(pedal) else panic("every pedal that's pressed has a place")
+}
+
+// The left foot has the first `left_pedals` pedals, and the right foot has the rest.
+pub data Arrangement { treadling: Treadling, left_pedals: Size }
+
+// She starts with her left foot, and each foot meets its pedals from the middle outward.
+pub fn arrange(before: Treadling) -> Arrangement {
+  proved require before.is_sound()
+  claim result.treadling.ties.size <= before.ties.size and result.treadling.lifts_as(before)
+
+  count = before.ties.size
+  links = links_in(before.presses)
+  feet = if count <= most_pedals_to_try_all {
+    best_split(count, links)
+  } else {
+    good_split(count, before.presses, links)
+  }
+
+  var first_rows = Map<Size, Size>()
+  for row, press in before.presses {
+    for pedal in press.pedals() { _ = first_rows.get_or_insert(pedal, row) }
+  }
+
+  in_use = List.filled_by(count, pedal => Size(pedal)).filter(pedal => first_rows.has(pedal))
+  by_first_use = in_use.sorted_by(pedal => first_rows[pedal])
+  var left = List<Size>(), right = List<Size>()
+  for at, pedal in by_first_use {
+    invariant left.size + right.size == at
+
+    if feet[pedal] == feet[by_first_use[0]] { left.push(pedal) } else { right.push(pedal) }
+  }
+
+  Arrangement { treadling: reordered(before, left.reversed() + right), left_pedals: left.size }
+}
