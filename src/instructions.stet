@@ -1,4 +1,5 @@
 // The plan in words. The code counts threads, frames, pedals and rows from 0, and these from 1.
+import ./floats { Float }
 import ./plan { Plan }
 
 fn numbered(indexes: [Int]) -> Text { indexes.map(index => "{index + 1}").join(" ") }
@@ -90,11 +91,28 @@ fn sequence_section(plan: Plan) -> Text {
   text + footwork(plan)
 }
 
-pub fn write(plan: Plan) -> Text {
+pub fn describe(float: Float) -> Text {
+  face = if float.is_on_front { "front" } else { "back" }
+  span = "{float.stretch.start + 1} to {float.stretch.end}"
+  match float.direction {
+    :lengthwise => "lengthwise thread {float.thread + 1} is loose on the {face} over rows {span}"
+    :crosswise => "row {float.thread + 1} is loose on the {face} over threads {span}"
+  }
+}
+
+fn floats_section(loose: [Float]) -> Text {
+  if loose.is_empty() { return "Loose stretches: none.\n" }
+  var text = "Loose stretches: {loose.size}, which may snag.\n"
+  for float in loose { text.add("  {describe(float)}\n") }
+  text
+}
+
+pub fn write(plan: Plan, loose: [Float]) -> Text {
   [
     "{summary(plan)}.\n",
     threading_section(plan),
     tie_up_section(plan),
     sequence_section(plan),
+    floats_section(loose),
   ].join("\n")
 }

@@ -2,6 +2,7 @@
 import cli
 import io
 import system
+import ./floats
 import ./grid
 import ./instructions
 import ./plan { Loom, Plan, TooFewFrames }
@@ -14,6 +15,7 @@ data Options {
   pattern: cli.FileOrDash,  // a grid of # (lengthwise thread on top) and . (underneath)
   frames: Count = 4,        // how many frames your loom has
   pedals: Count?,           // how many pedals it has (two more than its frames by default)
+  max_float: Count = 4,     // flag a thread that passes more than N others loosely
   effort: Count = 1,        // search N times as long for a way to manage with few pedals
 }
 
@@ -77,7 +79,8 @@ fn make_plan(pattern: grid.Grid, loom: Loom, effort: Count) -> Plan {
 fn run(options: Options) {
   pattern = read_pattern(options.pattern.path())
   weaving = make_plan(pattern, options.loom(), options.effort)
-  io.write_stdout(instructions.write(weaving)) catch e {
+  loose = floats.find(pattern, options.max_float)
+  io.write_stdout(instructions.write(weaving, loose)) catch e {
     fail Failure { trouble: :lost_output, message: "{e}" }
   }
 }

@@ -47,6 +47,8 @@ test "the instructions for a twill" with scenarios {
         row 4: right foot on 4, lifting frames 1 4
         Steps from one pedal to another that change feet: 3 of 3.
 
+      Loose stretches: none.
+
       """
   })
 }
@@ -89,4 +91,15 @@ test "a search that gives up says only what it knows" {
   expect no_tie_up(NoTieUp { at_least: 1, enough: 30 }, 14).trouble == :undecided
   expect no_tie_up(NoTieUp { at_least: 15, enough: 30 }, 14).message
     == "this pattern needs from 15 to 30 pedals, but the loom has 14"
+}
+
+test "loose stretches are listed, by her own limit" with scenarios {
+  with_tool(() => {
+    expect run_command("-", input: "#.....#").stdout.ends_with(
+      "Loose stretches: 1, which may snag.\n  row 1 is loose on the front over threads 2 to 6\n"
+    )
+    expect run_command("- --max-float 5", input: "#.....#").stdout.ends_with("none.\n")
+    expect run_command("- --max-float 1", input: ".\n.\n#").stdout
+      .ends_with("  lengthwise thread 1 is loose on the back over rows 2 to 3\n")
+  })
 }

@@ -1,0 +1,85 @@
+// Finds loose stretches of thread, which weavers call floats. A thread is only held where it passes
+// from one face of the cloth to the other, so a long stretch on either face can snag.
+import ./grid { Grid }
+
+pub type Direction = lengthwise | crosswise
+
+// Crossings `start..end` along one thread.
+pub data Stretch { start: Size, end: Size }
+
+pub data Float {
+  direction: Direction,
+  thread: Size,  // a column if it's lengthwise, and a row if it's crosswise
+  stretch: Stretch,
+  is_on_front: Bool,
+}
+
+// The thread stays on one face from `start` to `end`, and no further.
+spec fn is_run(cells: [Bool], start: Int, end: Int) -> Bool {
+  0 <= start < end <= cells.size
+    and (every at in start..end { cells[at] == cells[start] })
+    and (start == 0 or cells[start - 1] != cells[start])
+    and (end == cells.size or cells[end] != cells[start])
+}
+
+// A thread that never changes face would fall out, so it's loose even in a small cloth.
+spec fn is_loose(cells: [Bool], start: Int, end: Int, longest: Int) -> Bool {
+  is_run(cells, start, end) and (end - start > longest or (end - start == cells.size and end > 1))
+}
+
+fn loose_stretches(cells: [Bool], longest: Size) -> List<Stretch> {
+  claim every found in result { is_loose(cells, found.start, found.end, longest) }
+  claim every stretch: Stretch {
+    if is_loose(cells, stretch.start, stretch.end, longest) { result.has(stretch) }
+  }
+
+  var stretches = List<Stretch>(), start: Size = 0
+  for at, is_over in cells {
+    invariant start <= at
+      and (at == cells.size or every same in start..=at { cells[same] == cells[start] })
+    invariant start == 0 or start == cells.size or cells[start - 1] != cells[start]
+    invariant every found in stretches { is_loose(cells, found.start, found.end, longest) }
+    invariant every stretch: Stretch {
+      if stretch.end <= at and is_loose(cells, stretch.start, stretch.end, longest) {
+        stretches.has(stretch)
+      }
+    }
+
+    end = at + 1
+    if cells.get(end) == is_over { continue }
+    is_whole_thread = start == 0 and end == cells.size and end > 1
+    if end - start > longest or is_whole_thread { stretches.push(Stretch { start, end }) }
+    start = end
+  }
+
+  stretches
+}
+
+// `longest` is the most threads that a stretch may cross without being flagged.
+pub fn find(grid: Grid, longest: Size) -> List<Float> {
+  var floats = List<Float>()
+  for thread in 0..grid.width {
+    cells = grid.column(thread)
+    for stretch in loose_stretches(cells, longest) {
+      floats.push(Float {
+        direction: :lengthwise,
+        thread,
+        stretch,
+        is_on_front: cells[stretch.start],
+      })
+    }
+  }
+
+  for thread, cells in grid.rows {
+    for stretch in loose_stretches(cells, longest) {
+      floats.push(Float {
+        direction: :crosswise,
+        thread,
+        stretch,
+        is_on_front: not cells[stretch.start],
+      })
+    }
+  }
+
+  floats
+}
