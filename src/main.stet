@@ -5,14 +5,16 @@ import system
 import ./floats
 import ./grid
 import ./instructions
+import ./picture/picture
 import ./plan { Loom, Plan, TooFewFrames }
 import ./tie_up { NoTieUp }
 
 type Count = u32 where it >= 1, "has to be at least 1"
 
-// Works out how to weave a pattern.
+// Works out a loom's threading and pedal sequence for a pattern, and animates the weaving.
 data Options {
   pattern: cli.FileOrDash,  // a grid of # (lengthwise thread on top) and . (underneath)
+  out: cli.File?,           // where to save the SVG. Without it, the SVG is printed
   frames: Count = 4,        // how many frames your loom has
   pedals: Count?,           // how many pedals it has (two more than its frames by default)
   max_float: Count = 4,     // flag a thread that passes more than N others loosely
@@ -20,7 +22,7 @@ data Options {
 }
 
 Options is cli.Cli {
-  pattern as "PATTERN", frames as "-f --frames", pedals as "-p --pedals"
+  pattern as "PATTERN", out as "-o --out", frames as "-f --frames", pedals as "-p --pedals"
 }
 
 // Most floor looms are built with two more pedals than frames.
@@ -76,11 +78,32 @@ fn make_plan(pattern: grid.Grid, loom: Loom, effort: Count) -> Plan {
   }
 }
 
+// The instructions go to standard error if the picture has taken standard output.
+fn deliver(svg: Str, words: Str, out: Path?) {
+  io.save_or_print(out, add => add(svg))
+  if out is none { io.print_error(words.trim_end()) } else { io.write_stdout(words) }
+}
+
+fn protect_pattern(pattern: Path, out: Path) {
+  is_same = io.is_same_file(pattern, out) catch e {
+    fail Failure { trouble: :lost_output, message: "{e}" }
+  }
+
+  if is_same {
+    fail Failure { trouble: :bad_input, message: "--out would overwrite the pattern" }
+  }
+}
+
 fn run(options: Options) {
   pattern = read_pattern(options.pattern.path())
+  out = options.out?.path()
+  if options.pattern.path() is some(source) and out is some(target) {
+    protect_pattern(source, target)
+  }
+
   weaving = make_plan(pattern, options.loom(), options.effort)
   loose = floats.find(pattern, options.max_float)
-  io.write_stdout(instructions.write(weaving, loose)) catch e {
+  deliver(picture.draw(weaving, loose), instructions.write(weaving, loose), out) catch e {
     fail Failure { trouble: :lost_output, message: "{e}" }
   }
 }

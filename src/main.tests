@@ -1,5 +1,5 @@
 // These tests run the real main on a simulated machine.
-import server/scenarios { CommandResult, run_command }
+import server/scenarios { CommandResult, read_file, run_command }
 import ./samples { noise, twill }
 
 fn with_tool(scene: fn()) {
@@ -28,7 +28,7 @@ test "a pattern that can't be read is refused" with scenarios {
 
 test "the instructions for a twill" with scenarios {
   with_tool(() => {
-    expect run_command("twill").stdout == """
+    expect run_command("twill -o out.svg").stdout == """
       4 lengthwise threads and 4 rows, on 4 frames and 4 pedals.
 
       Threading: each lengthwise thread's frame, from the left. Frame 1 is nearest you.
@@ -95,11 +95,30 @@ test "a search that gives up says only what it knows" {
 
 test "loose stretches are listed, by her own limit" with scenarios {
   with_tool(() => {
-    expect run_command("-", input: "#.....#").stdout.ends_with(
+    expect run_command("-", input: "#.....#").stderr.ends_with(
       "Loose stretches: 1, which may snag.\n  row 1 is loose on the front over threads 2 to 6\n"
     )
-    expect run_command("- --max-float 5", input: "#.....#").stdout.ends_with("none.\n")
-    expect run_command("- --max-float 1", input: ".\n.\n#").stdout
+    expect run_command("- --max-float 5", input: "#.....#").stderr.ends_with("none.\n")
+    expect run_command("- --max-float 1", input: ".\n.\n#").stderr
       .ends_with("  lengthwise thread 1 is loose on the back over rows 2 to 3\n")
+  })
+}
+
+test "the picture is printed or saved, and never mixed with the instructions" with scenarios {
+  with_tool(() => {
+    printed = run_command("twill")
+    expect printed.stdout.starts_with("<svg ") and printed.stdout.ends_with("</svg>\n")
+    expect run_command("twill -o out.svg") == CommandResult { stdout: printed.stderr }
+    expect read_file("out.svg") == printed.stdout
+  })
+}
+
+test "a run that fails leaves her files alone" with scenarios {
+  with_tool(() => {
+    expect run_command("twill -o ./twill") == refusal(2, "--out would overwrite the pattern")
+    expect read_file("twill") == twill
+    expect run_command("twill --frames 3 -o out.svg").exit_code == 1
+    expect read_file("out.svg") is none
+    expect run_command("twill -o nowhere/out.svg").exit_code == 3
   })
 }

@@ -1,0 +1,19 @@
+..##..#..##...##..#..##..
+.##..###..##.##..###..##.
+##..##.##..###..##.##..##
+#..##...##..#..##...##..#
+..##..#..##...##..#..##..
+.##..###..##.##..###..##.
+##..##.##..###..##.##..##
+.##..###..##.##..###..##.
+..##..#..##...##..#..##..
+#..##...##..#..##...##..#
+##..##.##..###..##.##..##
+.##..###..##.##..###..##.
+..##..#..##...##..#..##..
+.##..###..##.##..###..##.
+##..##.##..###..##.##..##
+#..##...##..#..##...##..#
+..##..#..##...##..#..##..
+.##..###..##.##..###..##.
+##..##.##..###..##.##..##

@@ -1,0 +1,117 @@
+// The finished cloth from above, in units of which each thread takes `cell`.
+import markup
+import ../floats { Float }
+import ../instructions
+import ../plan { Plan }
+import ./drawing { stroke, warning, warp, weft }
+
+pub const cell = 10
+
+// Calls `visit` with the start and end of each unbroken run of positions that pass the test.
+fn each_run(size: Size, test: fn(Size) -> Bool, visit: fn(Int, Int)) {
+  var start = 0
+  for at in 0..=size {
+    if at < size and test(at) { continue }
+    if at > start { visit(start, at) }
+    start = at + 1
+  }
+}
+
+// A stroke stops short of its run's ends, to leave room for its round caps.
+const cap = 3
+
+// The paths are drawn from what the pedals lift, and not copied from the grid.
+fn warp_on_top(plan: Plan) -> Text {
+  height = plan.grid.height()
+  var path = ""
+  for thread, frame in plan.threading.frame_of {
+    each_run(
+      height,
+      row => plan.treadling.is_up(row, frame),
+      (start, end) => {
+        (x, y) = (thread * cell + cell / 2, (height - end) * cell + cap)
+        path.add("M{x} {y}v{(end - start) * cell - 2 * cap}")
+      },
+    )
+  }
+
+  path
+}
+
+fn row_middle(plan: Plan, row: Int) -> Int { (plan.grid.height() - row) * cell - cell / 2 }
+
+fn weft_on_top(plan: Plan) -> Text {
+  frame_of = plan.threading.frame_of
+  var path = ""
+  for row in 0..plan.grid.height() {
+    each_run(
+      frame_of.size,
+      thread => not plan.treadling.is_up(row, frame_of[thread]),
+      (start, end) => {
+        path.add("M{start * cell + cap} {row_middle(plan, row)}h{(end - start) * cell - 2 * cap}")
+      },
+    )
+  }
+
+  path
+}
+
+pub fn starts_on_left(row: Int) -> Bool { row % 2 == 0 }
+
+// The crosswise thread is all one piece, which turns at the edges.
+fn whole_weft(plan: Plan) -> Text {
+  var path = "M0 {row_middle(plan, 0)}"
+  for row in 0..plan.grid.height() {
+    if row > 0 { path.add("a3 5 0 0 {Int(starts_on_left(row))} 0 -{cell}") }
+    path.add("H{if starts_on_left(row) { plan.grid.width * cell } else { 0 }}")
+  }
+
+  path
+}
+
+pub fn outline(x: Int, y: Int, width: Int, height: Int, is_on_front: Bool, tip: Str) -> Html {
+  dashes = if is_on_front { "none" } else { "1.5 3" }
+  """
+    <rect class='float' x='{x}' y='{y}' width='{width}' height='{height}' rx='4' fill='{warning}'
+     fill-opacity='0.12' stroke='{warning}' stroke-width='1.5' stroke-dasharray='{dashes}'>
+    <title>{tip}</title></rect>
+    """
+}
+
+fn flag(float: Float, height: Int) -> Html {
+  stretch = float.stretch
+  length = stretch.end - stretch.start
+  (left, top, across, down) = match float.direction {
+    :lengthwise => (float.thread, height - stretch.end, 1, length)
+    :crosswise => (stretch.start, height - 1 - float.thread, length, 1)
+  }
+
+  tip = instructions.describe(float)
+  outline(
+    left * cell + 1,
+    top * cell + 1,
+    across * cell - 2,
+    down * cell - 2,
+    float.is_on_front,
+    tip,
+  )
+}
+
+// Each thread is stroked three times, as its shadow, its body and its highlight.
+pub fn draw(plan: Plan, loose: [Float]) -> Html {
+  """
+    <defs>
+    <path id='weft-on-top' d='{weft_on_top(plan)}'/>
+    <path id='warp-on-top' d='{warp_on_top(plan)}'/>
+    </defs>
+    <rect width='{plan.grid.width * cell}' height='{plan.grid.height() * cell}' fill='#4a4654'/>
+    {stroke(whole_weft(plan), "#cf9a3a", 6.0)}
+    <use href='#weft-on-top' stroke='#b5822a' stroke-width='9'/>
+    <use href='#weft-on-top' stroke='{weft}' stroke-width='7.4'/>
+    <use href='#weft-on-top' stroke='#f9d98f' stroke-width='2.4' y='-1'/>
+    <use href='#warp-on-top' stroke='#172b55' stroke-width='9'/>
+    <use href='#warp-on-top' stroke='{warp}' stroke-width='7.4'/>
+    <use href='#warp-on-top' stroke='#4668ab' stroke-width='2.4' x='-1'/>
+    {loose.map(float => flag(float, plan.grid.height()))}
+    """
+}
