@@ -1,4 +1,5 @@
 // Reads a finished SVG back, as a viewer would.
+import ./timeline { Timeline }
 
 pub fn after(svg: Str, marker: Str) -> Text {
   svg.cut_text(marker).1 else panic("the picture has no {marker}")
@@ -8,3 +9,16 @@ pub fn after(svg: Str, marker: Str) -> Text {
 pub fn attribute(svg: Str, name: Str) -> Text { after(svg, " {name}='").cut('\'').0 }
 
 pub fn number(text: Str) -> Int { text.to_int() else panic("{text} isn't a whole number") }
+
+// Returns what the first animation in the text shows just before a tick. It has to be still then.
+pub fn value_at(svg: Str, clock: Timeline, tick: Int) -> List<Int> {
+  times = attribute(svg, "keyTimes").split(';').map(time => time.to_float() else panic("bad time"))
+  values = attribute(svg, "values").split(';').map(value => value.words().map(number))
+  expect times.size == values.size and times.first() == 0.0 and times.last() == 1.0
+  expect attribute(svg, "keySplines").split(';').count() == times.size - 1
+
+  now = (F64(tick) - 0.5) / F64(clock.ticks())
+  next = times.find_where(time => time > now) else panic("the animation is over")
+  expect values[next - 1] == values[next]
+  values[next]
+}
