@@ -10,6 +10,7 @@ import ./plan { Loom, Plan, TooFewFrames }
 import ./tie_up { NoTieUp }
 
 type Count = u32 where it >= 1, "has to be at least 1"
+type Pace = Duration where it >= 1ms, "has to be at least 1ms"
 
 // Works out a loom's threading and pedal sequence for a pattern, and animates the weaving.
 data Options {
@@ -18,6 +19,7 @@ data Options {
   frames: Count = 4,        // how many frames your loom has
   pedals: Count?,           // how many pedals it has (two more than its frames by default)
   max_float: Count = 4,     // flag a thread that passes more than N others loosely
+  pace: Pace = 3s,          // how long each row takes in the animation
   effort: Count = 1,        // search N times as long for a way to manage with few pedals
 }
 
@@ -103,7 +105,11 @@ fn run(options: Options) {
 
   weaving = make_plan(pattern, options.loom(), options.effort)
   loose = floats.find(pattern, options.max_float)
-  deliver(picture.draw(weaving, loose), instructions.write(weaving, loose), out) catch e {
+  deliver(
+    picture.draw(weaving, loose, options.pace),
+    instructions.write(weaving, loose),
+    out,
+  ) catch e {
     fail Failure { trouble: :lost_output, message: "{e}" }
   }
 }

@@ -64,9 +64,9 @@ test "a loom with too few frames is told how many it needs" with scenarios {
   })
 }
 
-test "a count is checked where it comes in" with scenarios {
+test "a number is checked where it comes in" with scenarios {
   with_tool(() => {
-    for option in ["--frames 0", "--pedals -1", "--frames 99999999999999999999"] {
+    for option in ["--frames 0", "--pedals -1", "--pace 0s", "--frames 99999999999999999999"] {
       expect run_command("twill {option}").exit_code == 2
     }
 

@@ -62,7 +62,7 @@ pub fn starts_on_left(row: Int) -> Bool { row % 2 == 0 }
 fn whole_weft(plan: Plan) -> Text {
   var path = "M0 {row_middle(plan, 0)}"
   for row in 0..plan.grid.height() {
-    if row > 0 { path.add("a3 5 0 0 {Int(starts_on_left(row))} 0 -{cell}") }
+    if row > 0 { path.add("a5 5 0 0 {Int(starts_on_left(row))} 0 -{cell}") }
     path.add("H{if starts_on_left(row) { plan.grid.width * cell } else { 0 }}")
   }
 
@@ -73,7 +73,7 @@ pub fn outline(x: Int, y: Int, width: Int, height: Int, is_on_front: Bool, tip: 
   dashes = if is_on_front { "none" } else { "1.5 3" }
   """
     <rect class='float' x='{x}' y='{y}' width='{width}' height='{height}' rx='4' fill='{warning}'
-     fill-opacity='0.12' stroke='{warning}' stroke-width='1.5' stroke-dasharray='{dashes}'>
+     fill-opacity='0.05' stroke='{warning}' stroke-width='1.1' stroke-dasharray='{dashes}'>
     <title>{tip}</title></rect>
     """
 }
@@ -105,7 +105,7 @@ pub fn draw(plan: Plan, loose: [Float]) -> Html {
     <path id='warp-on-top' d='{warp_on_top(plan)}'/>
     </defs>
     <rect width='{plan.grid.width * cell}' height='{plan.grid.height() * cell}' fill='#4a4654'/>
-    {stroke(whole_weft(plan), "#cf9a3a", 6.0)}
+    {stroke(whole_weft(plan), "#dba643", 5.0)}
     <use href='#weft-on-top' stroke='#b5822a' stroke-width='9'/>
     <use href='#weft-on-top' stroke='{weft}' stroke-width='7.4'/>
     <use href='#weft-on-top' stroke='#f9d98f' stroke-width='2.4' y='-1'/>

@@ -29,3 +29,20 @@ pub fn bar(x: Int, y: Int, width: Int, height: Int, color: Str) -> Html {
 pub fn stroke(path: Str, color: Str, width: F64) -> Html {
   "<path d='{path}' fill='none' stroke='{color}' stroke-width='{width}'/>"
 }
+
+const frame_colors: List<Text> = [
+  "#168a86", "#d9712b", "#8a55b5", "#5d9732", "#c94f8d", "#3583d1", "#9a8212", "#66707d",
+]
+
+pub fn frame_color(frame: Size) -> Text { frame_colors[frame % frame_colors.size] }
+
+pub fn dot(x: Int, y: Int, radius: Int, color: Str) -> Html {
+  "<circle cx='{x}' cy='{y}' r='{radius}' fill='{color}'/>"
+}
+
+pub fn frame_badge(x: Int, y: Int, frame: Size) -> Html {
+  """
+    {dot(x, y, 8, frame_color(frame))}
+    <text x='{x}' y='{y + 4}' text-anchor='middle' font-size='11' fill='white'>{frame + 1}</text>
+    """
+}

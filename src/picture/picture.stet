@@ -6,6 +6,7 @@ import ../plan { Plan }
 import ./above
 import ./cloth
 import ./drawing { Panel, bar, card, ink, label, pale_wood, paper, warp, weft }
+import ./timeline { Timeline }
 
 const gap = 16
 const header_height = 76
@@ -35,8 +36,10 @@ fn legend(loose: [Float], y: Int) -> Html {
     """
 }
 
-pub fn draw(plan: Plan, loose: [Float]) -> Text {
-  top_view = above.draw(plan, loose)
+// `pace` is how long each row takes.
+pub fn draw(plan: Plan, loose: [Float], pace: Duration) -> Text {
+  clock = Timeline { rows: plan.grid.height(), pace }
+  top_view = above.draw(plan, loose, clock)
   width = top_view.width + 2 * gap
   bottom = header_height + top_view.height
   height = bottom + legend_height

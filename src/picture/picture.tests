@@ -4,7 +4,7 @@ import ../samples { Sample }
 
 test "every tag is closed in order" (sample: Sample) {
   pattern = sample.grid()
-  svg = draw(Plan(pattern, Loom { frames: 6, pedals: 63 }), floats.find(pattern, 2))
+  svg = draw(Plan(pattern, Loom { frames: 6, pedals: 63 }), floats.find(pattern, 2), 1s)
   var open = List<Text>()
   for piece in svg.split('<').list()[1..] {
     tag = piece.cut('>').0

@@ -22,3 +22,10 @@ pub fn value_at(svg: Str, clock: Timeline, tick: Int) -> List<Int> {
   expect values[next - 1] == values[next]
   values[next]
 }
+
+// Whether the first group in the text is visible. One that never changes has no animation.
+pub fn is_shown(svg: Str, clock: Timeline, tick: Int) -> Bool {
+  group = svg.cut_text("</g>").0
+  if not group.contains("<animate") { return attribute(group, "opacity") == "1" }
+  value_at(group, clock, tick) == [1]
+}
