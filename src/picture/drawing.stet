@@ -11,6 +11,7 @@ pub const dark_wood = "#7a5230"
 pub const warp = "#2b4c8c"
 pub const pale_warp = "#bcc8de"
 pub const weft = "#f0bd55"
+pub const shoe_leather = "#4b3a33"
 pub const warning = "#e5202e"
 
 // A part of the picture, drawn from its own top left corner.

@@ -6,6 +6,7 @@ import ../plan { Plan }
 import ./above
 import ./cloth
 import ./drawing { Panel, bar, card, ink, label, pale_wood, paper, warp, weft }
+import ./side
 import ./timeline { Timeline }
 
 const gap = 16
@@ -40,8 +41,10 @@ fn legend(loose: [Float], y: Int) -> Html {
 pub fn draw(plan: Plan, loose: [Float], pace: Duration) -> Text {
   clock = Timeline { rows: plan.grid.height(), pace }
   top_view = above.draw(plan, loose, clock)
-  width = top_view.width + 2 * gap
-  bottom = header_height + top_view.height
+  side_view = side.draw(plan, clock)
+  second_column = top_view.width + 2 * gap
+  width = second_column + side_view.width + gap
+  bottom = header_height + max(top_view.height, side_view.height)
   height = bottom + legend_height
   svg: Html = """
     <svg xmlns='http://www.w3.org/2000/svg' viewBox='0 0 {width} {height}' fill='{ink}'
@@ -52,6 +55,7 @@ pub fn draw(plan: Plan, loose: [Float], pace: Duration) -> Text {
     <text x='{gap}' y='38' font-family='Georgia, serif' font-size='26'>Loom in Slow Motion</text>
     {label(gap, 60, instructions.summary(plan))}
     {place(top_view, gap, header_height)}
+    {place(side_view, second_column, header_height)}
     {legend(loose, bottom + gap)}
     </svg>
 
