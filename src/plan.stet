@@ -52,3 +52,11 @@ pub fn Plan.new(grid: Grid, loom: Loom, effort: u32 = 1) -> Plan {
 pub fn Plan.foot_for(self, pedal: Size) -> Foot {
   if pedal < @left_pedals { :left } else { :right }
 }
+
+pub fn Plan.pedal_under(self, foot: Foot, row: Size) -> Size? {
+  match @treadling.presses[row] {
+    :rest => none
+    :one(pedal) => if @foot_for(pedal) == foot { pedal } else { none }
+    :two(left, right) => if foot == :left { left } else { right }
+  }
+}

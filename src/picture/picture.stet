@@ -6,6 +6,7 @@ import ../plan { Plan }
 import ./above
 import ./cloth
 import ./drawing { Panel, bar, card, ink, label, pale_wood, paper, warp, weft }
+import ./pedals
 import ./side
 import ./timeline { Timeline }
 
@@ -13,12 +14,13 @@ const gap = 16
 const header_height = 76
 const legend_height = 44
 
-fn place(panel: Panel, x: Int, y: Int) -> Html {
+// The panel's card may be larger than it needs, so that the cards line up.
+fn place(panel: Panel, x: Int, y: Int, width: Int, height: Int) -> Html {
   """
     <g transform='translate({x} {y})'>
-    <rect width='{panel.width}' height='{panel.height}' rx='10' fill='{card}' stroke='{pale_wood}'/>
+    <rect width='{width}' height='{height}' rx='10' fill='{card}' stroke='{pale_wood}'/>
     <text x='16' y='26' font-size='15' font-weight='bold'>{panel.title}</text>
-    {panel.content}
+    <g transform='translate({(width - panel.width) / 2} 0)'>{panel.content}</g>
     </g>
     """
 }
@@ -42,9 +44,13 @@ pub fn draw(plan: Plan, loose: [Float], pace: Duration) -> Text {
   clock = Timeline { rows: plan.grid.height(), pace }
   top_view = above.draw(plan, loose, clock)
   side_view = side.draw(plan, clock)
+  pedal_view = pedals.draw(plan, clock)
+
   second_column = top_view.width + 2 * gap
-  width = second_column + side_view.width + gap
-  bottom = header_height + max(top_view.height, side_view.height)
+  column_width = max(side_view.width, pedal_view.width)
+  second_row = header_height + side_view.height + gap
+  width = second_column + column_width + gap
+  bottom = max(header_height + top_view.height, second_row + pedal_view.height)
   height = bottom + legend_height
   svg: Html = """
     <svg xmlns='http://www.w3.org/2000/svg' viewBox='0 0 {width} {height}' fill='{ink}'
@@ -54,8 +60,9 @@ pub fn draw(plan: Plan, loose: [Float], pace: Duration) -> Text {
     <rect width='{width}' height='{height}' fill='{paper}'/>
     <text x='{gap}' y='38' font-family='Georgia, serif' font-size='26'>Loom in Slow Motion</text>
     {label(gap, 60, instructions.summary(plan))}
-    {place(top_view, gap, header_height)}
-    {place(side_view, second_column, header_height)}
+    {place(top_view, gap, header_height, top_view.width, bottom - header_height)}
+    {place(side_view, second_column, header_height, column_width, side_view.height)}
+    {place(pedal_view, second_column, second_row, column_width, bottom - second_row)}
     {legend(loose, bottom + gap)}
     </svg>
 

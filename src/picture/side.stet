@@ -8,8 +8,8 @@ import ./drawing {
 }
 import ./timeline { Timeline, Track }
 
-pub const width = 560
-pub const height = 436
+const width = 560
+const height = 436
 
 // At rest, the lengthwise threads run level at `warp_y`. They leave the cloth at `fell_x`.
 const warp_y = 220
