@@ -11,6 +11,7 @@ import ./drawing {
 import ./timeline { Timeline }
 
 const back_beam_y = 48
+const shortest_loom = 690
 const frame_spacing = 22
 const side_margin = 124
 
@@ -39,7 +40,7 @@ fn Layout.of(plan: Plan) -> Layout {
     beater,
     lane: beater + 28,
     fell,
-    front_beam: fell + plan.grid.height() * pitch + 20,
+    front_beam: max(fell + plan.grid.height() * pitch + 20, shortest_loom),
   }
 }
 

@@ -69,11 +69,14 @@ fn whole_weft(plan: Plan) -> Text {
   path
 }
 
+// A white edge lets the outline show on either color of thread.
 pub fn outline(x: Int, y: Int, width: Int, height: Int, is_on_front: Bool, tip: Str) -> Html {
   dashes = if is_on_front { "none" } else { "1.5 3" }
   """
+    <rect x='{x}' y='{y}' width='{width}' height='{height}' rx='4' fill='none' stroke='white'
+     stroke-width='1.8'/>
     <rect class='float' x='{x}' y='{y}' width='{width}' height='{height}' rx='4' fill='{warning}'
-     fill-opacity='0.05' stroke='{warning}' stroke-width='1.1' stroke-dasharray='{dashes}'>
+     fill-opacity='0.05' stroke='{warning}' stroke-width='1.3' stroke-dasharray='{dashes}'>
     <title>{tip}</title></rect>
     """
 }
@@ -99,19 +102,23 @@ fn flag(float: Float, height: Int) -> Html {
 
 // Each thread is stroked three times, as its shadow, its body and its highlight.
 pub fn draw(plan: Plan, loose: [Float]) -> Html {
+  (width, height) = (plan.grid.width * cell, plan.grid.height() * cell)
   """
     <defs>
+    <clipPath id='rows'><rect width='{width}' height='{height}'/></clipPath>
     <path id='weft-on-top' d='{weft_on_top(plan)}'/>
     <path id='warp-on-top' d='{warp_on_top(plan)}'/>
     </defs>
-    <rect width='{plan.grid.width * cell}' height='{plan.grid.height() * cell}' fill='#4a4654'/>
+    <rect width='{width}' height='{height}' fill='#4a4654'/>
     {stroke(whole_weft(plan), "#dba643", 5.0)}
     <use href='#weft-on-top' stroke='#b5822a' stroke-width='9'/>
     <use href='#weft-on-top' stroke='{weft}' stroke-width='7.4'/>
     <use href='#weft-on-top' stroke='#f9d98f' stroke-width='2.4' y='-1'/>
+    <g clip-path='url(#rows)'>
     <use href='#warp-on-top' stroke='#172b55' stroke-width='9'/>
     <use href='#warp-on-top' stroke='{warp}' stroke-width='7.4'/>
     <use href='#warp-on-top' stroke='#4668ab' stroke-width='2.4' x='-1'/>
+    </g>
     {loose.map(float => flag(float, plan.grid.height()))}
     """
 }

@@ -52,8 +52,14 @@ pub fn draw(plan: Plan, loose: [Float], pace: Duration) -> Text {
   width = second_column + column_width + gap
   bottom = max(header_height + top_view.height, second_row + pedal_view.height)
   height = bottom + legend_height
+
+  // A large picture keeps its size and scrolls, since it couldn't be read if it shrank to the
+  // window.
+  is_large = width > 2000 or height > 1300
+  (shown_width, shown_height) = if is_large { ("{width}", "{height}") } else { ("100%", "100%") }
   svg: Html = """
     <svg xmlns='http://www.w3.org/2000/svg' viewBox='0 0 {width} {height}' fill='{ink}'
+     width='{shown_width}' height='{shown_height}'
      font-family='Helvetica, Arial, sans-serif' font-size='13'
      stroke-linecap='round' stroke-linejoin='round'>
     <title>Loom in Slow Motion</title>

@@ -3,8 +3,8 @@ import markup
 import ../plan { Plan }
 import ./cloth { starts_on_left }
 import ./drawing {
-  Panel, bar, dark_wood, dot, faint_ink, frame_badge, frame_color, label, pale_wood, shoe_leather,
-  stroke, warp, weft, wood,
+  Panel, bar, card, dark_wood, dot, faint_ink, frame_badge, frame_color, label, pale_warp,
+  pale_wood, shoe_leather, stroke, warp, weft, wood,
 }
 import ./timeline { Timeline, Track }
 
@@ -23,6 +23,7 @@ const floor_y = 412
 
 // The cloth is drawn larger than life, with this much room for each row.
 const pitch = 14
+const rows_in_view = (fell_x - front_x) / pitch
 
 fn woodwork() -> Html {
   posts =
@@ -126,7 +127,7 @@ fn shuttle(clock: Timeline) -> Html {
 
 // One lengthwise thread's way over and under the rows, with the first row's middle at 0.
 fn winding_path(plan: Plan, frame: Size) -> Text {
-  var path = "M{-pitch} 0"
+  var path = "M{-pitch / 2} 0"
   for row in 0..plan.grid.height() {
     y = if plan.treadling.is_up(row, frame) { -6 } else { 6 }
     path.add("S{row * pitch - 6} {y} {row * pitch} {y}")
@@ -140,14 +141,16 @@ fn cloth_section(plan: Plan, clock: Timeline) -> Html {
   var position = clock.track([fell_x + pitch / 2, warp_y]), roll = clock.track([11])
   for row in 0..clock.rows {
     position.move(row, :beat, [fell_x - pitch / 2 - row * pitch, warp_y])
-    roll.move(row, :beat, [11 + 14 * (row + 1) / clock.rows])
+    if row >= rows_in_view {
+      roll.move(row, :beat, [11 + 14 * (row - rows_in_view) / clock.rows])
+    }
   }
 
   ends = List.filled_by(clock.rows, row => "M{row * pitch} 0h0").join("")
   nearest = plan.threading.frame_of.last_items(2)
   section: Html = """
-    {bar(-pitch, -2, (clock.rows + 1) * pitch, 4, drawing.card)}
-    {stroke(winding_path(plan, nearest[0]), drawing.pale_warp, 2.5)}
+    {bar(-pitch / 2, -2, (clock.rows + 1) * pitch, 4, card)}
+    {stroke(winding_path(plan, nearest[0]), pale_warp, 2.5)}
     {stroke(ends, weft, 9.0)}
     {stroke(winding_path(plan, nearest[nearest.size - 1]), warp, 2.5)}
     """
@@ -174,6 +177,7 @@ pub fn draw(plan: Plan, clock: Timeline) -> Panel {
     {beater(clock)}
     {label(122, warp_y + 28, "cloth, cut through", :middle)}
     {label(beater_x - 12, warp_y - 62, "beater", :end)}
+    {label(beater_x - 9, warp_y + 17, "shuttle", :end)}
     {label(140, pedal_y + 16, "pedals", :end)}
     """
   Panel { title: "From the side", width, height, content }

@@ -22,5 +22,5 @@ test "a thread's frame is up while the shuttle crosses just if the thread is on 
 
 test "in the cut, a thread passes above the rows where it's on top" {
   plan = Plan(parse(".\n#"), Loom { frames: 1, pedals: 1 })
-  expect winding_path(plan, 0) == "M-14 0S-6 -6 0 -6S8 6 14 6S21 0 28 0"
+  expect winding_path(plan, 0) == "M-7 0S-6 -6 0 -6S8 6 14 6S21 0 28 0"
 }
