@@ -164,6 +164,31 @@ fn Search.explore(edit self, draft: Draft) {
   }
 }
 
+// The weavers' own shortcut: one foot works the frames before some point, and the other the rest.
+// It suits patterns that lie side by side, which can be too large to search.
+fn split_between_feet(demands: [Demand], pedal_limit: Size) -> List<BitSet>? {
+  claim if result is some(ties) { ties.size <= pedal_limit }
+
+  var all_frames = BitSet.new()
+  for demand in demands { all_frames.add_all(demand.frames) }
+  for last_in_front in all_frames.list() {
+    var ties = Set<List<Size>>()
+    for demand in demands {
+      frames = demand.frames.list()
+      for is_front in [true, false] {
+        tie = frames.filter(lifted => (lifted <= last_in_front) == is_front)
+        if not tie.is_empty() { ties.add(tie) }
+      }
+
+      if ties.size > pedal_limit { break }
+    }
+
+    if ties.size <= pedal_limit { return ties.keys().map(tie => BitSet.of(tie)) }
+  }
+
+  none
+}
+
 // Finds the tie-up that leaves the fewest rows needing two pedals, or the best that it has seen
 // when it runs out of steps. The demands have to be different from each other, and not empty.
 pub fn search(demands: [Demand], pedal_limit: Size, step_limit: Int) -> Outcome {
@@ -176,5 +201,6 @@ pub fn search(demands: [Demand], pedal_limit: Size, step_limit: Int) -> Outcome 
   var state = Search { demands: ordered, pedal_limit, step_limit }
   state.explore(Draft { unsettled: List.filled_by(demands.size, at => Size(at)) })
   if state.best is some(best) { return :found(best.pedals.map(pedal => pedal.most)) }
-  if state.steps > step_limit { :gave_up } else { :impossible }
+  if state.steps <= step_limit { return :impossible }
+  if split_between_feet(demands, pedal_limit) is some(ties) { :found(ties) } else { :gave_up }
 }

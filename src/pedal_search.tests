@@ -63,5 +63,13 @@ test "does as well as the tie-up that a pattern on eight frames was woven with" 
 }
 
 test "running out of steps isn't taken for impossibility" {
-  expect search(demands_of(List.filled_by(15, at => at + 1)), 6, 10) is :gave_up
+  expect search(demands_of(List.filled_by(15, at => at + 1)), 5, 10) is :gave_up
+}
+
+test "when the search runs out of steps, the frames are split between her feet" {
+  twill = [0b000111, 0b001110, 0b011100, 0b111000, 0b110001, 0b100011]
+  rows = twill.flat_map(left => twill.map(right => left | (right << 6)))
+  :found(ties) = search(demands_of(rows), 12, 10) else panic("no tie-up was found")
+  expect ties.size == 12
+  expect two_pedal_rows(ties.map(tie => tie.list().sum(frame => 1 << frame)), rows) == 36
 }
