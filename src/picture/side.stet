@@ -71,7 +71,13 @@ fn cord(plan: Plan, clock: Timeline, frame: Size) -> Html {
 fn frame_edge(plan: Plan, clock: Timeline, frame: Size) -> Html {
   x = frame_x(plan, frame)
   color = frame_color(frame)
-  edge: Html = "{bar(-3, -70, 6, 146, color)}{dot(0, 0, 6, color)}{dot(0, 0, 3, "white")}{frame_badge(0, -70, frame)}"
+
+  // Crowded frames differ in height, so that their numbers don't overlap.
+  top = if plan.threading.frame_count() > 7 and frame % 2 == 1 { -86 } else { -70 }
+  edge: Html = """
+    {bar(-3, top, 6, 76 - top, color)}{frame_badge(0, top, frame)}
+    {dot(0, 0, 6, color)}{dot(0, 0, 3, "white")}
+    """
   position = while_up(plan, clock, frame, [x, warp_y], [x, warp_y - rise_at(x)])
   "<g id='frame-{frame}'>{position.transform(:translate, edge)}</g>"
 }
