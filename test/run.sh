@@ -4,5 +4,26 @@ set -e
 
 printf '#.\n.#\n' > plain.txt
 "$PROGRAM" plain.txt -o plain.svg > out
-grep -q '</svg>' plain.svg
 grep -q '2 lengthwise threads' out
+grep -q '</svg>' plain.svg
+"$PROGRAM" - < plain.txt 2> err | cmp - plain.svg
+
+code=0
+"$PROGRAM" plain.txt --frames 1 -o refused.svg 2> err || code=$?
+test "$code" = 1
+grep -q 'needs 2 frames' err
+test ! -e refused.svg
+
+# A blanket, which uses every lift of four frames.
+awk 'BEGIN {
+  for (row = 0; row < 2000; row++) {
+    line = ""
+    for (thread = 0; thread < 1000; thread++) line = line int(row / 2 ^ (thread % 4)) % 2
+    print line
+  }
+}' > blanket.txt
+"$PROGRAM" blanket.txt --max-float 8 -o blanket.svg > out
+grep -q '1,000 lengthwise threads and 2,000 rows, on 4 frames and 6 pedals' out
+grep -q 'Rows that take both feet: 1125 of 2000' out
+grep -q 'Loose stretches: 250,' out
+test "$(tail -n 1 blanket.svg)" = '</svg>'
