@@ -16,3 +16,18 @@
    can't weave a pattern that it can.
 6. Every long loose stretch is flagged, on either face of the cloth, and nothing else is.
 7. The animation weaves the same cloth as the instructions do.
+
+## Other rules
+- A pedal raises its frames, as on a jack loom, so two pedals raise all the frames of both.
+- The grid is the whole cloth and not a repeat, so a loose stretch doesn't wrap around an edge.
+  Whether the crosswise thread catches the outermost thread as it turns isn't checked.
+- A thread that crosses two or more others and never changes face is flagged, however short it is.
+- A row that lifts nothing takes no pedal. A thread that never rises still takes a frame.
+- Blank lines and spaces at a line's end are ignored. Any other space is refused, since it could mean
+  a gap or an empty cell.
+- When pedals are short, as few rows as possible take two. If the search runs out of effort, she gets
+  the best tie-up that it found, and a refusal may give a range for the pedals required.
+- The feet may have different numbers of pedals. Putting two pedals that are pressed together on
+  different sides counts twice as much as one change of feet, so such a pair may still share a side.
+  Up to 16 pedals, the best split is used. With more, it's one that moving a single pedal can't improve.
+- A refused pattern writes no picture, and `--out` can't name the pattern's file.
