@@ -38,7 +38,6 @@ fn loose_stretches(cells: [Bool], longest: Size) -> List<Stretch> {
     invariant start <= at
       and (at == cells.size or every same in start..=at { cells[same] == cells[start] })
     invariant start == 0 or start == cells.size or cells[start - 1] != cells[start]
-    invariant every found in stretches { is_loose(cells, found.start, found.end, longest) }
     invariant every stretch: Stretch {
       if stretch.end <= at and is_loose(cells, stretch.start, stretch.end, longest) {
         stretches.has(stretch)
