@@ -27,6 +27,20 @@ spec fn is_loose(cells: [Bool], start: Int, end: Int, longest: Int) -> Bool {
   is_run(cells, start, end) and (end - start > longest or (end - start == cells.size and end > 1))
 }
 
+// A lengthwise thread is on the front where its cells are true, and a crosswise one where they're
+// false.
+pub spec fn Float.is_loose_in(self, grid: Grid, longest: Int) -> Bool {
+  (start, end) = (@stretch.start, @stretch.end)
+  match @direction {
+    :lengthwise => @thread < grid.width
+      and is_loose(grid.cells_of(@thread), start, end, longest)
+      and @is_on_front == grid.rows[start][@thread]
+    :crosswise => @thread < grid.rows.size
+      and is_loose(grid.rows[@thread], start, end, longest)
+      and @is_on_front != grid.rows[@thread][start]
+  }
+}
+
 fn loose_stretches(cells: [Bool], longest: Size) -> List<Stretch> {
   claim every found in result { is_loose(cells, found.start, found.end, longest) }
   claim every stretch: Stretch {
@@ -54,30 +68,46 @@ fn loose_stretches(cells: [Bool], longest: Size) -> List<Stretch> {
   stretches
 }
 
+// Returns the loose stretches of one thread, whose crossings are `cells`.
+fn along(direction: Direction, thread: Size, cells: [Bool], longest: Size) -> List<Float> {
+  claim every float: Float {
+    result.has(float)
+      == (float.direction == direction
+        and float.thread == thread
+        and is_loose(cells, float.stretch.start, float.stretch.end, longest)
+        and float.is_on_front == (cells[float.stretch.start] == (direction == :lengthwise)))
+  }
+
+  loose_stretches(cells, longest).map(stretch => {
+    is_on_front = cells[stretch.start] == (direction == :lengthwise)
+    Float { direction, thread, stretch, is_on_front }
+  })
+}
+
 // `longest` is the most threads that a stretch may cross without being flagged.
 pub fn find(grid: Grid, longest: Size) -> List<Float> {
+  claim every float: Float { result.has(float) == float.is_loose_in(grid, longest) }
+
   var floats = List<Float>()
   for thread in 0..grid.width {
-    cells = grid.column(thread)
-    for stretch in loose_stretches(cells, longest) {
-      floats.push(Float {
-        direction: :lengthwise,
-        thread,
-        stretch,
-        is_on_front: cells[stretch.start],
-      })
+    invariant every float: Float {
+      floats.has(float)
+        == (float.is_loose_in(grid, longest)
+          and float.direction == :lengthwise
+          and float.thread < thread)
     }
+
+    floats.append(along(:lengthwise, thread, grid.column(thread), longest))
   }
 
   for thread, cells in grid.rows {
-    for stretch in loose_stretches(cells, longest) {
-      floats.push(Float {
-        direction: :crosswise,
-        thread,
-        stretch,
-        is_on_front: not cells[stretch.start],
-      })
+    invariant every float: Float {
+      floats.has(float)
+        == (float.is_loose_in(grid, longest)
+          and (float.direction == :lengthwise or float.thread < thread))
     }
+
+    floats.append(along(:crosswise, thread, cells, longest))
   }
 
   floats
