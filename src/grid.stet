@@ -48,7 +48,23 @@ table parse_cell(symbol: u8) -> Bool? {
   else                     => none
 }
 
+spec fn means_over(symbol: u8) -> Bool { symbol is '#' | 'X' | 'x' | '1' }
+spec fn means_under(symbol: u8) -> Bool { symbol is '.' | '-' | '0' }
+
+spec fn is_all_cells(line: [u8]) -> Bool {
+  every symbol in line { means_over(symbol) or means_under(symbol) }
+}
+
+spec fn spells(line: [u8], cells: [Bool]) -> Bool {
+  line.size == cells.size and every at, is_over in cells {
+    if is_over { means_over(line[at]) } else { means_under(line[at]) }
+  }
+}
+
 fn parse_row(line: Str, line_number: Int) -> List<Bool> {
+  claim succeeds == is_all_cells(line)
+  claim if succeeds { spells(line, result) }
+
   var cells = List<Bool>()
   for at, symbol in line.bytes {
     cells.push(parse_cell(symbol) else fail ParseError.not_a_cell(line_number, at + 1))
@@ -61,8 +77,28 @@ const byte_order_mark = "\u{feff}"
 
 // A space before or between cells is refused, since it could mean either a gap or an empty cell.
 pub fn parse(text: Str) -> Grid {
+  spec all_lines = text.trim_prefix(byte_order_mark).lines()
+  spec lines = all_lines.filter(line => not line.is_blank())
+
+  // The grid is what she wrote, cell for cell, from the bottom line up.
+  claim if succeeds {
+    result.rows.size == lines.size
+      and every row, cells in result.rows { spells(lines[lines.size - 1 - row].trim_end(), cells) }
+  }
+
+  // Any rectangle of cells is accepted, and nothing else is.
+  claim succeeds
+    == (lines.size > 0 and every line in lines {
+      is_all_cells(line.trim_end()) and line.trim_end().size == lines[0].trim_end().size > 0
+    })
+
   var rows = List<List<Bool>>()
   for index, line in text.trim_prefix(byte_order_mark).lines() {
+    invariant rows.size == all_lines[..index].filter(each => not each.is_blank()).size
+    invariant rows.size <= lines.size and every at, cells in rows {
+      spells(lines[at].trim_end(), cells) and cells.size == rows[0].size
+    }
+
     if line.is_blank() { continue }
     cells = parse_row(line.trim_end(), index + 1)
     if rows.first() is some(first) and first.size != cells.size {

@@ -23,6 +23,11 @@ test "a pattern that can't be read is refused" with scenarios {
     expect run_command("-", input: "") == refusal(2, "the pattern has no rows")
     expect run_command("-", input: "#.\n#")
       == refusal(2, "line 2 has 1 cell, but the lines above it have 2")
+    expect run_command("-", input: "#.\n\n#o") == refusal(
+      2,
+      "line 3, column 2: write # (or X or 1) where the lengthwise thread is on top, "
+        + "and . (or - or 0) where it's underneath",
+    )
   })
 }
 
