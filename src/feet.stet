@@ -68,7 +68,16 @@ fn good_split(pedal_count: Size, presses: [Press], links: [Link]) -> List<Foot> 
 // Moves the pedals without changing what any row lifts. `order` has the old number of each pedal.
 fn reordered(before: Treadling, order: [Size]) -> Treadling {
   proved require before.is_sound()
+  proved require every pedal in order { pedal < before.ties.size }
+  proved require every press in before.presses {
+    every pedal: Size {
+      if press.is_on(pedal) { order.has(pedal) }
+    }
+  }
+
+  claim never panics
   claim result.ties.size == order.size and result.lifts_as(before)
+  claim if before.uses_one_at_a_time() { result.uses_one_at_a_time() }
 
   ties = order.map(pedal => before.ties[pedal])
   var presses = List<Press>()
@@ -87,6 +96,8 @@ fn reordered(before: Treadling, order: [Size]) -> Treadling {
 }
 
 fn place_of(pedal: Size, order: [Size]) -> Size {
+  proved require order.has(pedal)
+
   order.find(pedal) else panic("every pedal that's pressed has a place")
 }
 
@@ -97,6 +108,7 @@ pub data Arrangement { treadling: Treadling, left_pedals: Size }
 pub fn arrange(before: Treadling) -> Arrangement {
   proved require before.is_sound()
   claim result.treadling.ties.size <= before.ties.size and result.treadling.lifts_as(before)
+  claim if before.uses_one_at_a_time() { result.treadling.uses_one_at_a_time() }
 
   count = before.ties.size
   links = links_in(before.presses)
@@ -108,6 +120,12 @@ pub fn arrange(before: Treadling) -> Arrangement {
 
   var first_rows = Map<Size, Size>()
   for row, press in before.presses {
+    invariant every done in before.presses[..row] {
+      every pedal: Size {
+        if done.is_on(pedal) { first_rows.has(pedal) }
+      }
+    }
+
     for pedal in press.pedals() { _ = first_rows.get_or_insert(pedal, row) }
   }
 
@@ -116,6 +134,7 @@ pub fn arrange(before: Treadling) -> Arrangement {
   var left = List<Size>(), right = List<Size>()
   for at, pedal in by_first_use {
     invariant left.size + right.size == at
+    invariant every done in by_first_use[..at] { left.has(done) or right.has(done) }
 
     if feet[pedal] == feet[by_first_use[0]] { left.push(pedal) } else { right.push(pedal) }
   }

@@ -47,6 +47,18 @@ pub spec fn Treadling.gives_all(self, lifts: [Lift]) -> Bool {
   @presses.size == lifts.size and every row, lift in lifts { gives(@ties, @presses[row], lift) }
 }
 
+pub spec fn Treadling.uses_one_at_a_time(self) -> Bool {
+  every press in @presses { press is not :two(_, _) }
+}
+
+pub spec fn Press.is_on(self, pedal: Int) -> Bool {
+  match self {
+    :rest => false
+    :one(only) => pedal == only
+    :two(left, right) => pedal == left or pedal == right
+  }
+}
+
 // Every row presses only pedals that exist.
 pub spec fn Treadling.is_sound(self) -> Bool {
   every press in @presses { press.is_within(@ties.size) }
