@@ -2,7 +2,7 @@
 import ./feet { Foot }
 import ./grid { Grid }
 import ./threading { Threading, different_columns }
-import ./tie_up
+import ./tie_up { kinds_of_row }
 import ./treadling { Treadling, raises }
 
 pub data Loom { frames: Size, pedals: Size }
@@ -38,10 +38,17 @@ pub fn Plan.new(grid: Grid, loom: Loom, effort: u32 = 1) -> Plan {
   claim (fails TooFewFrames) == (different_columns(grid, grid.width) > loom.frames)
   claim if fails TooFewFrames(refusal) { refusal.needed == different_columns(grid, grid.width) }
 
+  // With a pedal for each kind of row, and enough frames, there's a plan in which no row takes two.
+  claim if kinds_of_row(grid.rows, grid.rows.size) <= loom.pedals
+      and different_columns(grid, grid.width) <= loom.frames {
+    succeeds and result.treadling.uses_one_at_a_time()
+  }
+
   frames = Threading.of(grid)
   if frames.frame_count() > loom.frames { fail TooFewFrames { needed: frames.frame_count() } }
 
-  lifts = grid.rows.map(cells => frames.lift_for(cells))
+  lifts = frames.lifts(grid)
+  proof tie_up.as_many_kinds(grid.rows, lifts, lifts.size)
   ties = tie_up.choose(lifts, loom.pedals, Int(effort) * steps_per_effort)
   pedals = Treadling.of(ties, lifts) else panic("the tie-up was chosen to make every lift")
   arranged = feet.arrange(pedals)

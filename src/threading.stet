@@ -71,3 +71,22 @@ pub fn Threading.of(grid: Grid) -> Threading {
 pub fn Threading.lift_for(self, cells: [Bool]) -> Lift {
   @first_threads.map(thread => cells[thread])
 }
+
+// A frame is up in `lift` just if its threads are on top in `cells`.
+pub spec fn Threading.matches(self, lift: [Bool], cells: [Bool]) -> Bool {
+  lift.size == @first_threads.size
+    and cells.size == @frame_of.size
+    and (every thread, frame in @frame_of { frame < lift.size and lift[frame] == cells[thread] })
+    and every frame, thread in @first_threads {
+      thread < cells.size and lift[frame] == cells[thread]
+    }
+}
+
+// Returns the lift for each row.
+pub fn Threading.lifts(self, grid: Grid) -> List<Lift> {
+  proved require @suits(grid)
+  claim result.size == grid.rows.size
+    and every row, lift in result { @matches(lift, grid.rows[row]) }
+
+  grid.rows.map(cells => @lift_for(cells))
+}

@@ -2,15 +2,49 @@
 import bitset { BitSet }
 import ./pedal_search { Demand, search }
 import ./threading { Lift }
+import ./treadling { has_pedal_for_each }
 
 // The pattern needs from `at_least` to `enough` pedals. They differ only if a search gave up, and
 // then `at_least` may be no more than the loom has.
 pub data NoTieUp { at_least: Int, enough: Int }
 
+spec fn is_new_kind(rows: [List<Bool>], row: Int) -> Bool {
+  0 <= row < rows.size
+    and rows[row].has(true)
+    and every earlier in 0..row { rows[earlier] != rows[row] }
+}
+
+// Counts the different rows among the first `count`, apart from one that lifts nothing.
+pub spec fn kinds_of_row(rows: [List<Bool>], count: Int) -> Int {
+  if count <= 0 { return 0 }
+  kinds_of_row(rows, count - 1) + Int(is_new_kind(rows, count - 1))
+}
+
+// Rows that are alike in the same places come in as many kinds, be they of threads or of frames.
+pub proof fn as_many_kinds(a: [List<Bool>], b: [List<Bool>], count: Int) {
+  require a.size == b.size
+  require every row in 0..a.size { a[row].has(true) == b[row].has(true) }
+  require every row in 0..a.size {
+    every earlier in 0..row { (a[earlier] == a[row]) == (b[earlier] == b[row]) }
+  }
+
+  claim kinds_of_row(a, count) == kinds_of_row(b, count)
+
+  if count > 0 { as_many_kinds(a, b, count - 1) }
+}
+
 // Counts the rows that need each lift. A row that lifts nothing needs no pedal, so it's left out.
 fn count_rows(lifts: [Lift]) -> Map<Lift, Int> {
+  claim result.size == kinds_of_row(lifts, lifts.size)
+  claim every lift: Lift { result.has(lift) == (lift.has(true) and lifts.has(lift)) }
+
   var rows = Map<Lift, Int>()
-  for lift in lifts {
+  for row, lift in lifts {
+    invariant rows.size == kinds_of_row(lifts, row)
+    invariant every seen: Lift {
+      rows.has(seen) == (seen.has(true) and lifts[..row].has(seen))
+    }
+
     if lift.has(true) { rows.increment(lift) }
   }
 
@@ -47,6 +81,9 @@ fn pedals_needed(demands: [Demand], tried: Size, at_least: Int, step_limit: Int)
 // Gives each kind of row its own pedal if there are enough, and otherwise searches.
 pub fn choose(lifts: [Lift], pedals: Size, step_limit: Int) -> List<Lift> {
   claim if succeeds { result.size <= pedals }
+  claim if kinds_of_row(lifts, lifts.size) <= pedals {
+    succeeds and has_pedal_for_each(result, lifts)
+  }
 
   rows = count_rows(lifts)
   if rows.size <= pedals { return rows.keys() }

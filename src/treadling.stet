@@ -81,7 +81,7 @@ fn add_up_to(a: [Bool], b: [Bool], lift: [Bool]) -> Bool {
 // Returns a way to make this lift with as few pedals as possible.
 fn find_press(ties: [Lift], lift: Lift) -> Press? {
   claim if result is some(press) { gives(ties, press, lift) }
-  claim if result is some(:two(_, _)) { not ties.has(lift) }
+  claim if result is some(:two(_, _)) { lift.has(true) and not ties.has(lift) }
 
   if not lift.has(true) { return :rest }
   if ties.find(lift) is some(pedal) { return :one(pedal) }
@@ -94,9 +94,18 @@ fn find_press(ties: [Lift], lift: Lift) -> Press? {
   none
 }
 
+pub spec fn has_pedal_for_each(ties: [Lift], lifts: [Lift]) -> Bool {
+  every lift in lifts {
+    if lift.has(true) { ties.has(lift) }
+  }
+}
+
 // Returns none if these pedals can't make one of the lifts.
 pub fn Treadling.of(ties: [Lift], lifts: [Lift]) -> Treadling? {
   claim if result is some(treadling) { treadling.ties == ties and treadling.gives_all(lifts) }
+  claim if has_pedal_for_each(ties, lifts) {
+    result is some(treadling) and treadling.uses_one_at_a_time()
+  }
 
   var presses = List<Press>()
   for lift in lifts { presses.push(try find_press(ties, lift)) }
