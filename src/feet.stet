@@ -98,7 +98,7 @@ fn reordered(before: Treadling, order: [Size]) -> Treadling {
 fn place_of(pedal: Size, order: [Size]) -> Size {
   proved require order.has(pedal)
 
-  order.find(pedal) else panic("every pedal that's pressed has a place")
+  order.find(pedal) else never
 }
 
 // The left foot has the first `left_pedals` pedals, and the right foot has the rest.

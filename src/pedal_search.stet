@@ -3,12 +3,35 @@
 //
 // No quick way to do that is known, so this is a branch-and-bound search with a limit on its work.
 // It gives each lift a pedal or a pair in turn, and keeps a range of possible ties for each pedal.
+part proofs/pedal_search
+
 import bitset { BitSet }
 
 // A set of frames, and how many rows lift just those.
 pub data Demand { frames: BitSet, rows: Int }
 
 pub type Outcome = found(List<BitSet>) | impossible | gave_up
+
+pub spec fn add_up_to(a: BitSet, b: BitSet, lift: BitSet) -> Bool {
+  every frame: Int { lift.has(frame) == (a.has(frame) or b.has(frame)) }
+}
+
+// One of these pedals makes the lift, or two do.
+pub spec fn makes(ties: [BitSet], lift: BitSet) -> Bool {
+  any a in ties {
+    any b in ties { add_up_to(a, b, lift) }
+  }
+}
+
+pub spec fn makes_all(ties: [BitSet], demands: [Demand]) -> Bool {
+  every demand in demands { makes(ties, demand.frames) }
+}
+
+pub spec fn none_is_empty(demands: [Demand]) -> Bool {
+  every demand in demands {
+    any frame: Int { demand.frames.has(frame) }
+  }
+}
 
 // `most` is the frames that all of this pedal's lifts have. `least` is those that some lift can
 // only get from this pedal.
@@ -40,9 +63,17 @@ fn Draft.moves(self, lift: BitSet, pedal_limit: Size, edit steps: Int) -> List<M
     every move in result { move.is_within(pedal_limit) }
   }
 
+  claim every move in result { @allows(move, lift) }
+
   next = @pedals.size
   var moves = List<Move>(), partners = List<Size>()
   for at, pedal in @pedals {
+    invariant every move in moves { @allows(move, lift) }
+    invariant every partner in partners { partner < at and @pedals[partner].can_share(lift) }
+    invariant every b in 0..partners.size {
+      every a in 0..b { partners[a] < partners[b] }
+    }
+
     if not lift.has_all(pedal.least) { continue }
     if pedal.most.has_all(lift) { moves.push(:alone(at)) }
 
@@ -55,9 +86,13 @@ fn Draft.moves(self, lift: BitSet, pedal_limit: Size, edit steps: Int) -> List<M
   if lift.count() == 1 { return moves }
 
   for at, first in partners {
+    invariant every move in moves { @allows(move, lift) }
+
     var missing = copy lift
     missing.remove_all(@pedals[first].most)
     for second in partners[at + 1..] {
+      invariant every move in moves { @allows(move, lift) }
+
       if @pedals[second].most.has_all(missing) and not @has_pair(first, second) {
         moves.push(:together(first, second))
       }
@@ -91,7 +126,39 @@ fn Draft.make_up_for(edit self, pedal: Size, partner: Size, lift: BitSet) {
   @pedals[pedal].least.add_all(missing)
 }
 
+// Has each pedal keep the frames that some pair relies on it for.
+fn Draft.tighten(edit self, demands: [Demand]) {
+  proved require @pairs_add_up(demands)
+  claim @pairs == old @pairs and @unsettled == old @unsettled and @pedals.size == old @pedals.size
+  claim every at, pedal in @pedals {
+    identical(pedal.most, (old @pedals)[at].most) and every frame: Int {
+      pedal.least.has(frame)
+        == ((old @pedals)[at].least.has(frame)
+          or any pair in @pairs { (old self).relies_on(demands, pair, at, frame) })
+    }
+  }
+
+  for done, pair in copy @pairs {
+    invariant @pairs == old @pairs
+      and @unsettled == old @unsettled
+      and @pedals.size == old @pedals.size
+    invariant every at, pedal in @pedals {
+      identical(pedal.most, (old @pedals)[at].most) and every frame: Int {
+        pedal.least.has(frame)
+          == ((old @pedals)[at].least.has(frame)
+            or any earlier in 0..done { (old self).relies_on(demands, @pairs[earlier], at, frame) })
+      }
+    }
+
+    @make_up_for(pair.first, pair.second, demands[pair.demand].frames)
+    @make_up_for(pair.second, pair.first, demands[pair.demand].frames)
+  }
+}
+
 fn Draft.settle(edit self, demands: [Demand], demand: Size, move: Move) {
+  proved require @is_sound(demands) and @unsettled.has(demand)
+  proved require @allows(move, demands[demand].frames)
+  claim @is_sound(demands)
   claim every limit: Int {
     if old @pedals.size <= limit and move.is_within(limit) { @pedals.size <= limit }
   }
@@ -111,10 +178,8 @@ fn Draft.settle(edit self, demands: [Demand], demand: Size, move: Move) {
     }
   }
 
-  for pair in copy @pairs {
-    @make_up_for(pair.first, pair.second, demands[pair.demand].frames)
-    @make_up_for(pair.second, pair.first, demands[pair.demand].frames)
-  }
+  prove @is_consistent(demands)
+  @tighten(demands)
 }
 
 type Search {
@@ -124,18 +189,23 @@ type Search {
   steps: Int = 0,
   best: Draft? = none,
 }
-  claim if @best is some(best) { best.pedals.size <= @pedal_limit }
+  claim if @best is some(best) {
+    best.pedals.size <= @pedal_limit and best.is_sound(@demands) and best.unsettled.size == 0
+  }
 
 // Settles the lift with the fewest moves first, so that a dead end shows early.
 fn Search.explore(edit self, draft: Draft) {
-  proved require draft.pedals.size <= @pedal_limit
-  claim @pedal_limit == old @pedal_limit
+  proved require draft.pedals.size <= @pedal_limit and draft.is_sound(@demands)
+  claim @pedal_limit == old @pedal_limit and identical(@demands, old @demands)
 
   var tightest: (Size, List<Move>)? = none
   var gains = List<Int>()
-  for demand in draft.unsettled {
-    invariant if tightest is some((_, fewest)) {
-      every move in fewest { move.is_within(@pedal_limit) }
+  for at, demand in draft.unsettled {
+    invariant at == 0 or tightest is not none
+    invariant if tightest is some((chosen, fewest)) {
+      draft.unsettled.has(chosen) and every move in fewest {
+        move.is_within(@pedal_limit) and draft.allows(move, @demands[chosen].frames)
+      }
     }
 
     moves = draft.moves(@demands[demand].frames, @pedal_limit, edit @steps)
@@ -167,18 +237,26 @@ fn Search.explore(edit self, draft: Draft) {
 // The weavers' own shortcut: one foot works the frames before some point, and the other the rest.
 // It suits patterns that lie side by side, which can be too large to search.
 fn split_between_feet(demands: [Demand], pedal_limit: Size) -> List<BitSet>? {
-  claim if result is some(ties) { ties.size <= pedal_limit }
+  proved require none_is_empty(demands)
+  claim if result is some(ties) { ties.size <= pedal_limit and makes_all(ties, demands) }
 
   var all_frames = BitSet.new()
   for demand in demands { all_frames.add_all(demand.frames) }
   for last_in_front in all_frames.list() {
     var ties = Set<List<Size>>()
-    for demand in demands {
+    for at, demand in demands {
+      invariant every done in demands[..at] { has_halves(ties, done.frames) }
+
       frames = demand.frames.list()
-      for is_front in [true, false] {
-        tie = frames.filter(lifted => (lifted <= last_in_front) == is_front)
-        if not tie.is_empty() { ties.add(tie) }
-      }
+      front = frames.filter(lifted => lifted <= last_in_front)
+      back = frames.filter(lifted => lifted > last_in_front)
+      if not front.is_empty() { ties.add(front) }
+      if not back.is_empty() { ties.add(back) }
+      prove are_halves(front, back, demand.frames)
+      prove not front.is_empty() or not back.is_empty()
+      prove if front.is_empty() { are_halves(back, back, demand.frames) and ties.has(back) }
+      prove if back.is_empty() { are_halves(front, front, demand.frames) and ties.has(front) }
+      prove has_halves(ties, demand.frames)
 
       if ties.size > pedal_limit { break }
     }
@@ -192,7 +270,8 @@ fn split_between_feet(demands: [Demand], pedal_limit: Size) -> List<BitSet>? {
 // Finds the tie-up that leaves the fewest rows needing two pedals, or the best that it has seen
 // when it runs out of steps. The demands have to be different from each other, and not empty.
 pub fn search(demands: [Demand], pedal_limit: Size, step_limit: Int) -> Outcome {
-  claim if result is :found(ties) { ties.size <= pedal_limit }
+  proved require none_is_empty(demands)
+  claim if result is :found(ties) { ties.size <= pedal_limit and makes_all(ties, demands) }
 
   // Each lift needs a pedal or a pair to itself.
   if pedal_limit * (pedal_limit + 1) / 2 < demands.size { return :impossible }

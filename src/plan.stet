@@ -1,9 +1,9 @@
 // Everything that the weaver has to do to get her pattern from her loom.
 import ./feet { Foot }
 import ./grid { Grid }
-import ./threading { Threading, different_columns }
+import ./threading { Lift, Threading, different_columns }
 import ./tie_up { kinds_of_row }
-import ./treadling { Treadling, raises }
+import ./treadling { Treadling, can_make_all, raises }
 
 pub data Loom { frames: Size, pedals: Size }
 pub data TooFewFrames { needed: Int }
@@ -24,6 +24,13 @@ pub type Plan {
       raises(@treadling.ties, @treadling.presses[row], @threading.frame_of[thread]) == is_over
     }
   }
+
+fn treadle(ties: [Lift], lifts: [Lift]) -> Treadling {
+  proved require can_make_all(ties, lifts)
+  claim never panics
+
+  Treadling.of(ties, lifts) else never
+}
 
 // About half a second's work.
 const steps_per_effort = 50_000_000
@@ -50,8 +57,7 @@ pub fn Plan.new(grid: Grid, loom: Loom, effort: u32 = 1) -> Plan {
   lifts = frames.lifts(grid)
   proof tie_up.as_many_kinds(grid.rows, lifts, lifts.size)
   ties = tie_up.choose(lifts, loom.pedals, Int(effort) * steps_per_effort)
-  pedals = Treadling.of(ties, lifts) else panic("the tie-up was chosen to make every lift")
-  arranged = feet.arrange(pedals)
+  arranged = feet.arrange(treadle(ties, lifts))
   Plan { grid, threading: frames, treadling: arranged.treadling, left_pedals: arranged.left_pedals }
 }
 

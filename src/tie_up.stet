@@ -1,8 +1,8 @@
 // Chooses which frames to tie to each pedal, or says how many pedals the pattern needs.
 import bitset { BitSet }
-import ./pedal_search { Demand, search }
+import ./pedal_search { Demand, add_up_to, makes, makes_all, none_is_empty, search }
 import ./threading { Lift }
-import ./treadling { has_pedal_for_each }
+import ./treadling { can_make, can_make_all, has_pedal_for_each, is_union }
 
 // The pattern needs from `at_least` to `enough` pedals. They differ only if a search gave up, and
 // then `at_least` may be no more than the loom has.
@@ -51,7 +51,15 @@ fn count_rows(lifts: [Lift]) -> Map<Lift, Int> {
   rows
 }
 
+spec fn stands_for(frames: BitSet, lift: [Bool]) -> Bool {
+  every frame: Int {
+    frames.has(frame) == (0 <= frame < lift.size and lift[frame])
+  }
+}
+
 fn raised_frames(lift: [Bool]) -> BitSet {
+  claim stands_for(result, lift)
+
   var frames = BitSet.new()
   for frame, is_up in lift {
     if is_up { frames.add(frame) }
@@ -60,8 +68,60 @@ fn raised_frames(lift: [Bool]) -> BitSet {
   frames
 }
 
+// There's a demand for each lift that takes a pedal, and no other.
+spec fn are_demands_of(demands: [Demand], lifts: [Lift]) -> Bool {
+  (every lift in lifts {
+    if lift.has(true) {
+      any demand in demands { stands_for(demand.frames, lift) }
+    }
+  })
+    and every demand in demands {
+      any lift in lifts { lift.has(true) and stands_for(demand.frames, lift) }
+    }
+}
+
+fn demands_of(rows: Map<Lift, Int>) -> List<Demand> {
+  claim result.size == rows.size
+    and every at, demand in result { stands_for(demand.frames, rows.keys()[at]) }
+
+  rows.map((lift, count) => Demand { frames: raised_frames(lift), rows: count })
+}
+
+spec fn are_cut_from(lifts: [Lift], ties: [BitSet], frame_count: Int) -> Bool {
+  lifts.size == ties.size and every at, lift in lifts {
+    lift.size == frame_count and every frame, is_up in lift { is_up == ties[at].has(frame) }
+  }
+}
+
+proof fn still_makes(cut: [Lift], ties: [BitSet], frames: BitSet, lift: [Bool]) {
+  require are_cut_from(cut, ties, lift.size), stands_for(frames, lift), makes(ties, frames)
+  claim can_make(cut, lift)
+
+  prove every a in 0..ties.size {
+    every b in 0..ties.size {
+      if add_up_to(ties[a], ties[b], frames) { is_union(cut[a], cut[b], lift) }
+    }
+  }
+}
+
+proof fn still_make_all(cut: [Lift], ties: [BitSet], demands: [Demand], lifts: [Lift]) {
+  require lifts.size > 0, every lift in lifts { lift.size == lifts[0].size }
+  require are_cut_from(cut, ties, lifts[0].size),
+    are_demands_of(demands, lifts),
+    makes_all(ties, demands)
+  claim can_make_all(cut, lifts)
+
+  prove every lift in lifts { can_make(cut, lift) } by {
+    if demands.first_where(demand => stands_for(demand.frames, lift)) is some(demand) {
+      still_makes(cut, ties, demand.frames, lift)
+    }
+  }
+}
+
 // Bisects between a count that has been tried without success and a pedal for each lift.
 fn pedals_needed(demands: [Demand], tried: Size, at_least: Int, step_limit: Int) -> NoTieUp {
+  proved require none_is_empty(demands)
+
   var needed = NoTieUp { at_least, enough: demands.size }, untried = tried + 1
   while untried < needed.enough {
     count = (untried + needed.enough) / 2
@@ -80,7 +140,8 @@ fn pedals_needed(demands: [Demand], tried: Size, at_least: Int, step_limit: Int)
 
 // Gives each kind of row its own pedal if there are enough, and otherwise searches.
 pub fn choose(lifts: [Lift], pedals: Size, step_limit: Int) -> List<Lift> {
-  claim if succeeds { result.size <= pedals }
+  proved require every lift in lifts { lift.size == lifts[0].size }
+  claim if succeeds { result.size <= pedals and can_make_all(result, lifts) }
   claim if kinds_of_row(lifts, lifts.size) <= pedals {
     succeeds and has_pedal_for_each(result, lifts)
   }
@@ -88,9 +149,14 @@ pub fn choose(lifts: [Lift], pedals: Size, step_limit: Int) -> List<Lift> {
   rows = count_rows(lifts)
   if rows.size <= pedals { return rows.keys() }
 
-  demands = rows.map((lift, count) => Demand { frames: raised_frames(lift), rows: count })
+  demands = demands_of(rows)
+  prove are_demands_of(demands, lifts)
   match search(demands, pedals, step_limit) {
-    :found(ties) => ties.map(tie => List.filled_by(lifts[0].size, frame => tie.has(frame)))
+    :found(ties) => {
+      cut = ties.map(tie => List.filled_by(lifts[0].size, frame => tie.has(frame)))
+      proof still_make_all(cut, ties, demands, lifts)
+      cut
+    }
     :impossible => fail pedals_needed(demands, pedals, pedals + 1, step_limit)
     :gave_up => fail pedals_needed(demands, pedals, 1, step_limit)
   }

@@ -72,6 +72,23 @@ pub spec fn Treadling.lifts_as(self, other: Treadling) -> Bool {
   }
 }
 
+pub spec fn is_union(a: [Bool], b: [Bool], lift: [Bool]) -> Bool {
+  a.size == lift.size
+    and b.size == lift.size
+    and every frame, is_up in lift { is_up == (a[frame] or b[frame]) }
+}
+
+// The lift takes no pedal, or one or two of these.
+pub spec fn can_make(ties: [Lift], lift: [Bool]) -> Bool {
+  not lift.has(true) or any a in ties {
+    any b in ties { is_union(a, b, lift) }
+  }
+}
+
+pub spec fn can_make_all(ties: [Lift], lifts: [Lift]) -> Bool {
+  every lift in lifts { can_make(ties, lift) }
+}
+
 fn add_up_to(a: [Bool], b: [Bool], lift: [Bool]) -> Bool {
   a.size == lift.size
     and b.size == lift.size
@@ -82,11 +99,19 @@ fn add_up_to(a: [Bool], b: [Bool], lift: [Bool]) -> Bool {
 fn find_press(ties: [Lift], lift: Lift) -> Press? {
   claim if result is some(press) { gives(ties, press, lift) }
   claim if result is some(:two(_, _)) { lift.has(true) and not ties.has(lift) }
+  claim if can_make(ties, lift) { result is not none }
 
   if not lift.has(true) { return :rest }
   if ties.find(lift) is some(pedal) { return :one(pedal) }
+  prove every tie in ties { not is_union(tie, tie, lift) }
   for right in 0..ties.size {
+    invariant every b in 0..right {
+      every a in 0..b { not is_union(ties[a], ties[b], lift) }
+    }
+
     for left in 0..right {
+      invariant every a in 0..left { not is_union(ties[a], ties[right], lift) }
+
       if add_up_to(ties[left], ties[right], lift) { return :two(left, right) }
     }
   }
@@ -103,6 +128,7 @@ pub spec fn has_pedal_for_each(ties: [Lift], lifts: [Lift]) -> Bool {
 // Returns none if these pedals can't make one of the lifts.
 pub fn Treadling.of(ties: [Lift], lifts: [Lift]) -> Treadling? {
   claim if result is some(treadling) { treadling.ties == ties and treadling.gives_all(lifts) }
+  claim if can_make_all(ties, lifts) { result is not none }
   claim if has_pedal_for_each(ties, lifts) {
     result is some(treadling) and treadling.uses_one_at_a_time()
   }
