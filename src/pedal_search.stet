@@ -3,7 +3,7 @@
 //
 // No quick way to do that is known, so this is a branch-and-bound search with a limit on its work.
 // It gives each lift a pedal or a pair in turn, and keeps a range of possible ties for each pedal.
-part proofs/pedal_search
+part proofs/search_is_sound, proofs/search_is_complete
 
 import bitset { BitSet }
 
@@ -33,6 +33,39 @@ pub spec fn none_is_empty(demands: [Demand]) -> Bool {
   }
 }
 
+pub spec fn differ(a: BitSet, b: BitSet) -> Bool {
+  any frame: Int { a.has(frame) != b.has(frame) }
+}
+
+pub spec fn all_differ(demands: [Demand]) -> Bool {
+  every later in 0..demands.size {
+    every earlier in 0..later { differ(demands[earlier].frames, demands[later].frames) }
+  }
+}
+
+// Any tie-up at all, whether or not a search would come to it. Each tie has a Bool for each frame.
+pub spec data TieUp { ties: [[Bool]] }
+
+pub spec fn is_up(tie: [Bool], frame: Int) -> Bool { 0 <= frame < tie.size and tie[frame] }
+
+pub spec fn join_to(a: [Bool], b: [Bool], lift: BitSet) -> Bool {
+  every frame: Int { lift.has(frame) == (is_up(a, frame) or is_up(b, frame)) }
+}
+
+pub spec fn meets(ties: [[Bool]], lift: BitSet) -> Bool {
+  any a in ties {
+    any b in ties { join_to(a, b, lift) }
+  }
+}
+
+pub spec fn meets_all(ties: [[Bool]], demands: [Demand]) -> Bool {
+  every demand in demands { meets(ties, demand.frames) }
+}
+
+pub spec fn can_be_met(demands: [Demand], pedals: Int) -> Bool {
+  any rival: TieUp { rival.ties.size <= pedals and meets_all(rival.ties, demands) }
+}
+
 // `most` is the frames that all of this pedal's lifts have. `least` is those that some lift can
 // only get from this pedal.
 type Pedal { least: BitSet, most: BitSet }
@@ -56,6 +89,18 @@ type Draft {
   one_pedal_rows: Int = 0,
 }
 
+fn has_one_frame(lift: BitSet) -> Bool {
+  claim if result {
+    every a: Int {
+      every b: Int {
+        if lift.has(a) and lift.has(b) { a == b }
+      }
+    }
+  }
+
+  lift.first_from(0) is some(first) and lift.first_from(first + 1) is none
+}
+
 // Lists the ways to make a lift that don't spoil a settled one. Pedals that aren't in use yet are
 // all alike, so only the next one or two are tried. Moves with one pedal come first.
 fn Draft.moves(self, lift: BitSet, pedal_limit: Size, edit steps: Int) -> List<Move> {
@@ -64,6 +109,10 @@ fn Draft.moves(self, lift: BitSet, pedal_limit: Size, edit steps: Int) -> List<M
   }
 
   claim every move in result { @allows(move, lift) }
+  claim steps >= old steps
+  claim every move: Move {
+    if @offers(move, lift, pedal_limit) { result.has(move) }
+  }
 
   next = @pedals.size
   var moves = List<Move>(), partners = List<Size>()
@@ -72,6 +121,11 @@ fn Draft.moves(self, lift: BitSet, pedal_limit: Size, edit steps: Int) -> List<M
     invariant every partner in partners { partner < at and @pedals[partner].can_share(lift) }
     invariant every b in 0..partners.size {
       every a in 0..b { partners[a] < partners[b] }
+    }
+
+    invariant every done in 0..at {
+      (if @allows(:alone(done), lift) { moves.has(:alone(done)) })
+        and if @pedals[done].can_share(lift) { partners.has(done) }
     }
 
     if not lift.has_all(pedal.least) { continue }
@@ -83,15 +137,29 @@ fn Draft.moves(self, lift: BitSet, pedal_limit: Size, edit steps: Int) -> List<M
 
   steps += 1 + next + partners.size * partners.size
   if next < pedal_limit { moves.push(:alone(next)) }
-  if lift.count() == 1 { return moves }
+  if has_one_frame(lift) { return moves }
 
+  spec singles = moves
   for at, first in partners {
     invariant every move in moves { @allows(move, lift) }
+    invariant every move in singles { moves.has(move) }
+    invariant every a in 0..at {
+      every b in a + 1..partners.size {
+        if @allows(:together(partners[a], partners[b]), lift) {
+          moves.has(:together(partners[a], partners[b]))
+        }
+      }
+    }
 
     var missing = copy lift
     missing.remove_all(@pedals[first].most)
-    for second in partners[at + 1..] {
+    spec earlier = moves
+    for tried, second in partners[at + 1..] {
       invariant every move in moves { @allows(move, lift) }
+      invariant every move in earlier { moves.has(move) }
+      invariant every b in at + 1..at + 1 + tried {
+        if @allows(:together(first, partners[b]), lift) { moves.has(:together(first, partners[b])) }
+      }
 
       if @pedals[second].most.has_all(missing) and not @has_pair(first, second) {
         moves.push(:together(first, second))
@@ -99,8 +167,21 @@ fn Draft.moves(self, lift: BitSet, pedal_limit: Size, edit steps: Int) -> List<M
     }
   }
 
+  prove every move: Move {
+    if @offers(move, lift, pedal_limit) and not (move is :together(_, second) and second >= next) {
+      moves.has(move)
+    }
+  }
+
   if next < pedal_limit {
-    for first in partners { moves.push(:together(first, next)) }
+    spec earlier = moves
+    for at, first in partners {
+      invariant every move in moves { @allows(move, lift) }
+      invariant every move in earlier { moves.has(move) }
+      invariant every done in partners[..at] { moves.has(:together(done, next)) }
+
+      moves.push(:together(first, next))
+    }
   }
 
   if next + 1 < pedal_limit { moves.push(:together(next, next + 1)) }
@@ -159,6 +240,13 @@ fn Draft.settle(edit self, demands: [Demand], demand: Size, move: Move) {
   proved require @is_sound(demands) and @unsettled.has(demand)
   proved require @allows(move, demands[demand].frames)
   claim @is_sound(demands)
+  claim every rival: TieUp {
+    if (old self).leads_to(rival.ties, demands)
+        and move.is_made_by(rival.ties, demands[demand].frames) {
+      @leads_to(rival.ties, demands)
+    }
+  }
+
   claim every limit: Int {
     if old @pedals.size <= limit and move.is_within(limit) { @pedals.size <= limit }
   }
@@ -179,6 +267,12 @@ fn Draft.settle(edit self, demands: [Demand], demand: Size, move: Move) {
   }
 
   prove @is_consistent(demands)
+  prove every rival: TieUp {
+    if (old self).leads_to(rival.ties, demands) and move.is_made_by(rival.ties, lift) {
+      @leads_to(rival.ties, demands)
+    }
+  }
+
   @tighten(demands)
 }
 
@@ -196,12 +290,26 @@ type Search {
 // Settles the lift with the fewest moves first, so that a dead end shows early.
 fn Search.explore(edit self, draft: Draft) {
   proved require draft.pedals.size <= @pedal_limit and draft.is_sound(@demands)
+  proved require all_differ(@demands)
   claim @pedal_limit == old @pedal_limit and identical(@demands, old @demands)
+  claim @step_limit == old @step_limit and @steps >= old @steps
+  claim if old @best is not none or draft.can_finish(@demands, @pedal_limit) {
+    @best is not none or @steps > @step_limit
+  }
+
+  claim if old @best is not none { @best is not none }
 
   var tightest: (Size, List<Move>)? = none
   var gains = List<Int>()
   for at, demand in draft.unsettled {
     invariant at == 0 or tightest is not none
+    invariant @steps >= old @steps
+    invariant if tightest is some((chosen, fewest)) and draft.can_finish(@demands, @pedal_limit) {
+      any move in fewest {
+        draft.can_finish_by(move, @demands[chosen].frames, @demands, @pedal_limit)
+      }
+    }
+
     invariant if tightest is some((chosen, fewest)) {
       draft.unsettled.has(chosen) and every move in fewest {
         move.is_within(@pedal_limit) and draft.allows(move, @demands[chosen].frames)
@@ -209,6 +317,7 @@ fn Search.explore(edit self, draft: Draft) {
     }
 
     moves = draft.moves(@demands[demand].frames, @pedal_limit, edit @steps)
+    proof some_move_is_right(draft, @demands, demand, @pedal_limit)
     if moves.is_empty() { return }
     if moves[0] is :alone(_) { gains.push(@demands[demand].rows) }
     if tightest is some((_, fewest)) and fewest.size <= moves.size { continue }
@@ -226,10 +335,22 @@ fn Search.explore(edit self, draft: Draft) {
     return
   }
 
-  for move in moves {
+  for at, move in moves {
+    invariant @step_limit == old @step_limit and @steps >= old @steps
+    invariant if old @best is not none { @best is not none }
+    invariant every done in moves[..at] {
+      if draft.can_finish_by(done, @demands[demand].frames, @demands, @pedal_limit) {
+        @best is not none or @steps > @step_limit
+      }
+    }
+
     if @steps > @step_limit { return }
     var next = copy draft
     next.settle(@demands, demand, move)
+    prove if draft.can_finish_by(move, @demands[demand].frames, @demands, @pedal_limit) {
+      next.can_finish(@demands, @pedal_limit)
+    }
+
     @explore(next)
   }
 }
@@ -270,15 +391,20 @@ fn split_between_feet(demands: [Demand], pedal_limit: Size) -> List<BitSet>? {
 // Finds the tie-up that leaves the fewest rows needing two pedals, or the best that it has seen
 // when it runs out of steps. The demands have to be different from each other, and not empty.
 pub fn search(demands: [Demand], pedal_limit: Size, step_limit: Int) -> Outcome {
-  proved require none_is_empty(demands)
+  proved require none_is_empty(demands) and all_differ(demands)
   claim if result is :found(ties) { ties.size <= pedal_limit and makes_all(ties, demands) }
+  claim if result is :impossible { not can_be_met(demands, pedal_limit) }
 
   // Each lift needs a pedal or a pair to itself.
+  proof too_few_choices(demands, pedal_limit)
   if pedal_limit * (pedal_limit + 1) / 2 < demands.size { return :impossible }
 
   ordered = demands.sorted_by(demand => (demand.frames.count(), -demand.rows))
   var state = Search { demands: ordered, pedal_limit, step_limit }
-  state.explore(Draft { unsettled: List.filled_by(demands.size, at => Size(at)) })
+  blank = Draft { unsettled: List.filled_by(demands.size, at => Size(at)) }
+  proof order_is_ignored(demands, ordered, pedal_limit)
+  prove if can_be_met(ordered, pedal_limit) { blank.can_finish(ordered, pedal_limit) }
+  state.explore(blank)
   if state.best is some(best) { return :found(best.pedals.map(pedal => pedal.most)) }
   if state.steps <= step_limit { return :impossible }
   if split_between_feet(demands, pedal_limit) is some(ties) { :found(ties) } else { :gave_up }

@@ -1,6 +1,6 @@
 // Chooses which frames to tie to each pedal, or says how many pedals the pattern needs.
 import bitset { BitSet }
-import ./pedal_search { Demand, add_up_to, makes, makes_all, none_is_empty, search }
+import ./pedal_search { Demand, add_up_to, all_differ, makes, makes_all, none_is_empty, search }
 import ./threading { Lift }
 import ./treadling { can_make, can_make_all, has_pedal_for_each, is_union }
 
@@ -81,6 +81,11 @@ spec fn are_demands_of(demands: [Demand], lifts: [Lift]) -> Bool {
 }
 
 fn demands_of(rows: Map<Lift, Int>) -> List<Demand> {
+  proved require every a in rows.keys() {
+    every b in rows.keys() { a.size == b.size }
+  }
+
+  claim all_differ(result)
   claim result.size == rows.size
     and every at, demand in result { stands_for(demand.frames, rows.keys()[at]) }
 
@@ -120,7 +125,7 @@ proof fn still_make_all(cut: [Lift], ties: [BitSet], demands: [Demand], lifts: [
 
 // Bisects between a count that has been tried without success and a pedal for each lift.
 fn pedals_needed(demands: [Demand], tried: Size, at_least: Int, step_limit: Int) -> NoTieUp {
-  proved require none_is_empty(demands)
+  proved require none_is_empty(demands) and all_differ(demands)
 
   var needed = NoTieUp { at_least, enough: demands.size }, untried = tried + 1
   while untried < needed.enough {

@@ -1,0 +1,281 @@
+// Why the search never calls a tie-up impossible when there is one. Suppose that a rival tie-up
+// meets the demands. Then some move keeps the draft on course for it, once the rival's unused
+// pedals have been renumbered, so the search reaches a finished draft unless it runs out of steps.
+part of pedal_search
+
+// The rival meets the demands, and its first pedals lie within the draft's ranges.
+spec fn Draft.leads_to(self, ties: [[Bool]], demands: [Demand]) -> Bool {
+  @pedals.size <= ties.size
+    and meets_all(ties, demands)
+    and (every at, pedal in @pedals { pedal.admits(ties[at]) })
+    and every pair in @pairs {
+      pair.first < pair.second < @pedals.size
+        and pair.demand < demands.size
+        and join_to(ties[pair.first], ties[pair.second], demands[pair.demand].frames)
+    }
+}
+
+spec fn Pedal.admits(self, tie: [Bool]) -> Bool {
+  every frame: Int {
+    (if @least.has(frame) { is_up(tie, frame) }) and if is_up(tie, frame) { @most.has(frame) }
+  }
+}
+
+spec fn Move.is_made_by(self, ties: [[Bool]], lift: BitSet) -> Bool {
+  @is_within(ties.size) and match self {
+    :alone(pedal) => join_to(ties[pedal], ties[pedal], lift)
+    :together(first, second) => join_to(ties[first], ties[second], lift)
+  }
+}
+
+spec fn Draft.can_finish(self, demands: [Demand], limit: Int) -> Bool {
+  opaque
+  any rival: TieUp { rival.ties.size <= limit and @leads_to(rival.ties, demands) }
+}
+
+spec fn Draft.can_finish_by(self, move: Move, lift: BitSet, demands: [Demand], limit: Int) -> Bool {
+  opaque
+  any rival: TieUp {
+    rival.ties.size <= limit
+      and @leads_to(rival.ties, demands)
+      and move.is_made_by(rival.ties, lift)
+  }
+}
+
+// One frame is never worth two pedals.
+spec fn Move.is_worthwhile(self, lift: BitSet) -> Bool {
+  self is :alone(_) or any a: Int {
+    any b: Int { a != b and lift.has(a) and lift.has(b) }
+  }
+}
+
+spec fn Draft.offers(self, move: Move, lift: BitSet, limit: Int) -> Bool {
+  move.is_within(limit) and @allows(move, lift) and move.is_worthwhile(lift)
+}
+
+spec fn Draft.has_way_on(self, lift: BitSet, demands: [Demand], limit: Int) -> Bool {
+  any move: Move {
+    @offers(move, lift, limit) and @can_finish_by(move, lift, demands, limit)
+  }
+}
+
+spec fn swapped(ties: [[Bool]], a: Int, b: Int) -> [[Bool]] {
+  require 0 <= a < ties.size, 0 <= b < ties.size
+
+  ties.with_item_at(a, ties[b]).with_item_at(b, ties[a])
+}
+
+proof fn unused_pedals_are_alike(draft: Draft, ties: [[Bool]], demands: [Demand], a: Int, b: Int) {
+  require draft.leads_to(ties, demands), draft.pedals.size <= a <= b < ties.size
+  claim draft.leads_to(swapped(ties, a, b), demands)
+
+  spec after = swapped(ties, a, b)
+  prove every at in 0..ties.size {
+    after[if at == a { b } else if at == b { a } else { at }] == ties[at]
+  }
+
+  prove every tie in ties { after.has(tie) }
+  prove meets_all(after, demands)
+}
+
+proof fn way_on_by(
+  draft: Draft,
+  ties: [[Bool]],
+  demands: [Demand],
+  lift: BitSet,
+  limit: Int,
+  move: Move,
+) {
+  require ties.size <= limit, draft.leads_to(ties, demands), move.is_made_by(ties, lift)
+  require draft.offers(move, lift, limit)
+  claim draft.has_way_on(lift, demands, limit)
+
+  prove draft.leads_to(TieUp { ties }.ties, demands)
+  prove draft.can_finish_by(move, lift, demands, limit)
+}
+
+proof fn way_on_alone(
+  draft: Draft,
+  ties: [[Bool]],
+  demands: [Demand],
+  lift: BitSet,
+  limit: Size,
+  pedal: Int,
+) {
+  require ties.size <= limit, draft.leads_to(ties, demands)
+  require 0 <= pedal < ties.size, join_to(ties[pedal], ties[pedal], lift)
+  claim draft.has_way_on(lift, demands, limit)
+
+  next = draft.pedals.size
+  if pedal < next {
+    way_on_by(draft, ties, demands, lift, limit, :alone(pedal))
+  } else {
+    unused_pedals_are_alike(draft, ties, demands, next, pedal)
+    way_on_by(draft, swapped(ties, next, pedal), demands, lift, limit, :alone(next))
+  }
+}
+
+proof fn way_on_together(
+  draft: Draft,
+  ties: [[Bool]],
+  demands: [Demand],
+  lift: BitSet,
+  limit: Size,
+  first: Int,
+  second: Int,
+) {
+  require ties.size <= limit, draft.leads_to(ties, demands)
+  require 0 <= first < second < ties.size, join_to(ties[first], ties[second], lift)
+  require not join_to(ties[first], ties[first], lift), not join_to(ties[second], ties[second], lift)
+  require not draft.is_paired(first, second)
+  claim draft.has_way_on(lift, demands, limit)
+
+  next = draft.pedals.size
+  prove any a: Int {
+    any b: Int { a != b and lift.has(a) and lift.has(b) }
+  }
+
+  prove if first < next { draft.pedals[first].can_share(lift) }
+  if second < next {
+    prove draft.pedals[second].can_share(lift)
+    way_on_by(draft, ties, demands, lift, limit, :together(first, second))
+  } else if first < next {
+    unused_pedals_are_alike(draft, ties, demands, next, second)
+    way_on_by(draft, swapped(ties, next, second), demands, lift, limit, :together(first, next))
+  } else {
+    once = swapped(ties, next, first)
+    unused_pedals_are_alike(draft, ties, demands, next, first)
+    unused_pedals_are_alike(draft, once, demands, next + 1, second)
+    way_on_by(
+      draft,
+      swapped(once, next + 1, second),
+      demands,
+      lift,
+      limit,
+      :together(next, next + 1),
+    )
+  }
+}
+
+proof fn way_on_toward(draft: Draft, ties: [[Bool]], demands: [Demand], demand: Size, limit: Size) {
+  require ties.size <= limit, draft.leads_to(ties, demands), all_differ(demands)
+  require demand < demands.size, every pair in draft.pairs { pair.demand != demand }
+  claim draft.has_way_on(demands[demand].frames, demands, limit)
+
+  lift = demands[demand].frames
+  prove every second in 0..ties.size {
+    every first in 0..=second {
+      if join_to(ties[first], ties[second], lift) { draft.has_way_on(lift, demands, limit) }
+    }
+  } by {
+    if join_to(ties[first], ties[first], lift) {
+      way_on_alone(draft, ties, demands, lift, limit, first)
+    } else if join_to(ties[second], ties[second], lift) {
+      way_on_alone(draft, ties, demands, lift, limit, second)
+    } else {
+      way_on_together(draft, ties, demands, lift, limit, first, second)
+    }
+  }
+}
+
+// Whichever demand is settled next, one of the moves that the search tries is a right one.
+proof fn some_move_is_right(draft: Draft, demands: [Demand], demand: Size, limit: Size) {
+  require all_differ(demands), draft.accounts_for(demands), draft.unsettled.has(demand)
+  claim if draft.can_finish(demands, limit) {
+    draft.has_way_on(demands[demand].frames, demands, limit)
+  }
+
+  prove every rival: TieUp {
+    if rival.ties.size <= limit and draft.leads_to(rival.ties, demands) {
+      draft.has_way_on(demands[demand].frames, demands, limit)
+    }
+  } by {
+    way_on_toward(draft, rival.ties, demands, demand, limit)
+  }
+}
+
+spec data Choice { first: Int, second: Int }
+
+// Every way to press one or two of `count` pedals. A pedal that's alone is given twice.
+spec fn choices(count: Int) -> [Choice] {
+  claim if count >= 0 { 2 * result.size == count * (count + 1) }
+  claim every choice in result { 0 <= choice.first <= choice.second < count }
+
+  if count <= 0 { return [] }
+  choices(count - 1) + range_list(0, count).map(first => Choice { first, second: count - 1 })
+}
+
+proof fn is_a_choice(count: Int, first: Int, second: Int) {
+  require 0 <= first <= second < count
+  claim choices(count).has(Choice { first, second })
+
+  if second < count - 1 {
+    is_a_choice(count - 1, first, second)
+  } else {
+    prove choices(count)[choices(count - 1).size + first] == Choice { first, second }
+  }
+}
+
+spec fn choice_for(ties: [[Bool]], lift: BitSet) -> Int {
+  choices(ties.size).find_where(choice => is_made_with(ties, choice, lift)) else -1
+}
+
+spec fn is_made_with(ties: [[Bool]], choice: Choice, lift: BitSet) -> Bool {
+  0 <= choice.first <= choice.second < ties.size
+    and join_to(ties[choice.first], ties[choice.second], lift)
+}
+
+proof fn has_a_choice(ties: [[Bool]], lift: BitSet) {
+  require meets(ties, lift)
+  claim 0 <= choice_for(ties, lift) < choices(ties.size).size
+    and is_made_with(ties, choices(ties.size)[choice_for(ties, lift)], lift)
+
+  prove every second in 0..ties.size {
+    every first in 0..=second { choices(ties.size).has(Choice { first, second }) }
+  } by {
+    is_a_choice(ties.size, first, second)
+  }
+
+  prove any choice in choices(ties.size) { is_made_with(ties, choice, lift) }
+}
+
+proof fn needs_a_choice_for_each(ties: [[Bool]], demands: [Demand], limit: Int) {
+  require meets_all(ties, demands), all_differ(demands), ties.size <= limit
+  claim 2 * demands.size <= limit * (limit + 1)
+
+  prove every demand in demands {
+    0 <= choice_for(ties, demand.frames) < choices(ties.size).size
+      and is_made_with(ties, choices(ties.size)[choice_for(ties, demand.frames)], demand.frames)
+  } by {
+    has_a_choice(ties, demand.frames)
+  }
+
+  pigeonhole_in_range(
+    demands,
+    demand => choice_for(ties, demand.frames),
+    0,
+    choices(ties.size).size,
+  )
+}
+
+proof fn too_few_choices(demands: [Demand], limit: Int) {
+  require all_differ(demands)
+  claim if can_be_met(demands, limit) { 2 * demands.size <= limit * (limit + 1) }
+
+  prove every rival: TieUp {
+    if rival.ties.size <= limit and meets_all(rival.ties, demands) {
+      2 * demands.size <= limit * (limit + 1)
+    }
+  } by {
+    needs_a_choice_for_each(rival.ties, demands, limit)
+  }
+}
+
+proof fn order_is_ignored(demands: [Demand], ordered: [Demand], limit: Int) {
+  require is_permutation(demands, ordered), all_differ(demands)
+  claim all_differ(ordered)
+  claim if can_be_met(demands, limit) { can_be_met(ordered, limit) }
+
+  permutation_all_pairs(demands, ordered, (a, b) => differ(a.frames, b.frames))
+  permutation_has_same_items(demands, ordered)
+}
