@@ -2,7 +2,7 @@
 import ./feet { Foot }
 import ./grid { Grid }
 import ./threading { Lift, Threading, different_columns }
-import ./tie_up { kinds_of_row }
+import ./tie_up { NoTieUp, is_enough, kinds_of_row }
 import ./treadling { Treadling, can_make_all, raises }
 
 pub data Loom { frames: Size, pedals: Size }
@@ -51,11 +51,20 @@ pub fn Plan.new(grid: Grid, loom: Loom, effort: u32 = 1) -> Plan {
     succeeds and result.treadling.uses_one_at_a_time()
   }
 
+  // A refusal for pedals gives true bounds. They're about the grid, so they hold for any threading.
+  claim if fails NoTieUp(needed) {
+    needed.is_true_of(grid.rows) and needed.enough <= kinds_of_row(grid.rows, grid.rows.size)
+  }
+
   frames = Threading.of(grid)
   if frames.frame_count() > loom.frames { fail TooFewFrames { needed: frames.frame_count() } }
 
   lifts = frames.lifts(grid)
   proof tie_up.as_many_kinds(grid.rows, lifts, lifts.size)
+  prove every pedals: Int { is_enough(grid.rows, pedals) == is_enough(lifts, pedals) } by {
+    tie_up.as_many_pedals(frames, grid.rows, lifts, pedals)
+  }
+
   ties = tie_up.choose(lifts, loom.pedals, Int(effort) * steps_per_effort)
   arranged = feet.arrange(treadle(ties, lifts))
   Plan { grid, threading: frames, treadling: arranged.treadling, left_pedals: arranged.left_pedals }

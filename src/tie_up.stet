@@ -1,36 +1,43 @@
 // Chooses which frames to tie to each pedal, or says how many pedals the pattern needs.
+part proofs/tie_up
+
 import bitset { BitSet }
-import ./pedal_search { Demand, add_up_to, all_differ, makes, makes_all, none_is_empty, search }
-import ./threading { Lift }
+import ./pedal_search {
+  Demand, TieUp, add_up_to, all_differ, can_be_met, join_to, makes, makes_all, meets, meets_all,
+  none_is_empty, search,
+}
+import ./threading { Lift, Threading }
 import ./treadling { can_make, can_make_all, has_pedal_for_each, is_union }
 
 // The pattern needs from `at_least` to `enough` pedals. They differ only if a search gave up, and
 // then `at_least` may be no more than the loom has.
 pub data NoTieUp { at_least: Int, enough: Int }
 
-spec fn is_new_kind(rows: [List<Bool>], row: Int) -> Bool {
+// Some tie-up with no more pedals than this makes every row, with two pedals at most.
+pub spec fn is_enough(rows: [[Bool]], pedals: Int) -> Bool {
+  any tie_up: TieUp {
+    tie_up.ties.size <= pedals and can_make_all(tie_up.ties, rows)
+  }
+}
+
+pub spec fn NoTieUp.is_true_of(self, rows: [[Bool]]) -> Bool {
+  1 <= @at_least <= @enough and not is_enough(rows, @at_least - 1) and is_enough(rows, @enough)
+}
+
+spec fn have_one_size(lifts: [[Bool]]) -> Bool {
+  every lift in lifts { lift.size == lifts[0].size }
+}
+
+spec fn is_new_kind(rows: [[Bool]], row: Int) -> Bool {
   0 <= row < rows.size
     and rows[row].has(true)
     and every earlier in 0..row { rows[earlier] != rows[row] }
 }
 
 // Counts the different rows among the first `count`, apart from one that lifts nothing.
-pub spec fn kinds_of_row(rows: [List<Bool>], count: Int) -> Int {
+pub spec fn kinds_of_row(rows: [[Bool]], count: Int) -> Int {
   if count <= 0 { return 0 }
   kinds_of_row(rows, count - 1) + Int(is_new_kind(rows, count - 1))
-}
-
-// Rows that are alike in the same places come in as many kinds, be they of threads or of frames.
-pub proof fn as_many_kinds(a: [List<Bool>], b: [List<Bool>], count: Int) {
-  require a.size == b.size
-  require every row in 0..a.size { a[row].has(true) == b[row].has(true) }
-  require every row in 0..a.size {
-    every earlier in 0..row { (a[earlier] == a[row]) == (b[earlier] == b[row]) }
-  }
-
-  claim kinds_of_row(a, count) == kinds_of_row(b, count)
-
-  if count > 0 { as_many_kinds(a, b, count - 1) }
 }
 
 // Counts the rows that need each lift. A row that lifts nothing needs no pedal, so it's left out.
@@ -69,7 +76,7 @@ fn raised_frames(lift: [Bool]) -> BitSet {
 }
 
 // There's a demand for each lift that takes a pedal, and no other.
-spec fn are_demands_of(demands: [Demand], lifts: [Lift]) -> Bool {
+spec fn are_demands_of(demands: [Demand], lifts: [[Bool]]) -> Bool {
   (every lift in lifts {
     if lift.has(true) {
       any demand in demands { stands_for(demand.frames, lift) }
@@ -92,43 +99,24 @@ fn demands_of(rows: Map<Lift, Int>) -> List<Demand> {
   rows.map((lift, count) => Demand { frames: raised_frames(lift), rows: count })
 }
 
-spec fn are_cut_from(lifts: [Lift], ties: [BitSet], frame_count: Int) -> Bool {
-  lifts.size == ties.size and every at, lift in lifts {
-    lift.size == frame_count and every frame, is_up in lift { is_up == ties[at].has(frame) }
-  }
-}
-
-proof fn still_makes(cut: [Lift], ties: [BitSet], frames: BitSet, lift: [Bool]) {
-  require are_cut_from(cut, ties, lift.size), stands_for(frames, lift), makes(ties, frames)
-  claim can_make(cut, lift)
-
-  prove every a in 0..ties.size {
-    every b in 0..ties.size {
-      if add_up_to(ties[a], ties[b], frames) { is_union(cut[a], cut[b], lift) }
-    }
-  }
-}
-
-proof fn still_make_all(cut: [Lift], ties: [BitSet], demands: [Demand], lifts: [Lift]) {
-  require lifts.size > 0, every lift in lifts { lift.size == lifts[0].size }
-  require are_cut_from(cut, ties, lifts[0].size),
-    are_demands_of(demands, lifts),
-    makes_all(ties, demands)
-  claim can_make_all(cut, lifts)
-
-  prove every lift in lifts { can_make(cut, lift) } by {
-    if demands.first_where(demand => stands_for(demand.frames, lift)) is some(demand) {
-      still_makes(cut, ties, demand.frames, lift)
-    }
-  }
+spec fn was_found(demands: [Demand], pedals: Int) -> Bool {
+  any ties: List<BitSet> { ties.size == pedals and makes_all(ties, demands) }
 }
 
 // Bisects between a count that has been tried without success and a pedal for each lift.
 fn pedals_needed(demands: [Demand], tried: Size, at_least: Int, step_limit: Int) -> NoTieUp {
   proved require none_is_empty(demands) and all_differ(demands)
+  proved require at_least >= 1 and not can_be_met(demands, at_least - 1)
+  claim result.at_least >= 1 and not can_be_met(demands, result.at_least - 1)
+  claim result.enough == demands.size
+    or (result.enough < demands.size and was_found(demands, result.enough))
 
   var needed = NoTieUp { at_least, enough: demands.size }, untried = tried + 1
   while untried < needed.enough {
+    invariant untried >= 1 and needed.at_least >= 1 and not can_be_met(demands, needed.at_least - 1)
+    invariant needed.enough == demands.size
+      or (needed.enough < demands.size and was_found(demands, needed.enough))
+
     count = (untried + needed.enough) / 2
     match search(demands, count, step_limit) {
       :found(ties) => needed.enough = ties.size
@@ -145,10 +133,14 @@ fn pedals_needed(demands: [Demand], tried: Size, at_least: Int, step_limit: Int)
 
 // Gives each kind of row its own pedal if there are enough, and otherwise searches.
 pub fn choose(lifts: [Lift], pedals: Size, step_limit: Int) -> List<Lift> {
-  proved require every lift in lifts { lift.size == lifts[0].size }
+  proved require have_one_size(lifts)
   claim if succeeds { result.size <= pedals and can_make_all(result, lifts) }
   claim if kinds_of_row(lifts, lifts.size) <= pedals {
     succeeds and has_pedal_for_each(result, lifts)
+  }
+
+  claim if fails NoTieUp(needed) {
+    needed.is_true_of(lifts) and needed.enough <= kinds_of_row(lifts, lifts.size)
   }
 
   rows = count_rows(lifts)
@@ -156,6 +148,8 @@ pub fn choose(lifts: [Lift], pedals: Size, step_limit: Int) -> List<Lift> {
 
   demands = demands_of(rows)
   prove are_demands_of(demands, lifts)
+  proof one_each_is_enough(rows.keys(), lifts)
+  proof demands_stand_for_lifts(demands, lifts)
   match search(demands, pedals, step_limit) {
     :found(ties) => {
       cut = ties.map(tie => List.filled_by(lifts[0].size, frame => tie.has(frame)))

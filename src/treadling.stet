@@ -79,13 +79,13 @@ pub spec fn is_union(a: [Bool], b: [Bool], lift: [Bool]) -> Bool {
 }
 
 // The lift takes no pedal, or one or two of these.
-pub spec fn can_make(ties: [Lift], lift: [Bool]) -> Bool {
+pub spec fn can_make(ties: [[Bool]], lift: [Bool]) -> Bool {
   not lift.has(true) or any a in ties {
     any b in ties { is_union(a, b, lift) }
   }
 }
 
-pub spec fn can_make_all(ties: [Lift], lifts: [Lift]) -> Bool {
+pub spec fn can_make_all(ties: [[Bool]], lifts: [[Bool]]) -> Bool {
   every lift in lifts { can_make(ties, lift) }
 }
 
@@ -119,7 +119,7 @@ fn find_press(ties: [Lift], lift: Lift) -> Press? {
   none
 }
 
-pub spec fn has_pedal_for_each(ties: [Lift], lifts: [Lift]) -> Bool {
+pub spec fn has_pedal_for_each(ties: [[Bool]], lifts: [[Bool]]) -> Bool {
   every lift in lifts {
     if lift.has(true) { ties.has(lift) }
   }

@@ -1,0 +1,164 @@
+// Carries what's known of the search, which works on sets of frames, over to the lifts.
+part of tie_up
+
+spec fn are_cut_from(lifts: [[Bool]], ties: [BitSet], frame_count: Int) -> Bool {
+  lifts.size == ties.size and every at, lift in lifts {
+    lift.size == frame_count and every frame, is_up in lift { is_up == ties[at].has(frame) }
+  }
+}
+
+proof fn still_makes(cut: [[Bool]], ties: [BitSet], frames: BitSet, lift: [Bool]) {
+  require are_cut_from(cut, ties, lift.size), stands_for(frames, lift), makes(ties, frames)
+  claim can_make(cut, lift)
+
+  prove every a in 0..ties.size {
+    every b in 0..ties.size {
+      if add_up_to(ties[a], ties[b], frames) { is_union(cut[a], cut[b], lift) }
+    }
+  }
+}
+
+proof fn still_make_all(cut: [[Bool]], ties: [BitSet], demands: [Demand], lifts: [[Bool]]) {
+  require lifts.size > 0, every lift in lifts { lift.size == lifts[0].size }
+  require are_cut_from(cut, ties, lifts[0].size),
+    are_demands_of(demands, lifts),
+    makes_all(ties, demands)
+  claim can_make_all(cut, lifts)
+
+  prove every lift in lifts { can_make(cut, lift) } by {
+    if demands.first_where(demand => stands_for(demand.frames, lift)) is some(demand) {
+      still_makes(cut, ties, demand.frames, lift)
+    }
+  }
+}
+
+proof fn enough_by(ties: [[Bool]], lifts: [[Bool]], pedals: Int) {
+  require ties.size <= pedals, can_make_all(ties, lifts)
+  claim is_enough(lifts, pedals)
+
+  prove can_make_all(TieUp { ties }.ties, lifts)
+}
+
+proof fn found_is_enough(ties: [BitSet], demands: [Demand], lifts: [[Bool]]) {
+  require lifts.size > 0,
+    have_one_size(lifts),
+    are_demands_of(demands, lifts),
+    makes_all(ties, demands)
+  claim is_enough(lifts, ties.size)
+
+  cut = ties.map(tie => range_list(0, lifts[0].size).map(frame => tie.has(frame)))
+  still_make_all(cut, ties, demands, lifts)
+  enough_by(cut, lifts, ties.size)
+}
+
+proof fn one_each_is_enough(ties: [[Bool]], lifts: [[Bool]]) {
+  require has_pedal_for_each(ties, lifts)
+  claim is_enough(lifts, ties.size)
+
+  prove every lift in lifts { is_union(lift, lift, lift) }
+
+  enough_by(ties, lifts, ties.size)
+}
+
+proof fn meets_its_demand(ties: [[Bool]], lift: [Bool], frames: BitSet) {
+  require lift.has(true), stands_for(frames, lift), can_make(ties, lift)
+  claim meets(ties, frames)
+
+  prove every a in ties {
+    every b in ties {
+      if is_union(a, b, lift) { join_to(a, b, frames) }
+    }
+  }
+}
+
+proof fn enough_meets_demands(demands: [Demand], lifts: [[Bool]], pedals: Int) {
+  require are_demands_of(demands, lifts)
+  claim if is_enough(lifts, pedals) { can_be_met(demands, pedals) }
+
+  prove every rival: TieUp {
+    if can_make_all(rival.ties, lifts) { meets_all(rival.ties, demands) }
+  } by {
+    prove every demand in demands { meets(rival.ties, demand.frames) } by {
+      if lifts.first_where(lift => lift.has(true) and stands_for(demand.frames, lift))
+          is some(lift) {
+        meets_its_demand(rival.ties, lift, demand.frames)
+      }
+    }
+  }
+}
+
+proof fn demands_stand_for_lifts(demands: [Demand], lifts: [[Bool]]) {
+  require lifts.size > 0, have_one_size(lifts), are_demands_of(demands, lifts)
+  claim every pedals: Int {
+    if is_enough(lifts, pedals) { can_be_met(demands, pedals) }
+  }
+
+  claim every pedals: Int {
+    if was_found(demands, pedals) { is_enough(lifts, pedals) }
+  }
+
+  prove every pedals: Int {
+    if is_enough(lifts, pedals) { can_be_met(demands, pedals) }
+  } by {
+    enough_meets_demands(demands, lifts, pedals)
+  }
+
+  prove every ties: List<BitSet> {
+    if makes_all(ties, demands) { is_enough(lifts, ties.size) }
+  } by {
+    found_is_enough(ties, demands, lifts)
+  }
+}
+
+spec fn picked(cells: [Bool], picks: [Size]) -> [Bool] { picks.map(at => cells.get(at) == true) }
+
+proof fn picked_is_made(ties: [[Bool]], row: [Bool], picks: [Size]) {
+  require can_make(ties, row)
+  claim can_make(ties.map(tie => picked(tie, picks)), picked(row, picks))
+
+  narrow = ties.map(tie => picked(tie, picks))
+  prove every a in 0..ties.size {
+    every b in 0..ties.size {
+      if is_union(ties[a], ties[b], row) { is_union(narrow[a], narrow[b], picked(row, picks)) }
+    }
+  }
+}
+
+// Dropping or repeating columns never calls for more pedals.
+proof fn picking_needs_no_more(rows: [[Bool]], picks: [Size], others: [[Bool]], pedals: Int) {
+  require others.size == rows.size, every at, row in rows { others[at] == picked(row, picks) }
+  claim if is_enough(rows, pedals) { is_enough(others, pedals) }
+
+  prove every rival: TieUp {
+    if rival.ties.size <= pedals and can_make_all(rival.ties, rows) { is_enough(others, pedals) }
+  } by {
+    narrow = rival.ties.map(tie => picked(tie, picks))
+    prove every at in 0..rows.size { can_make(narrow, others[at]) } by {
+      picked_is_made(rival.ties, rows[at], picks)
+    }
+
+    enough_by(narrow, others, pedals)
+  }
+}
+
+// Sharing frames changes nothing about how many pedals are needed.
+pub proof fn as_many_pedals(threading: Threading, rows: [[Bool]], lifts: [[Bool]], pedals: Int) {
+  require lifts.size == rows.size, every at, lift in lifts { threading.matches(lift, rows[at]) }
+  claim is_enough(rows, pedals) == is_enough(lifts, pedals)
+
+  picking_needs_no_more(rows, threading.first_threads, lifts, pedals)
+  picking_needs_no_more(lifts, threading.frame_of, rows, pedals)
+}
+
+// Rows that are alike in the same places come in as many kinds, be they of threads or of frames.
+pub proof fn as_many_kinds(a: [[Bool]], b: [[Bool]], count: Int) {
+  require a.size == b.size
+  require every row in 0..a.size { a[row].has(true) == b[row].has(true) }
+  require every row in 0..a.size {
+    every earlier in 0..row { (a[earlier] == a[row]) == (b[earlier] == b[row]) }
+  }
+
+  claim kinds_of_row(a, count) == kinds_of_row(b, count)
+
+  if count > 0 { as_many_kinds(a, b, count - 1) }
+}
