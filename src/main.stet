@@ -59,8 +59,8 @@ fn too_small(needed: Str, has: Int) -> Failure {
 }
 
 fn no_tie_up(needed: NoTieUp, pedals: Int) -> Failure {
-  if needed.at_least == needed.enough { return too_small("{needed.enough} pedals", pedals) }
   if needed.at_least > pedals {
+    if needed.at_least == needed.enough { return too_small("{needed.enough} pedals", pedals) }
     return too_small("from {needed.at_least} to {needed.enough} pedals", pedals)
   }
 
@@ -72,6 +72,14 @@ fn no_tie_up(needed: NoTieUp, pedals: Int) -> Failure {
 }
 
 fn make_plan(pattern: grid.Grid, loom: Loom, effort: Count) -> Plan {
+  claim if succeeds { result.grid == pattern and result.fits(loom) }
+
+  // She's never told that her loom is too small for a pattern that it can weave.
+  claim if fails Failure(refusal) and refusal.trouble == :loom_too_small {
+    every other: Plan { not (other.grid == pattern and other.fits(loom)) }
+  }
+
+  proof plan.no_plan_needs_less(pattern)
   Plan(pattern, loom, effort) catch e {
     fail match e {
       TooFewFrames(refusal) => too_small("{refusal.needed} frames", loom.frames)
@@ -97,6 +105,21 @@ fn protect_pattern(pattern: Path, out: Path) {
 }
 
 fn run(options: Options) {
+  // The instructions are for her pattern, her loom and her limit, and the picture shows the same.
+  claim before instructions.write(weaving, loose) {
+    last read_pattern returned pattern
+      and weaving.grid == pattern
+      and weaving.fits(options.loom())
+      and every float: floats.Float {
+        loose.has(float) == float.is_loose_in(pattern, options.max_float)
+      }
+  }
+
+  claim before instructions.write(weaving, loose) { picture.draw(weaving, loose, _) returned _ }
+  claim before deliver(svg, words, _) {
+    picture.draw returned svg and instructions.write returned words
+  }
+
   pattern = read_pattern(options.pattern.path())
   out = options.out?.path()
   if options.pattern.path() is some(source) and out is some(target) {

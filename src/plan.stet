@@ -1,9 +1,11 @@
 // Everything that the weaver has to do to get her pattern from her loom.
+part proofs/plan
+
 import ./feet { Foot }
 import ./grid { Grid }
-import ./threading { Lift, Threading, different_columns }
+import ./threading { Lift, Threading, different_columns, same_column }
 import ./tie_up { NoTieUp, is_enough, kinds_of_row }
-import ./treadling { Treadling, can_make_all, raises }
+import ./treadling { Treadling, can_make, can_make_all, is_union, raises }
 
 pub data Loom { frames: Size, pedals: Size }
 pub data TooFewFrames { needed: Int }
@@ -25,6 +27,10 @@ pub type Plan {
     }
   }
 
+pub spec fn Plan.fits(self, loom: Loom) -> Bool {
+  @threading.frame_count() <= loom.frames and @treadling.ties.size <= loom.pedals
+}
+
 fn treadle(ties: [Lift], lifts: [Lift]) -> Treadling {
   proved require can_make_all(ties, lifts)
   claim never panics
@@ -37,10 +43,7 @@ const steps_per_effort = 50_000_000
 
 // `effort` limits each search for a tie-up.
 pub fn Plan.new(grid: Grid, loom: Loom, effort: u32 = 1) -> Plan {
-  claim if succeeds { result.grid == grid }
-  claim if succeeds {
-    result.threading.frame_count() <= loom.frames and result.treadling.ties.size <= loom.pedals
-  }
+  claim if succeeds { result.grid == grid and result.fits(loom) }
 
   claim (fails TooFewFrames) == (different_columns(grid, grid.width) > loom.frames)
   claim if fails TooFewFrames(refusal) { refusal.needed == different_columns(grid, grid.width) }

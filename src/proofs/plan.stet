@@ -1,0 +1,58 @@
+// Why no plan at all gets by with less than a refusal asks for.
+part of plan
+
+// The threads that a pedal raises.
+spec fn Plan.raised_by(self, tie: [Bool]) -> [Bool] {
+  @threading.frame_of.map(frame => tie.get(frame) == true)
+}
+
+proof fn its_pedals_are_enough(plan: Plan) {
+  claim is_enough(plan.grid.rows, plan.treadling.ties.size)
+
+  ties = plan.treadling.ties.map(tie => plan.raised_by(tie))
+  prove every row, cells in plan.grid.rows { can_make(ties, cells) } by {
+    match plan.treadling.presses[row] {
+      :rest => { prove not cells.has(true) }
+      :one(pedal) => { prove is_union(ties[pedal], ties[pedal], cells) }
+      :two(left, right) => { prove is_union(ties[left], ties[right], cells) }
+    }
+  }
+
+  tie_up.enough_by(ties, plan.grid.rows, ties.size)
+}
+
+// The frames of the first threads of each kind, among the first `threads`.
+spec fn Plan.frames_among(self, threads: Int) -> [Size] {
+  require threads <= @grid.width
+  claim result.size == different_columns(@grid, threads) and result.all_distinct(frame => frame)
+  claim every frame in result {
+    any thread in 0..threads { @threading.frame_of[thread] == frame }
+  }
+
+  if threads <= 0 { return [] }
+  is_new = every earlier in 0..threads - 1 { not same_column(@grid, earlier, threads - 1) }
+  @frames_among(threads - 1) + if is_new { [@threading.frame_of[threads - 1]] } else { [] }
+}
+
+proof fn its_frames_are_enough(plan: Plan) {
+  claim different_columns(plan.grid, plan.grid.width) <= plan.threading.frame_count()
+
+  pigeonhole_in_range(
+    plan.frames_among(plan.grid.width),
+    frame => frame,
+    0,
+    plan.threading.frame_count(),
+  )
+}
+
+pub proof fn no_plan_needs_less(grid: Grid) {
+  claim every plan: Plan {
+    if plan.grid == grid {
+      different_columns(grid, grid.width) <= plan.threading.frame_count()
+        and is_enough(grid.rows, plan.treadling.ties.size)
+    }
+  } by {
+    its_frames_are_enough(plan)
+    its_pedals_are_enough(plan)
+  }
+}
