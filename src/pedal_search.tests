@@ -13,12 +13,17 @@ fn two_pedal_rows(ties: [Int], rows: [Int]) -> Int? {
   rows.count(row => not ties.has(row))
 }
 
-// The model tries every tie-up of four frames.
-fn fewest_by_trying_all(take ties: List<Int>, spare_pedals: Int, rows: [Int]) -> Int? {
+// The model tries every tie-up of these frames.
+fn fewest_by_trying_all(
+  take ties: List<Int>,
+  spare_pedals: Int,
+  rows: [Int],
+  frames: Size = 4,
+) -> Int? {
   if spare_pedals == 0 { return two_pedal_rows(ties, rows) }
   var scores = List<Int>()
-  for tie in (ties.last() else 0) + 1..16 {
-    if fewest_by_trying_all(ties + [tie], spare_pedals - 1, rows) is some(score) {
+  for tie in (ties.last() else 0) + 1..1 << frames {
+    if fewest_by_trying_all(ties + [tie], spare_pedals - 1, rows, frames) is some(score) {
       scores.push(score)
     }
   }
@@ -45,6 +50,19 @@ test "finds the best tie-up for four frames, whenever there is one" {
   for pedals in 1..=6 {
     expect fewest_by_search(pedals, rows) == fewest_by_trying_all([], pedals, rows)
   }
+}
+
+// Rows that are drawn at random can seldom be made at all, so most of these come from a tie-up.
+test "finds the best tie-up for five or six frames too" {
+  (frames, pedals) = each((5, 4), (6, 3))
+  var rng = random.new(u64(each(0..12)))
+  ties = List.filled_by(
+    pedals,
+    _ => (rng.below(1 << frames) & rng.below(1 << frames)) | (1 << rng.below(frames)),
+  )
+  rows = List.filled_by(14, _ => ties[rng.below(pedals)] | ties[rng.below(pedals)])
+    + List.filled_by(rng.below(2), _ => 1 + rng.below((1 << frames) - 1))
+  expect fewest_by_search(pedals, rows) == fewest_by_trying_all([], pedals, rows, frames)
 }
 
 test "six pedals make every lift of four frames, and five don't" {
