@@ -1,21 +1,89 @@
+import ./floats
 import ./grid { parse }
 import ./plan { Loom }
-import ./samples { Sample, noise }
+import ./samples { Sample, noise, two_footed_plan }
 
 fn numbers_in(text: Str) -> List<Int> { text.words().filter_map(word => word.to_int()) }
 
-// Does what a weaver would with the printed page, knowing nothing of the plan behind it.
+fn frames_in_words(frames: [Int]) -> Text {
+  if frames.is_empty() { return "no frames" }
+  (if frames.size == 1 { "frame " } else { "frames " }) + frames.map(frame => "{frame}").join(" ")
+}
+
+// A pedal as the page describes it.
+data Tie { foot: Text, frames: List<Int> }
+
+fn read_tie_up(lines: [Str]) -> List<Tie> {
+  var ties = List<Tie>()
+  for at, line in lines {
+    foot = if line.contains("(left foot)") { "left" } else { "right" }
+    frames = copy numbers_in(line)[1..]
+    expect line == "  pedal {at + 1} ({foot} foot): {frames_in_words(frames)}"
+    ties.push(Tie { foot, frames })
+  }
+
+  // Pedal 1 is on her left, so her legs don't cross.
+  expect ties.map(tie => tie.foot == "right").is_sorted()
+  ties
+}
+
+fn read_pedals(line: Str, ties: [Tie]) -> List<Int> {
+  words = (line.cut(':').1 else panic("the row has no number")).cut(',').0.trim()
+  pedals = numbers_in(words)
+  match pedals {
+    [] => expect words == "no pedal"
+    [only] => expect words == "{ties[only - 1].foot} foot on {only}"
+    [left, right] => expect words == "both feet on {left} and {right}" and left < right
+    else => panic("she has two feet")
+  }
+
+  pedals
+}
+
+fn footwork_of(presses: [List<Int>], ties: [Tie]) -> List<Text> {
+  var steps = 0, changes = 0, lines = List<Text>()
+  for row in 1..presses.size {
+    if presses[row - 1] is [from] and presses[row] is [to] and from != to {
+      steps += 1
+      changes += Int(ties[from - 1].foot != ties[to - 1].foot)
+    }
+  }
+
+  doubles = presses.count(pedals => pedals.size == 2)
+  if steps > 0 {
+    lines.push("  Steps from one pedal to another that change feet: {changes} of {steps}.")
+  }
+
+  if doubles > 0 {
+    lines.push("  Rows that take both feet: {doubles} of {presses.size}.")
+  }
+
+  lines
+}
+
+// Does what a weaver would with the printed page, knowing nothing of the plan behind it. All else
+// that the page says has to agree with what she sees the loom do.
 fn follow(page: Str, loom: Loom) -> List<List<Bool>> {
   sections = page.split_text("\n\n").list()
   frames = sections[1].lines()[1..].flat_map(line => numbers_in(line))
-  ties = sections[2].lines()[1..].map(line => copy numbers_in(line)[1..])
+  ties = read_tie_up(sections[2].lines()[1..])
   expect frames.all(frame => 1 <= frame <= loom.frames) and ties.size <= loom.pedals
+  expect ties.all(tie => tie.frames.all(frame => frames.has(frame)))
 
-  sections[3].lines().filter(line => line.starts_with("  row")).map(line => {
-    pedals = numbers_in(line.cut(',').0)
-    expect pedals.size <= 2
-    frames.map(frame => pedals.any(pedal => ties[pedal - 1].has(frame)))
-  })
+  sequence = sections[3].lines()[1..]
+  var presses = List<List<Int>>(), cloth = List<List<Bool>>()
+  for at, line in sequence.filter(line => line.starts_with("  row")) {
+    pedals = read_pedals(line, ties)
+    lifted = Set.of(pedals.flat_map(pedal => ties[pedal - 1].frames)).keys().sorted()
+    expect numbers_in(line.cut(':').0) == [at + 1]
+    expect line.cut(',').1 == " lifting {frames_in_words(lifted)}"
+    cloth.push(frames.map(frame => lifted.has(frame)))
+    presses.push(pedals)
+  }
+
+  expect sequence[cloth.size..].join("\n") == footwork_of(presses, ties).join("\n")
+  expect numbers_in(sections[0]) == [frames.size, cloth.size, Set.of(frames).size, ties.size]
+  cloth
 }
 
 test "following the printed instructions weaves the grid" (sample: Sample) {
@@ -29,4 +97,23 @@ test "they weave it when rows take both feet" {
   pattern = parse(noise(frames, rows).lines().map(line => line.repeat(9)).join("\n"))
   page = write(Plan(pattern, loom), [])
   expect page.contains("both feet on") and follow(page, loom) == pattern.rows
+}
+
+test "they weave it on a loom with no pedal to spare" {
+  plan = two_footed_plan(each(0..40))
+  loom = Loom { frames: plan.threading.frame_count(), pedals: plan.treadling.ties.size }
+  expect follow(write(plan, []), loom) == plan.grid.rows
+}
+
+test "every loose stretch is listed, on its face and by the numbers that she counts" {
+  pattern = parse(".#.#\n.#.#\n.##.\n#...\n.###\n")
+  page = write(Plan(pattern, Loom { frames: 4, pedals: 6 }), floats.find(pattern, 2))
+  expect page.split_text("\n\n").last() == """
+    Loose stretches: 4, which may snag.
+      lengthwise thread 1 is loose on the back over rows 3 to 5
+      lengthwise thread 2 is loose on the front over rows 3 to 5
+      row 1 is loose on the back over threads 2 to 4
+      row 2 is loose on the front over threads 2 to 4
+
+    """
 }

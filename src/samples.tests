@@ -1,6 +1,8 @@
 // Patterns that the tests of several modules share.
 import random
 import ./grid { Grid }
+import ./plan { Loom, Plan }
+import ./tie_up { NoTieUp }
 
 pub const twill = "#..#\n..##\n.##.\n##..\n"
 
@@ -25,4 +27,26 @@ pub fn noise(width: Size, height: Size) -> Text {
   }
 
   text
+}
+
+fn with_fewest_pedals(pattern: Grid, frames: Size) -> Plan {
+  Plan(pattern, Loom { frames, pedals: 1 }) catch NoTieUp(needed) {
+    Plan(pattern, Loom { frames, pedals: needed.enough })
+  }
+}
+
+// Returns a plan whose rows take no pedal, one and two, and whose threads share frames.
+pub fn two_footed_plan(seed: Int) -> Plan {
+  var rng = random.new(u64(seed))
+  loop {
+    frames = 2 + rng.below(4)
+    frame_of = List.filled_by(frames + rng.below(45), _ => rng.below(frames))
+    rows = List.filled_by(4 + rng.below(12), _ => {
+      lift = List.filled_by(frames, _ => rng.below(2) == 0)
+      frame_of.map(frame => lift[frame])
+    })
+
+    plan = with_fewest_pedals(Grid.of_rows(rows) else panic("the rows have one width"), frames)
+    if Set.of(plan.treadling.presses.map(press => press.pedals().size)).size == 3 { return plan }
+  }
 }
