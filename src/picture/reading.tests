@@ -29,3 +29,14 @@ pub fn is_shown(svg: Str, clock: Timeline, tick: Int) -> Bool {
   if not group.contains("<animate") { return attribute(group, "opacity") == "1" }
   value_at(group, clock, tick) == [1]
 }
+
+// Returns the text of each element with this name, from the name up to the first closing tag.
+pub fn elements(svg: Str, name: Str) -> List<Text> {
+  svg.split_text("<{name}").list()[1..].map(rest => copy rest.cut_text("</{name}>").0)
+}
+
+// Returns the coordinates of a polyline's points just before a tick.
+pub fn points_at(line: Str, clock: Timeline, tick: Int) -> List<Int> {
+  if line.contains("<animate") { return value_at(line, clock, tick) }
+  attribute(line, "points").words().map(number)
+}
