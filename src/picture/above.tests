@@ -1,27 +1,45 @@
-import ../grid { Grid, parse }
+import ../grid { parse }
 import ../plan { Loom }
-import ../samples { Sample }
+import ../samples { Sample, two_footed_plan }
 import ./reading { after, attribute, is_shown, number, value_at }
 
+// Returns, for each thread, whether one of these groups is visible and has a stroke on it.
+fn threads_shown(groups: [Text], layout: Layout, clock: Timeline, tick: Int) -> List<Bool> {
+  var shown = List.filled((layout.right - layout.left) / layout.pitch, false)
+  for group in groups {
+    if not is_shown(group, clock, tick) { continue }
+    for thread in attribute(group, "d").split('M').list()[1..] {
+      shown[(number(thread.cut(' ').0) - layout.left) / layout.pitch] = true
+    }
+  }
+
+  shown
+}
+
+// A cloth of one row never moves.
+fn wound(cloth_group: Str, clock: Timeline, tick: Int) -> Int {
+  if clock.rows == 1 { 0 } else { value_at(cloth_group, clock, tick)[1] }
+}
+
 // Watches each row being woven: which threads are up, where the shuttle goes, and what's uncovered.
-fn watch(pattern: Grid, loom: Loom) {
-  plan = Plan(pattern, loom)
+fn watch(plan: Plan) {
+  pattern = plan.grid
   layout = Layout.of(plan)
   clock = Timeline { rows: pattern.height(), pace: 1s }
   svg = draw(plan, [], clock).content.xml()
   frames = List.filled_by(plan.threading.frame_count(), frame => after(svg, "id='lifted-{frame}'"))
+  bars = List.filled_by(frames.size, frame => {
+    bar = frame_bar(plan, layout, clock, frame).xml()
+    expect svg.contains(bar) and bar.contains(">{frame + 1}</text>")
+    after(bar, "<g")
+  })
+
+  winding = after(svg, "scale(")
   (boat, mask) = (after(svg, "id='shuttle'"), after(svg, "id='woven'"))
   for row, cells in pattern.rows {
     tick = row * 100
-    var lifted = List.filled(pattern.width, false)
-    for frame in frames {
-      if not is_shown(frame, clock, tick + 50) { continue }
-      for thread in attribute(frame, "d").split('M').list()[1..] {
-        lifted[(number(thread.cut(' ').0) - layout.left) / layout.pitch] = true
-      }
-    }
-
-    expect lifted == cells
+    expect threads_shown(frames, layout, clock, tick + 50) == cells
+    expect threads_shown(bars, layout, clock, tick + 50) == cells
 
     (start, end) = (value_at(boat, clock, tick + 29)[0], value_at(boat, clock, tick + 68)[0])
     expect min(start, end) < layout.left and max(start, end) > layout.right
@@ -29,13 +47,16 @@ fn watch(pattern: Grid, loom: Loom) {
     rows_left = pattern.height() - row
     expect value_at(mask, clock, tick + 50) == [rows_left * 10]
     expect value_at(mask, clock, tick + 90) == [(rows_left - 1) * 10]
+    expect value_at(mask, clock, tick + 90)[0] + wound(winding, clock, tick + 90) == 0
   }
 }
 
 test "the animation weaves the grid" (sample: Sample) {
-  watch(sample.grid(), Loom { frames: 6, pedals: 63 })
+  watch(Plan(sample.grid(), Loom { frames: 6, pedals: 63 }))
 }
 
 test "it does so with two pedals at once, and with none" {
-  watch(parse("#.#\n...\n###\n.#."), Loom { frames: 2, pedals: 2 })
+  watch(Plan(parse("#.#\n...\n###\n.#."), Loom { frames: 2, pedals: 2 }))
 }
+
+test "it does so on any loom with no pedal to spare" { watch(two_footed_plan(each(0..20))) }

@@ -1,7 +1,7 @@
 import ../floats
 import ../grid { parse }
 import ../plan { Loom }
-import ../samples { Sample }
+import ../samples { Sample, two_footed_plan }
 import ./reading { after, attribute, number }
 
 // Returns the cells that a path's strokes pass through, as a column and a line from the top.
@@ -20,11 +20,10 @@ fn covered(path: Str) -> Set<(Int, Int)> {
   cells
 }
 
-test "the drawn cloth matches the grid cell for cell" (sample: Sample) {
-  pattern = sample.grid()
-  svg = draw(Plan(pattern, Loom { frames: 6, pedals: 63 }), []).xml()
+fn inspect(plan: Plan) {
+  svg = draw(plan, []).xml()
   var over = Set<(Int, Int)>(), under = Set<(Int, Int)>()
-  for line, cells in pattern.rows.reversed() {
+  for line, cells in plan.grid.rows.reversed() {
     for column, is_over in cells {
       if is_over { over.add((column, line)) } else { under.add((column, line)) }
     }
@@ -33,6 +32,12 @@ test "the drawn cloth matches the grid cell for cell" (sample: Sample) {
   expect covered(attribute(after(svg, "id='warp-on-top'"), "d")) == over
   expect covered(attribute(after(svg, "id='weft-on-top'"), "d")) == under
 }
+
+test "the drawn cloth matches the grid cell for cell" (sample: Sample) {
+  inspect(Plan(sample.grid(), Loom { frames: 6, pedals: 63 }))
+}
+
+test "it does so when rows take both feet" { inspect(two_footed_plan(each(0..20))) }
 
 test "each loose stretch is outlined where it lies, and dotted if it's on the back" {
   pattern = parse(".#.#\n##.#\n.##.\n#.#.\n.###\n")

@@ -1,6 +1,7 @@
-import ../floats
+import ../floats { Stretch }
 import ../plan { Loom }
-import ../samples { Sample }
+import ../samples { Sample, two_footed_plan }
+import ./reading { after, attribute, elements, number }
 
 test "every tag is closed in order" (sample: Sample) {
   pattern = sample.grid()
@@ -16,4 +17,43 @@ test "every tag is closed in order" (sample: Sample) {
   }
 
   expect svg.starts_with("<svg ") and open == []
+}
+
+test "the picture holds all three views, at her pace" {
+  plan = two_footed_plan(0)
+  clock = Timeline { rows: plan.grid.height(), pace: 7s }
+  loose = floats.find(plan.grid, 2)
+  svg = draw(plan, loose, 7s)
+  for view in [above.draw(plan, loose, clock), side.draw(plan, clock), pedals.draw(plan, clock)] {
+    expect svg.contains(view.content.xml())
+  }
+}
+
+// Reads an outline's place in cells, and its face from its dashes. It's longer along its thread.
+fn read_flag(rect: Str, rows: Int) -> Float {
+  [x, y, width, height] =
+    ["x", "y", "width", "height"].map(name => number(attribute(rect, name))) else panic("bad flag")
+  across = Stretch { start: x / 10, end: (x + width).ceil_div(10) }
+  along = Stretch { start: rows - (y + height).ceil_div(10), end: rows - y / 10 }
+  is_on_front = attribute(rect, "stroke-dasharray") == "none"
+  if height > width {
+    expect across.end == across.start + 1
+    Float { direction: :lengthwise, thread: across.start, stretch: along, is_on_front }
+  } else {
+    expect along.end == along.start + 1
+    Float { direction: :crosswise, thread: along.start, stretch: across, is_on_front }
+  }
+}
+
+test "the cloth's flags are just the loose stretches, and the legend counts them" (sample: Sample) {
+  pattern = sample.grid()
+  loose = floats.find(pattern, each(1, 3))
+  svg = draw(Plan(pattern, Loom { frames: 6, pedals: 63 }), loose, 1s)
+  flags = elements(
+    after(svg, "clip-path='url(#woven)'").cut_text("From the side").0,
+    "rect class='float'",
+  )
+  expect flags.map(rect => read_flag(rect, pattern.height())) == loose
+  expect svg.contains("on the front: {loose.count(float => float.is_on_front)}<")
+  expect svg.contains("on the back: {loose.count(float => not float.is_on_front)}<")
 }
