@@ -41,10 +41,26 @@ table Trouble    | exit_code: u8 {
 
 type Failure { trouble: Trouble, message: Text }
 
-fn read_pattern(path: Path?) -> grid.Grid {
-  bytes = io.reader_or_stdin(path).read_all() catch e {
+fn protect_pattern(pattern: io.Stat, out: Path) {
+  target = io.stat(out) catch e { fail Failure { trouble: :lost_output, message: "{e}" } }
+  if target is some(existing) and existing.is_same_file(pattern) {
+    fail Failure { trouble: :bad_input, message: "--out would overwrite the pattern" }
+  }
+}
+
+// Also returns the file that the bytes came from. Standard input is one too, after `< FILE`.
+fn read_source(path: Path?) -> (List<u8>, io.Stat?) {
+  if path is some(name) { return (io.reader(name).read_all(), io.stat(name)) }
+  file = io.open_stdin() else return (io.read_stdin(), none)
+  (file.read_all(), file.stat())
+}
+
+fn read_pattern(path: Path?, out: Path?) -> grid.Grid {
+  (bytes, source) = read_source(path) catch e {
     fail Failure { trouble: :bad_input, message: "{e}" }
   }
+
+  if source is some(file) and out is some(target) { protect_pattern(file, target) }
 
   grid.parse(bytes.utf8_lossy()) catch e {
     fail Failure { trouble: :bad_input, message: e.message() }
@@ -94,16 +110,6 @@ fn deliver(svg: Str, words: Str, out: Path?) {
   if out is none { io.print_error(words.trim_end()) } else { io.write_stdout(words) }
 }
 
-fn protect_pattern(pattern: Path, out: Path) {
-  is_same = io.is_same_file(pattern, out) catch e {
-    fail Failure { trouble: :lost_output, message: "{e}" }
-  }
-
-  if is_same {
-    fail Failure { trouble: :bad_input, message: "--out would overwrite the pattern" }
-  }
-}
-
 fn run(options: Options) {
   // The instructions are for her pattern, her loom and her limit, and the picture shows the same.
   claim before instructions.write(weaving, loose) {
@@ -120,12 +126,8 @@ fn run(options: Options) {
     picture.draw returned svg and instructions.write returned words
   }
 
-  pattern = read_pattern(options.pattern.path())
   out = options.out?.path()
-  if options.pattern.path() is some(source) and out is some(target) {
-    protect_pattern(source, target)
-  }
-
+  pattern = read_pattern(options.pattern.path(), out)
   weaving = make_plan(pattern, options.loom(), options.effort)
   loose = floats.find(pattern, options.max_float)
   deliver(

@@ -14,6 +14,19 @@ test "$code" = 1
 grep -q 'needs 2 frames' err
 test ! -e refused.svg
 
+# The pattern's file is safe from --out, by a link too, and when it comes in as standard input.
+ln -s plain.txt link.txt
+for arguments in 'plain.txt -o link.txt' 'link.txt -o plain.txt' '- -o plain.txt' '- -o link.txt'; do
+  code=0
+  "$PROGRAM" $arguments < plain.txt 2> err || code=$?
+  test "$code" = 2
+  grep -q 'would overwrite the pattern' err
+  printf '#.\n.#\n' | cmp - plain.txt
+done
+
+cat plain.txt | "$PROGRAM" - -o piped.svg > out
+cmp piped.svg plain.svg
+
 # A blanket, which uses every lift of four frames.
 awk 'BEGIN {
   for (row = 0; row < 2000; row++) {
