@@ -60,3 +60,48 @@ test "with too many pedals to try every split, at least half the steps change fe
   pedals = List.filled_by(300, _ => Size(rng.below(24)))
   expect 2 * changes(walk(24, pedals).bytes) >= changes(pedals)
 }
+
+fn random_presses(pedal_count: Size, seed: Int) -> List<Press> {
+  var rng = random.new(u64(seed))
+  List.filled_by(8 * pedal_count, _ => {
+    (a, b) = (rng.below(pedal_count), rng.below(pedal_count))
+    if a == b {
+      Press.rest
+    } else if rng.below(3) == 0 {
+      :two(min(a, b), max(a, b))
+    } else {
+      :one(a)
+    }
+  })
+}
+
+// A change of feet scores 1, and a pair of pedals on different sides scores 2.
+fn score(presses: [Press], is_left: fn(Size) -> Bool) -> Int {
+  var total = 0
+  for row, press in presses {
+    if press is :two(a, b) and is_left(a) != is_left(b) { total += 2 }
+    if row > 0 and presses[row - 1] is :one(a) and press is :one(b) and is_left(a) != is_left(b) {
+      total += 1
+    }
+  }
+
+  total
+}
+
+test "no other split scores more when some rows take both feet" {
+  count = each(6, 9)
+  before = random_presses(count, each(0..15))
+  after = arranged(count, before)
+  scores = List.filled_by(1 << count, split => score(before, pedal => (split >> pedal) & 1 == 0))
+  expect scores.max() == score(after.treadling.presses, pedal => pedal < after.left_pedals)
+}
+
+test "with too many pedals to try every split, moving one across doesn't help" {
+  count = each(17, 30)
+  after = arranged(count, random_presses(count, each(0..10)))
+  presses = after.treadling.presses
+  for moved in 0..count {
+    expect score(presses, pedal => (pedal < after.left_pedals) != (pedal == moved))
+      <= score(presses, pedal => pedal < after.left_pedals)
+  }
+}

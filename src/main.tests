@@ -86,6 +86,24 @@ test "a loom with too few pedals is told how many it needs" with scenarios {
   })
 }
 
+test "a loom has two more pedals than frames, unless she says otherwise" with scenarios {
+  every_lift = "#..\n.#.\n..#\n##.\n#.#\n.##\n###\n"
+  with_tool(() => {
+    for (options, pedals) in [("", 6), ("--frames 3", 5), ("--frames 5", 7), ("--pedals 4", 4)] {
+      expect run_command("- {options}".trim(), input: every_lift).stderr
+        .starts_with("3 lengthwise threads and 7 rows, on 3 frames and {pedals} pedals.\n")
+    }
+  })
+}
+
+test "each row takes as long as she asks, and the finished cloth rests for two more"
+    with scenarios {
+  with_tool(() => {
+    expect run_command("twill").stdout.contains(" dur='18.000s' ")
+    expect run_command("twill --pace 250ms").stdout.contains(" dur='1.500s' ")
+  })
+}
+
 test "a search that gives up says only what it knows" {
   pattern = grid.parse(noise(12, 30))
   expect Plan(pattern, Loom { frames: 12, pedals: 14 }, effort: 0) fails NoTieUp {
