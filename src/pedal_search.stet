@@ -117,7 +117,6 @@ fn Draft.moves(self, lift: BitSet, pedal_limit: Size, edit steps: Int) -> List<M
   next = @pedals.size
   var moves = List<Move>(), partners = List<Size>()
   for at, pedal in @pedals {
-    invariant every move in moves { @allows(move, lift) }
     invariant every partner in partners { partner < at and @pedals[partner].can_share(lift) }
     invariant every b in 0..partners.size {
       every a in 0..b { partners[a] < partners[b] }
@@ -153,14 +152,7 @@ fn Draft.moves(self, lift: BitSet, pedal_limit: Size, edit steps: Int) -> List<M
 
     var missing = copy lift
     missing.remove_all(@pedals[first].most)
-    spec earlier = moves
-    for tried, second in partners[at + 1..] {
-      invariant every move in moves { @allows(move, lift) }
-      invariant every move in earlier { moves.has(move) }
-      invariant every b in at + 1..at + 1 + tried {
-        if @allows(:together(first, partners[b]), lift) { moves.has(:together(first, partners[b])) }
-      }
-
+    for second in partners[at + 1..] {
       if @pedals[second].most.has_all(missing) and not @has_pair(first, second) {
         moves.push(:together(first, second))
       }
@@ -174,10 +166,7 @@ fn Draft.moves(self, lift: BitSet, pedal_limit: Size, edit steps: Int) -> List<M
   }
 
   if next < pedal_limit {
-    spec earlier = moves
     for at, first in partners {
-      invariant every move in moves { @allows(move, lift) }
-      invariant every move in earlier { moves.has(move) }
       invariant every done in partners[..at] { moves.has(:together(done, next)) }
 
       moves.push(:together(first, next))
@@ -220,9 +209,6 @@ fn Draft.tighten(edit self, demands: [Demand]) {
   }
 
   for done, pair in copy @pairs {
-    invariant @pairs == old @pairs
-      and @unsettled == old @unsettled
-      and @pedals.size == old @pedals.size
     invariant every at, pedal in @pedals {
       identical(pedal.most, (old @pedals)[at].most) and every frame: Int {
         pedal.least.has(frame)
@@ -267,12 +253,6 @@ fn Draft.settle(edit self, demands: [Demand], demand: Size, move: Move) {
   }
 
   prove @is_consistent(demands)
-  prove every rival: TieUp {
-    if (old self).leads_to(rival.ties, demands) and move.is_made_by(rival.ties, lift) {
-      @leads_to(rival.ties, demands)
-    }
-  }
-
   @tighten(demands)
 }
 
@@ -293,17 +273,15 @@ fn Search.explore(edit self, draft: Draft) {
   proved require all_differ(@demands)
   claim @pedal_limit == old @pedal_limit and identical(@demands, old @demands)
   claim @step_limit == old @step_limit and @steps >= old @steps
-  claim if old @best is not none or draft.can_finish(@demands, @pedal_limit) {
-    @best is not none or @steps > @step_limit
-  }
-
   claim if old @best is not none { @best is not none }
+
+  // If the draft can be finished, some tie-up is found unless the steps run out.
+  claim if draft.can_finish(@demands, @pedal_limit) { @best is not none or @steps > @step_limit }
 
   var tightest: (Size, List<Move>)? = none
   var gains = List<Int>()
   for at, demand in draft.unsettled {
     invariant at == 0 or tightest is not none
-    invariant @steps >= old @steps
     invariant if tightest is some((chosen, fewest)) and draft.can_finish(@demands, @pedal_limit) {
       any move in fewest {
         draft.can_finish_by(move, @demands[chosen].frames, @demands, @pedal_limit)
@@ -336,7 +314,6 @@ fn Search.explore(edit self, draft: Draft) {
   }
 
   for at, move in moves {
-    invariant @step_limit == old @step_limit and @steps >= old @steps
     invariant if old @best is not none { @best is not none }
     invariant every done in moves[..at] {
       if draft.can_finish_by(done, @demands[demand].frames, @demands, @pedal_limit) {
@@ -347,10 +324,6 @@ fn Search.explore(edit self, draft: Draft) {
     if @steps > @step_limit { return }
     var next = copy draft
     next.settle(@demands, demand, move)
-    prove if draft.can_finish_by(move, @demands[demand].frames, @demands, @pedal_limit) {
-      next.can_finish(@demands, @pedal_limit)
-    }
-
     @explore(next)
   }
 }
@@ -405,7 +378,14 @@ pub fn search(demands: [Demand], pedal_limit: Size, step_limit: Int) -> Outcome 
   proof order_is_ignored(demands, ordered, pedal_limit)
   prove if can_be_met(ordered, pedal_limit) { blank.can_finish(ordered, pedal_limit) }
   state.explore(blank)
-  if state.best is some(best) { return :found(best.pedals.map(pedal => pedal.most)) }
+  if state.best is some(best) {
+    ties = best.pedals.map(pedal => pedal.most)
+
+    // A finished draft makes every lift, whatever their order.
+    proof finished_makes_all(best, ties, demands, ordered)
+    return :found(ties)
+  }
+
   if state.steps <= step_limit { return :impossible }
   if split_between_feet(demands, pedal_limit) is some(ties) { :found(ties) } else { :gave_up }
 }

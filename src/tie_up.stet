@@ -47,7 +47,6 @@ fn count_rows(lifts: [Lift]) -> Map<Lift, Int> {
 
   var rows = Map<Lift, Int>()
   for row, lift in lifts {
-    invariant rows.size == kinds_of_row(lifts, row)
     invariant every seen: Lift {
       rows.has(seen) == (seen.has(true) and lifts[..row].has(seen))
     }
@@ -113,10 +112,6 @@ fn pedals_needed(demands: [Demand], tried: Size, at_least: Int, step_limit: Int)
 
   var needed = NoTieUp { at_least, enough: demands.size }, untried = tried + 1
   while untried < needed.enough {
-    invariant untried >= 1 and needed.at_least >= 1 and not can_be_met(demands, needed.at_least - 1)
-    invariant needed.enough == demands.size
-      or (needed.enough < demands.size and was_found(demands, needed.enough))
-
     count = (untried + needed.enough) / 2
     match search(demands, count, step_limit) {
       :found(ties) => needed.enough = ties.size

@@ -103,12 +103,7 @@ fn find_press(ties: [Lift], lift: Lift) -> Press? {
 
   if not lift.has(true) { return :rest }
   if ties.find(lift) is some(pedal) { return :one(pedal) }
-  prove every tie in ties { not is_union(tie, tie, lift) }
   for right in 0..ties.size {
-    invariant every b in 0..right {
-      every a in 0..b { not is_union(ties[a], ties[b], lift) }
-    }
-
     for left in 0..right {
       invariant every a in 0..left { not is_union(ties[a], ties[right], lift) }
 

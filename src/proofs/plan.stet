@@ -10,6 +10,8 @@ proof fn its_pedals_are_enough(plan: Plan) {
   claim is_enough(plan.grid.rows, plan.treadling.ties.size)
 
   ties = plan.treadling.ties.map(tie => plan.raised_by(tie))
+
+  // Whatever the plan presses for a row makes that row of the grid.
   prove every row, cells in plan.grid.rows { can_make(ties, cells) } by {
     match plan.treadling.presses[row] {
       :rest => { prove not cells.has(true) }

@@ -68,14 +68,6 @@ spec fn swapped(ties: [[Bool]], a: Int, b: Int) -> [[Bool]] {
 proof fn unused_pedals_are_alike(draft: Draft, ties: [[Bool]], demands: [Demand], a: Int, b: Int) {
   require draft.leads_to(ties, demands), draft.pedals.size <= a <= b < ties.size
   claim draft.leads_to(swapped(ties, a, b), demands)
-
-  spec after = swapped(ties, a, b)
-  prove every at in 0..ties.size {
-    after[if at == a { b } else if at == b { a } else { at }] == ties[at]
-  }
-
-  prove every tie in ties { after.has(tie) }
-  prove meets_all(after, demands)
 }
 
 proof fn way_on_by(
@@ -89,9 +81,6 @@ proof fn way_on_by(
   require ties.size <= limit, draft.leads_to(ties, demands), move.is_made_by(ties, lift)
   require draft.offers(move, lift, limit)
   claim draft.has_way_on(lift, demands, limit)
-
-  prove draft.leads_to(TieUp { ties }.ties, demands)
-  prove draft.can_finish_by(move, lift, demands, limit)
 }
 
 proof fn way_on_alone(
@@ -275,7 +264,4 @@ proof fn order_is_ignored(demands: [Demand], ordered: [Demand], limit: Int) {
   require is_permutation(demands, ordered), all_differ(demands)
   claim all_differ(ordered)
   claim if can_be_met(demands, limit) { can_be_met(ordered, limit) }
-
-  permutation_all_pairs(demands, ordered, (a, b) => differ(a.frames, b.frames))
-  permutation_has_same_items(demands, ordered)
 }

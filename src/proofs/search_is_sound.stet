@@ -95,6 +95,24 @@ spec fn Draft.is_sound(self, demands: [Demand]) -> Bool {
   @is_consistent(demands) and @is_tight(demands)
 }
 
+proof fn finished_makes_all(draft: Draft, ties: [BitSet], demands: [Demand], ordered: [Demand]) {
+  require draft.is_sound(ordered), draft.unsettled.size == 0, is_permutation(demands, ordered)
+  require ties.size == draft.pedals.size,
+    every at, tie in ties { identical(tie, draft.pedals[at].most) }
+  claim makes_all(ties, demands)
+
+  // A demand that's settled has a pair, or else a pedal of its own.
+  prove every at, demand in ordered { makes(ties, demand.frames) } by {
+    if draft.pairs.first_where(pair => pair.demand == at) is some(pair) {
+      prove add_up_to(ties[pair.first], ties[pair.second], demand.frames)
+    } else {
+      prove any pedal in 0..ties.size { add_up_to(ties[pedal], ties[pedal], demand.frames) }
+    }
+  }
+
+  permutation_has_same_items(demands, ordered)
+}
+
 spec fn are_halves(a: [Size], b: [Size], lift: BitSet) -> Bool {
   every frame: Int {
     lift.has(frame) == ((any given in a { given == frame }) or any given in b { given == frame })

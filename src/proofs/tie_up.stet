@@ -10,12 +10,6 @@ spec fn are_cut_from(lifts: [[Bool]], ties: [BitSet], frame_count: Int) -> Bool 
 proof fn still_makes(cut: [[Bool]], ties: [BitSet], frames: BitSet, lift: [Bool]) {
   require are_cut_from(cut, ties, lift.size), stands_for(frames, lift), makes(ties, frames)
   claim can_make(cut, lift)
-
-  prove every a in 0..ties.size {
-    every b in 0..ties.size {
-      if add_up_to(ties[a], ties[b], frames) { is_union(cut[a], cut[b], lift) }
-    }
-  }
 }
 
 proof fn still_make_all(cut: [[Bool]], ties: [BitSet], demands: [Demand], lifts: [[Bool]]) {
@@ -35,8 +29,6 @@ proof fn still_make_all(cut: [[Bool]], ties: [BitSet], demands: [Demand], lifts:
 pub proof fn enough_by(ties: [[Bool]], lifts: [[Bool]], pedals: Int) {
   require ties.size <= pedals, can_make_all(ties, lifts)
   claim is_enough(lifts, pedals)
-
-  prove can_make_all(TieUp { ties }.ties, lifts)
 }
 
 proof fn found_is_enough(ties: [BitSet], demands: [Demand], lifts: [[Bool]]) {
@@ -48,43 +40,18 @@ proof fn found_is_enough(ties: [BitSet], demands: [Demand], lifts: [[Bool]]) {
 
   cut = ties.map(tie => range_list(0, lifts[0].size).map(frame => tie.has(frame)))
   still_make_all(cut, ties, demands, lifts)
-  enough_by(cut, lifts, ties.size)
 }
 
 proof fn one_each_is_enough(ties: [[Bool]], lifts: [[Bool]]) {
   require has_pedal_for_each(ties, lifts)
   claim is_enough(lifts, ties.size)
 
-  prove every lift in lifts { is_union(lift, lift, lift) }
-
   enough_by(ties, lifts, ties.size)
-}
-
-proof fn meets_its_demand(ties: [[Bool]], lift: [Bool], frames: BitSet) {
-  require lift.has(true), stands_for(frames, lift), can_make(ties, lift)
-  claim meets(ties, frames)
-
-  prove every a in ties {
-    every b in ties {
-      if is_union(a, b, lift) { join_to(a, b, frames) }
-    }
-  }
 }
 
 proof fn enough_meets_demands(demands: [Demand], lifts: [[Bool]], pedals: Int) {
   require are_demands_of(demands, lifts)
   claim if is_enough(lifts, pedals) { can_be_met(demands, pedals) }
-
-  prove every rival: TieUp {
-    if can_make_all(rival.ties, lifts) { meets_all(rival.ties, demands) }
-  } by {
-    prove every demand in demands { meets(rival.ties, demand.frames) } by {
-      if lifts.first_where(lift => lift.has(true) and stands_for(demand.frames, lift))
-          is some(lift) {
-        meets_its_demand(rival.ties, lift, demand.frames)
-      }
-    }
-  }
 }
 
 proof fn demands_stand_for_lifts(demands: [Demand], lifts: [[Bool]]) {
@@ -136,8 +103,6 @@ proof fn picking_needs_no_more(rows: [[Bool]], picks: [Size], others: [[Bool]], 
     prove every at in 0..rows.size { can_make(narrow, others[at]) } by {
       picked_is_made(rival.ties, rows[at], picks)
     }
-
-    enough_by(narrow, others, pedals)
   }
 }
 
