@@ -36,23 +36,44 @@ can happen when an irregular pattern has more kinds of row than a large loom has
 
 ## What's sure
 
-**Proved,** for every grid and loom:
+**Proved,** for every pattern and loom:
+- The grid is the text that you wrote, cell for cell, from the bottom line up. Any rectangle of cells
+  is accepted, and nothing else is.
 - In any plan that's made, each row's pedals lift just the threads that the grid has on top, and no
-  row has more than two pedals. Part of this is checked on every run instead: that the chosen pedals
-  can make every row, and that none is lost as they're arranged. If that check failed, the program
-  would stop without writing anything.
+  row has more than two pedals. The tie-up that's chosen can always make every row, and no pedal is
+  lost as they're arranged.
 - Each lengthwise thread is on exactly one frame, and two share a frame just when their columns are
   identical.
 - A plan uses no more frames or pedals than the loom has.
+- With enough frames, and a pedal for each kind of row that lifts something, the pattern isn't
+  refused and no row takes two pedals.
 - A pattern is refused for its frames just when it has more different columns than the loom has
   frames, and the refusal holds that number.
-- Along any one thread, every loose stretch is found, and nothing else is.
+- A refusal for pedals holds two numbers, which may be equal. No tie-up can weave the pattern with
+  fewer pedals than the first, however it's threaded, and some tie-up can with the second.
+- Your loom is called too small only if no plan for the pattern fits it.
+- Every loose stretch in the cloth is found, along both kinds of thread and on the right face, and
+  nothing else is.
+- The instructions and the picture are made from the same plan and the same loose stretches, which
+  are those of the pattern that was read.
+
+The proofs start at the pattern's text and the loom's size, and stop at the plan, the loose stretches
+and a refusal's numbers. They don't say that a run finishes, or that the search reaches an answer
+before it gives up. Indexes and arithmetic that aren't proved safe are checked at run time, and a
+slip there would stop the program with exit code 101.
 
 **Only tested:**
-- Reading the pattern and the options, and the wording of refusals.
-- The printed instructions, by following them as a weaver would.
-- That a tie-up is found when there is one, with the fewest two-pedal rows, and the number of pedals
-  in a refusal. On four frames, the search is compared with trying every tie-up.
+- Reading the file and the options, the wording of refusals, the exit codes, and that `--out` doesn't
+  overwrite the pattern.
+- The printed instructions, by following them as a weaver would, with rows of no pedal, one and two.
+  The feet, the lifted frames and the totals that they name have to agree with the tie-up.
+- That the search settles small patterns without giving up, and leaves the fewest two-pedal rows. On
+  four frames, and with a few pedals on five and six, it's compared with trying every tie-up.
+- That a run with the number of pedals that a refusal calls enough then succeeds.
 - How well the feet alternate.
-- Gathering the loose stretches of all the threads, and saying which face each is on.
-- The picture. Its cloth, lifted threads, frames, shuttle, feet and flags are read back from the SVG.
+- That no loose stretch is listed twice.
+- The picture, which is read back from the SVG: the cloth and its flags, the legend, the threads,
+  frames and shuttle in both views, the cut through the cloth, the pedals, the feet and the sequence.
+
+Nothing checks how the picture looks in a browser, or the motion of the beater and of the thread that
+trails from the shuttle.
