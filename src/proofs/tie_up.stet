@@ -36,6 +36,7 @@ proof fn found_is_enough(ties: [BitSet], demands: [Demand], lifts: [[Bool]]) {
     have_one_size(lifts),
     are_demands_of(demands, lifts),
     makes_all(ties, demands)
+  require lifts[0].size <= Size.max_items()
   claim is_enough(lifts, ties.size)
 
   cut = ties.map(tie => range_list(0, lifts[0].size).map(frame => tie.has(frame)))
@@ -56,6 +57,7 @@ proof fn enough_meets_demands(demands: [Demand], lifts: [[Bool]], pedals: Int) {
 
 proof fn demands_stand_for_lifts(demands: [Demand], lifts: [[Bool]]) {
   require lifts.size > 0, have_one_size(lifts), are_demands_of(demands, lifts)
+  require lifts[0].size <= Size.max_items()
   claim every pedals: Int {
     if is_enough(lifts, pedals) { can_be_met(demands, pedals) }
   }
