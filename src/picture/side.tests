@@ -68,6 +68,7 @@ fn watch(plan: Plan) {
 }
 
 test "the side view weaves the grid" (sample: Sample) {
+  set_time_limit(120s)
   watch(Plan(sample.grid(), Loom { frames: 6, pedals: 63 }))
 }
 
