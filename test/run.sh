@@ -14,6 +14,13 @@ test "$code" = 1
 grep -q 'needs 2 frames' err
 test ! -e refused.svg
 
+# Output that can't be written is reported, whichever half it is and wherever it was to go.
+for redirection in '> /dev/full 2> err' '> out 2> /dev/full' '-o saved.svg > /dev/full 2> err'; do
+  code=0
+  eval '"$PROGRAM" plain.txt' "$redirection" || code=$?
+  test "$code" = 3
+done
+
 # The pattern's file is safe from --out, by a link too, and when it comes in as standard input.
 ln -s plain.txt link.txt
 for arguments in 'plain.txt -o link.txt' 'link.txt -o plain.txt' '- -o plain.txt' '- -o link.txt'; do
