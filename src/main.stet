@@ -104,10 +104,15 @@ fn make_plan(pattern: grid.Grid, loom: Loom, effort: Count) -> Plan {
   }
 }
 
+// Unlike `io.print_error`, this fails if the text is lost.
+fn write_stderr(text: Str) {
+  if Stderr.write(text) is :failed(reason) { fail io.Error { path: "standard error", reason } }
+}
+
 // The instructions go to standard error if the picture has taken standard output.
 fn deliver(svg: Str, words: Str, out: Path?) {
   io.save_or_print(out, add => add(svg))
-  if out is none { io.print_error(words.trim_end()) } else { io.write_stdout(words) }
+  if out is none { write_stderr(words) } else { io.write_stdout(words) }
 }
 
 fn run(options: Options) {
