@@ -21,6 +21,20 @@ for redirection in '> /dev/full 2> err' '> out 2> /dev/full' '-o saved.svg > /de
   test "$code" = 3
 done
 
+# If --out is another name for standard output, the picture still has that to itself.
+"$PROGRAM" plain.txt -o saved.svg > instructions
+ln -s /dev/stdout stdout.svg
+for name in /dev/stdout /dev/fd/1 stdout.svg; do
+  "$PROGRAM" plain.txt -o "$name" 2> err | cmp - plain.svg
+  cmp err instructions
+done
+
+for name in /dev/stdout /dev/fd/1 stdout.svg printed.svg; do
+  "$PROGRAM" plain.txt -o "$name" > printed.svg 2> err
+  cmp printed.svg plain.svg
+  cmp err instructions
+done
+
 # The pattern's file is safe from --out, by a link too, and when it comes in as standard input.
 ln -s plain.txt link.txt
 for arguments in 'plain.txt -o link.txt' 'link.txt -o plain.txt' '- -o plain.txt' '- -o link.txt'; do
