@@ -32,3 +32,4 @@
   Up to 16 pedals, the best split is used. With more, it's one that moving a single pedal can't improve.
 - A refused pattern writes no picture, and `--out` can't name the pattern's file, even when that's
   given as standard input by `< FILE`.
+- If `--out` is another name for standard output, the instructions go to standard error.

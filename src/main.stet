@@ -111,8 +111,9 @@ fn write_stderr(text: Str) {
 
 // The instructions go to standard error if the picture has taken standard output.
 fn deliver(svg: Str, words: Str, out: Path?) {
+  takes_stdout = if out is some(path) { io.is_same_file(path, "/dev/stdout") } else { true }
   io.save_or_print(out, add => add(svg))
-  if out is none { write_stderr(words) } else { io.write_stdout(words) }
+  if takes_stdout { write_stderr(words) } else { io.write_stdout(words) }
 }
 
 fn run(options: Options) {
