@@ -145,3 +145,10 @@ test "a run that fails leaves her files alone" with scenarios {
     expect run_command("twill -o nowhere/out.svg").exit_code == 3
   })
 }
+
+test "a pattern that comes through a pipe isn't overwritten" with scenarios {
+  with_tool(() => {
+    expect run_command("- -o twill", input: twill).exit_code == 2
+    expect read_file("twill") == twill
+  })
+}
