@@ -1,6 +1,6 @@
 // These tests run the real main on a simulated machine.
-import server/scenarios { CommandResult, read_file, run_command }
-import ./samples { noise, twill }
+import server/scenarios { CommandResult, read_file, run_command, write_file }
+import ./samples { Sample, noise, twill }
 
 fn with_tool(scene: fn()) {
   scenarios.run(main, autostart: false, files: [("twill", twill)], scene)
@@ -150,5 +150,27 @@ test "a pattern that comes through a pipe isn't overwritten" with scenarios {
   with_tool(() => {
     expect run_command("- -o twill", input: twill).exit_code == 2
     expect read_file("twill") == twill
+  })
+}
+
+test "--out never replaces a pattern, whichever one is woven" (sample: Sample) with scenarios {
+  (over, under, line_end) = each(("#", ".", "\n"), ("X", "-", " \r\n"), ("1", "0", "\n\n"))
+  hers = sample.grid().rows
+    .map(cells => cells.map(is_over => if is_over { over } else { under }).join(""))
+    .join(line_end)
+  with_tool(() => {
+    write_file("hers", hers)
+    for (source, input) in [("hers", ""), ("twill", ""), ("-", hers[..]), ("-", twill)] {
+      expect run_command("{source} --frames 6 --pedals 64 -o hers", input: input).exit_code == 2
+      expect read_file("hers") == hers
+    }
+  })
+}
+
+test "--out does replace an earlier picture, or an empty file" with scenarios {
+  with_tool(() => {
+    write_file("out.svg", each("", run_command("-", input: "#").stdout))
+    expect run_command("twill -o out.svg").exit_code == 0
+    expect read_file("out.svg") == run_command("twill").stdout
   })
 }
