@@ -30,6 +30,6 @@
 - The feet may have different numbers of pedals. Putting two pedals that are pressed together on
   different sides counts twice as much as one change of feet, so such a pair may still share a side.
   Up to 16 pedals, the best split is used. With more, it's one that moving a single pedal can't improve.
-- A refused pattern writes no picture, and `--out` can't name the pattern's file, even when that's
-  given as standard input by `< FILE`.
+- A refused pattern writes no picture, and `--out` can't name a file that holds a pattern, whether or
+  not it's the one being woven. It replaces any other file.
 - If `--out` is another name for standard output, the instructions go to standard error.

@@ -64,7 +64,7 @@ slip there would stop the program with exit code 101.
 
 **Only tested:**
 - Reading the file and the options, the wording of refusals, the exit codes, and that `--out` doesn't
-  overwrite the pattern.
+  overwrite a pattern.
 - The printed instructions, by following them as a weaver would, with rows of no pedal, one and two.
   The feet, the lifted frames and the totals that they name have to agree with the tie-up.
 - That the search settles small patterns without giving up, and leaves the fewest two-pedal rows. On

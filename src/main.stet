@@ -41,26 +41,28 @@ table Trouble    | exit_code: u8 {
 
 type Failure { trouble: Trouble, message: Text }
 
-fn protect_pattern(pattern: io.Stat, out: Path) {
-  target = io.stat(out) catch e { fail Failure { trouble: :lost_output, message: "{e}" } }
-  if target is some(existing) and existing.is_same_file(pattern) {
-    fail Failure { trouble: :bad_input, message: "--out would overwrite the pattern" }
+// Only a regular file is read, since reading a pipe or a terminal would wait.
+fn holds_pattern(path: Path) -> Bool {
+  if io.stat(path)?.kind != :file { return false }
+
+  // A file that she can't read isn't one that she weaves from.
+  bytes = io.read(path) catch io.Error { reason: :denied, .. } { return false }
+  _ = grid.parse(bytes.utf8_lossy()) catch _ { return false }
+  true
+}
+
+// This goes by what the file holds, because a pipe doesn't say which file its pattern came from.
+fn protect_pattern(out: Path) {
+  is_pattern = holds_pattern(out) catch e { fail Failure { trouble: :lost_output, message: "{e}" } }
+  if is_pattern {
+    fail Failure { trouble: :bad_input, message: "--out would overwrite a pattern" }
   }
 }
 
-// Also returns the file that the bytes came from. Standard input is one too, after `< FILE`.
-fn read_source(path: Path?) -> (List<u8>, io.Stat?) {
-  if path is some(name) { return (io.reader(name).read_all(), io.stat(name)) }
-  file = io.open_stdin() else return (io.read_stdin(), none)
-  (file.read_all(), file.stat())
-}
-
-fn read_pattern(path: Path?, out: Path?) -> grid.Grid {
-  (bytes, source) = read_source(path) catch e {
+fn read_pattern(path: Path?) -> grid.Grid {
+  bytes = io.reader_or_stdin(path).read_all() catch e {
     fail Failure { trouble: :bad_input, message: "{e}" }
   }
-
-  if source is some(file) and out is some(target) { protect_pattern(file, target) }
 
   grid.parse(bytes.utf8_lossy()) catch e {
     fail Failure { trouble: :bad_input, message: e.message() }
@@ -133,7 +135,8 @@ fn run(options: Options) {
   }
 
   out = options.out?.path()
-  pattern = read_pattern(options.pattern.path(), out)
+  pattern = read_pattern(options.pattern.path())
+  if out is some(path) { protect_pattern(path) }
   weaving = make_plan(pattern, options.loom(), options.effort)
   loose = floats.find(pattern, options.max_float)
   deliver(

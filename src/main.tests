@@ -138,7 +138,7 @@ test "the picture is printed or saved, and never mixed with the instructions" wi
 
 test "a run that fails leaves her files alone" with scenarios {
   with_tool(() => {
-    expect run_command("twill -o ./twill") == refusal(2, "--out would overwrite the pattern")
+    expect run_command("twill -o ./twill") == refusal(2, "--out would overwrite a pattern")
     expect read_file("twill") == twill
     expect run_command("twill --frames 3 -o out.svg").exit_code == 1
     expect read_file("out.svg") is none
