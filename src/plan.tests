@@ -51,3 +51,14 @@ test "the number of pedals in a refusal is enough, and one fewer isn't" {
 
   panic("one pedal can't make different rows")
 }
+
+// Six threads of a twill, with three of them on top.
+fn twill_row(shift: Int) -> List<Bool> { List.filled_by(6, thread => (thread + shift) % 6 < 3) }
+
+test "two twills side by side take twelve pedals, and her other two spare a row each" {
+  rows = List.filled_by(36, row => twill_row(row / 6) + twill_row(row % 6))
+  pattern = Grid.of_rows(rows) else panic("the rows have one width")
+  plan = Plan(pattern, Loom { frames: 12, pedals: 14 }, effort: 0)
+  expect plan.weave() == rows
+  expect plan.treadling.presses.count(press => press is :two(_, _)) == 34
+}
