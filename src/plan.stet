@@ -54,6 +54,11 @@ pub fn Plan.new(grid: Grid, loom: Loom, effort: u32 = 1) -> Plan {
     succeeds and result.treadling.uses_one_at_a_time()
   }
 
+  // No row takes both feet while the loom has a pedal to spare.
+  claim if succeeds {
+    result.treadling.uses_one_at_a_time() or result.treadling.ties.size == loom.pedals
+  }
+
   // A refusal for pedals gives true bounds. They're about the grid, so they hold for any threading.
   claim if fails NoTieUp(needed) {
     needed.is_true_of(grid.rows) and needed.enough <= kinds_of_row(grid.rows, grid.rows.size)
