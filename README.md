@@ -44,7 +44,8 @@ can happen when an irregular pattern has more kinds of row than a large loom has
   lost as they're arranged.
 - Each lengthwise thread is on exactly one frame, and two share a frame just when their columns are
   identical.
-- A plan uses no more frames or pedals than the loom has.
+- A plan uses no more frames or pedals than the loom has. If any row takes two pedals, it ties up
+  all that the loom has.
 - With enough frames, and a pedal for each kind of row that lifts something, the pattern isn't
   refused and no row takes two pedals.
 - A pattern is refused for its frames just when it has more different columns than the loom has

@@ -109,6 +109,7 @@ pub fn arrange(before: Treadling) -> Arrangement {
   proved require before.is_sound()
   claim result.treadling.ties.size <= before.ties.size and result.treadling.lifts_as(before)
   claim if before.uses_one_at_a_time() { result.treadling.uses_one_at_a_time() }
+  claim if before.presses_all(before.ties.size) { result.treadling.ties.size == before.ties.size }
 
   count = before.ties.size
   links = links_in(before.presses)

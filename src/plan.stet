@@ -74,7 +74,9 @@ pub fn Plan.new(grid: Grid, loom: Loom, effort: u32 = 1) -> Plan {
   }
 
   ties = tie_up.choose(lifts, loom.pedals, Int(effort) * steps_per_effort)
-  arranged = feet.arrange(treadle(ties, lifts))
+  var pressed = treadle(ties, lifts)
+  pressed.use_idle_pedals(lifts, loom.pedals)
+  arranged = feet.arrange(pressed)
   Plan { grid, threading: frames, treadling: arranged.treadling, left_pedals: arranged.left_pedals }
 }
 

@@ -133,6 +133,55 @@ pub fn Treadling.of(ties: [Lift], lifts: [Lift]) -> Treadling? {
   Treadling { ties, presses }
 }
 
+pub spec fn Treadling.presses_all(self, pedals: Int) -> Bool {
+  every pedal in 0..pedals {
+    any press in @presses { press.is_on(pedal) }
+  }
+}
+
+fn Treadling.idle_pedal(self, pedals: Size) -> Size? {
+  claim if result is some(idle) {
+    idle < pedals and every press in @presses { not press.is_on(idle) }
+  } else {
+    @presses_all(pedals)
+  }
+
+  for pedal in 0..pedals {
+    if not @presses.any(press => press.pedals().has(pedal)) { return pedal }
+  }
+
+  none
+}
+
+// Returns a row of the commonest kind that takes two pedals.
+fn Treadling.busiest_pair(self) -> Size? {
+  claim if result is some(row) { row < @presses.size } else { @uses_one_at_a_time() }
+
+  var uses = Map<Press, Int>()
+  for press in @presses { uses.increment(press) }
+  List
+    .filled_by(@presses.size, row => Size(row))
+    .filter(row => @presses[row] is :two(_, _))
+    .max_by(row => uses[@presses[row]])
+}
+
+// Gives each of the loom's pedals that no row presses to a lift that takes two, commonest first.
+// That can free one of the two in its turn.
+pub fn Treadling.use_idle_pedals(edit self, lifts: [Lift], pedals: Size) {
+  proved require @gives_all(lifts) and @ties.size <= pedals
+  claim @gives_all(lifts) and @ties.size <= pedals
+  claim @uses_one_at_a_time() or @presses_all(pedals)
+  claim if (old self).uses_one_at_a_time() { @uses_one_at_a_time() }
+
+  while @busiest_pair() is some(busiest) and @idle_pedal(pedals) is some(idle) {
+    lift = lifts[busiest]
+    @ties.grow_to(max(@ties.size, idle + 1), lift)
+    @ties[idle] = lift
+    @presses =
+      List.filled_by(lifts.size, row => if lifts[row] == lift { :one(idle) } else { @presses[row] })
+  }
+}
+
 // Returns true if the pedals of this row raise the frame.
 pub fn Treadling.is_up(self, row: Size, frame: Size) -> Bool {
   claim result == raises(@ties, @presses[row], frame)
