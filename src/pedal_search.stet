@@ -6,6 +6,7 @@
 part proofs/search_is_sound, proofs/search_is_complete
 
 import bitset { BitSet }
+import ./trial_and_error
 
 // A set of frames, and how many rows lift just those.
 pub data Demand { frames: BitSet, rows: Int }
@@ -387,5 +388,7 @@ pub fn search(demands: [Demand], pedal_limit: Size, step_limit: Int) -> Outcome 
   }
 
   if state.steps <= step_limit { return :impossible }
-  if split_between_feet(demands, pedal_limit) is some(ties) { :found(ties) } else { :gave_up }
+  if split_between_feet(demands, pedal_limit) is some(ties) { return :found(ties) }
+  if trial_and_error.find(demands, pedal_limit, step_limit) is some(ties) { return :found(ties) }
+  :gave_up
 }
