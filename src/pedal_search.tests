@@ -91,3 +91,9 @@ test "when the search runs out of steps, the frames are split between her feet" 
   expect ties.size == 12
   expect two_pedal_rows(ties.map(tie => tie.list().sum(frame => 1 << frame)), rows) == 36
 }
+
+test "the split between her feet spends no more pedals because the loom has more" {
+  twill = [0b000111, 0b001110, 0b011100, 0b111000, 0b110001, 0b100011]
+  rows = twill.flat_map(left => twill.map(right => left | (right << 6)))
+  expect split_between_feet(demands_of(rows), each(12..36))?.size == 12
+}
