@@ -330,12 +330,13 @@ fn Search.explore(edit self, draft: Draft) {
 }
 
 // The weavers' own shortcut: one foot works the frames before some point, and the other the rest.
-// It suits patterns that lie side by side, which can be too large to search.
+// It suits patterns that lie side by side, which can be too large to search. Returns the split that
+// takes the fewest pedals, since any that are left over can make lifts alone.
 fn split_between_feet(demands: [Demand], pedal_limit: Size) -> List<BitSet>? {
   proved require none_is_empty(demands)
   claim if result is some(ties) { ties.size <= pedal_limit and makes_all(ties, demands) }
 
-  var all_frames = BitSet.new()
+  var all_frames = BitSet.new(), best: List<BitSet>? = none
   for demand in demands { all_frames.add_all(demand.frames) }
   for last_in_front in all_frames.list() {
     var ties = Set<List<Size>>()
@@ -356,10 +357,11 @@ fn split_between_feet(demands: [Demand], pedal_limit: Size) -> List<BitSet>? {
       if ties.size > pedal_limit { break }
     }
 
-    if ties.size <= pedal_limit { return ties.keys().map(tie => BitSet.of(tie)) }
+    if best is some(fewest) and fewest.size <= ties.size { continue }
+    if ties.size <= pedal_limit { best = ties.keys().map(tie => BitSet.of(tie)) }
   }
 
-  none
+  best
 }
 
 // Finds the tie-up that leaves the fewest rows needing two pedals, or the best that it has seen
