@@ -1,6 +1,16 @@
 # Notes
 
 ## Open questions
+- **Should an edge thread that's never caught be flagged?** The shuttle only holds the outermost
+  thread if that changes face as it turns. In patterns/twill.txt, starting from the left as the
+  animation does, neither edge is ever caught, so on a real loom both would hang free. She's told of
+  no loose stretches, and the picture draws the turns around them. Starting from the right would
+  catch both. The command could flag this, or choose the side and tell her.
+- **Should a loose stretch be followed across a repeat?** The grid is taken as the whole cloth. If she
+  repeats it, two short stretches can meet at the seam and make a long one that isn't flagged.
+- **Should she be told when the search was cut short?** A plan doesn't say whether it has the fewest
+  two-pedal rows or just the fewest found. From about 12 frames, a loom with more pedals can get a
+  plan with more such rows.
 - **Which row is woven first?** The spec doesn't say. Cloth grows away from the weaver, so starting
   with the grid's top line would give her its mirror image. The bottom line is therefore row 1.
 - **What if the loom has too few pedals, even two at a time?** The spec only refuses for frames. Such
@@ -19,14 +29,13 @@
 
 ## Other rules
 - A pedal raises its frames, as on a jack loom, so two pedals raise all the frames of both.
-- The grid is the whole cloth and not a repeat, so a loose stretch doesn't wrap around an edge.
-  Whether the crosswise thread catches the outermost thread as it turns isn't checked.
 - A thread that crosses two or more others and never changes face is flagged, however short it is.
 - A row that lifts nothing takes no pedal. A thread that never rises still takes a frame.
 - Blank lines and spaces at a line's end are ignored. Any other space is refused, since it could mean
   a gap or an empty cell.
 - When pedals are short, as few rows as possible take two. If the search runs out of effort, she gets
-  the best tie-up that it found, and a refusal may give a range for the pedals required.
+  the best tie-up that it found, with any pedals left over given to the commonest rows that take two.
+  A refusal may then give a range for the pedals required.
 - The feet may have different numbers of pedals. Putting two pedals that are pressed together on
   different sides counts twice as much as one change of feet, so such a pair may still share a side.
   Up to 16 pedals, the best split is used. With more, it's one that moving a single pedal can't improve.

@@ -31,8 +31,9 @@ thread lies on top, and `.` (or `-` or `0`) where it's underneath. The bottom li
 | `--effort N` | Search N times as long for a way to manage with few pedals | 1 |
 
 It exits with 1 if the loom has too few frames or pedals, 2 for a bad pattern or option, and 3 if the
-output can't be written. It exits with 4 if the search for a tie-up gave up without an answer, which
-can happen when an irregular pattern has more kinds of row than a large loom has pedals.
+output can't be written. It exits with 4 if the search for a tie-up gave up without an answer. That
+can happen on a large loom with far fewer pedals than the pattern has kinds of row, and it doesn't
+mean that the loom can't weave it.
 
 ## What's sure
 
@@ -60,16 +61,18 @@ can happen when an irregular pattern has more kinds of row than a large loom has
 
 The proofs start at the pattern's text and the loom's size, and stop at the plan, the loose stretches
 and a refusal's numbers. They don't say that a run finishes, or that the search reaches an answer
-before it gives up. Indexes and arithmetic that aren't proved safe are checked at run time, and a
-slip there would stop the program with exit code 101.
+before it gives up. A tie-up that it finds by trial and error is checked against every row on each
+run. Indexes and arithmetic that aren't proved safe are checked at run time, and a slip there would
+stop the program with exit code 101.
 
 **Only tested:**
-- Reading the file and the options, the wording of refusals, the exit codes, and that `--out` doesn't
-  overwrite a pattern.
+- Reading the file and the options, the wording of refusals, the exit codes, that `--out` doesn't
+  overwrite a pattern, and that the instructions stay out of the picture.
 - The printed instructions, by following them as a weaver would, with rows of no pedal, one and two.
   The feet, the lifted frames and the totals that they name have to agree with the tie-up.
 - That the search settles small patterns without giving up, and leaves the fewest two-pedal rows. On
   four frames, and with a few pedals on five and six, it's compared with trying every tie-up.
+- That it finds a tie-up for cloths that were woven on looms of 8 to 16 frames.
 - That a run with the number of pedals that a refusal calls enough then succeeds.
 - How well the feet alternate.
 - That no loose stretch is listed twice.

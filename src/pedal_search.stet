@@ -365,7 +365,8 @@ fn split_between_feet(demands: [Demand], pedal_limit: Size) -> List<BitSet>? {
 }
 
 // Finds the tie-up that leaves the fewest rows needing two pedals, or the best that it has seen
-// when it runs out of steps. The demands have to be different from each other, and not empty.
+// when it runs out of steps. If it has seen none by then, any that works will do. The demands have
+// to be different from each other, and not empty.
 pub fn search(demands: [Demand], pedal_limit: Size, step_limit: Int) -> Outcome {
   proved require none_is_empty(demands) and all_differ(demands)
   claim if result is :found(ties) { ties.size <= pedal_limit and makes_all(ties, demands) }

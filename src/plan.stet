@@ -38,7 +38,7 @@ fn treadle(ties: [Lift], lifts: [Lift]) -> Treadling {
   Treadling.of(ties, lifts) else never
 }
 
-// About half a second's work.
+// About half a second's work, which a search that runs out may spend again on trial and error.
 const steps_per_effort = 50_000_000
 
 // `effort` limits each search for a tie-up.
