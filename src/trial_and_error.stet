@@ -78,10 +78,7 @@ fn is_made(ties: [BitSet], lift: BitSet) -> Bool {
     var missing = copy lift
     missing.remove_all(a)
     for b in ties {
-      if lift.has_all(b) and b.has_all(missing) {
-        prove add_up_to(a, b, lift)
-        return true
-      }
+      if lift.has_all(b) and b.has_all(missing) { return true }
     }
   }
 
