@@ -61,6 +61,37 @@ fn footwork_of(presses: [List<Int>], ties: [Tie]) -> List<Text> {
   lines
 }
 
+// Carries the shuttle to and fro, and returns the edge before each row where its thread would slip
+// out, having gone back on the same face of the last thread that it passed.
+fn slips(cloth: [List<Bool>], start: Str) -> List<Text?> {
+  var is_on_left = start == "left", last_passed: Bool? = none, edges = List<Text?>()
+  for cells in cloth {
+    passed = if is_on_left { cells } else { cells.reversed() }
+    edge = if is_on_left { "left" } else { "right" }
+    edges.push(if passed.first() == last_passed { edge } else { none })
+    last_passed = passed.last()
+    is_on_left = not is_on_left
+  }
+
+  edges
+}
+
+// She has to be told to wrap just where the thread would slip, from the side where it slips least.
+fn check_edges(cloth: [List<Bool>], start_line: Str, wraps: [Text?]) {
+  [from_left, from_right] = ["left", "right"].map(
+    side => slips(cloth, side).count(edge => edge is not none)
+  ) else panic("a cloth has two sides")
+  start = if from_left <= from_right { "left" } else { "right" }
+  expect start_line == "  Start the shuttle from the {start}."
+  expect wraps == slips(cloth, start)
+}
+
+fn wrapping_of(wraps: [Text?]) -> List<Text> {
+  (count, turns) = (wraps.count(edge => edge is not none), wraps.size - 1)
+  if count == 0 { return [] }
+  ["  Turns to wrap: {count} of {turns}. Pass the shuttle around the edge thread by hand."]
+}
+
 // Does what a weaver would with the printed page, knowing nothing of the plan behind it. All else
 // that the page says has to agree with what she sees the loom do.
 fn follow(page: Str, loom: Loom) -> List<List<Bool>> {
@@ -70,9 +101,11 @@ fn follow(page: Str, loom: Loom) -> List<List<Bool>> {
   expect frames.all(frame => 1 <= frame <= loom.frames) and ties.size <= loom.pedals
   expect ties.all(tie => tie.frames.all(frame => frames.has(frame)))
 
-  sequence = sections[3].lines()[1..]
-  var presses = List<List<Int>>(), cloth = List<List<Bool>>()
-  for at, line in sequence.filter(line => line.starts_with("  row")) {
+  (start_line, sequence) = (sections[3].lines()[1], sections[3].lines()[2..])
+  var presses = List<List<Int>>(), cloth = List<List<Bool>>(), wraps = List<Text?>()
+  for at, whole_line in sequence.filter(line => line.starts_with("  row")) {
+    (line, wrap) = whole_line.cut_text("; first wrap the ")
+    wraps.push(wrap.map(words => copy words.strip_suffix(" edge") else panic("no edge is named")))
     pedals = read_pedals(line, ties)
     lifted = Set.of(pedals.flat_map(pedal => ties[pedal - 1].frames)).keys().sorted()
     expect numbers_in(line.cut(':').0) == [at + 1]
@@ -81,12 +114,14 @@ fn follow(page: Str, loom: Loom) -> List<List<Bool>> {
     presses.push(pedals)
   }
 
-  expect sequence[cloth.size..].join("\n") == footwork_of(presses, ties).join("\n")
+  check_edges(cloth, start_line, wraps)
+  totals = footwork_of(presses, ties) + wrapping_of(wraps)
+  expect sequence[cloth.size..].join("\n") == totals.join("\n")
   expect numbers_in(sections[0]) == [frames.size, cloth.size, Set.of(frames).size, ties.size]
   cloth
 }
 
-test "following the printed instructions weaves the grid" (sample: Sample) {
+test "following the printed instructions weaves the grid, and holds its edges" (sample: Sample) {
   loom = Loom { frames: 6, pedals: 63 }
   expect follow(write(Plan(sample.grid(), loom), []), loom) == sample.grid().rows
 }
