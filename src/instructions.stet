@@ -29,6 +29,11 @@ pub fn pedals_pressed(plan: Plan, row: Size) -> Text {
   }
 }
 
+// Ends a row's line. It's empty unless the turn before that row has to be wrapped.
+pub fn wrap_reminder(plan: Plan, row: Size) -> Text {
+  if plan.route.wraps[row] is some(edge) { "; first wrap the {edge.name} edge" } else { "" }
+}
+
 pub fn summary(plan: Plan) -> Text {
   threads = plan.grid.width.with_noun("lengthwise thread", "lengthwise threads")
   rows = plan.grid.height().with_noun("row", "rows")
@@ -79,16 +84,24 @@ fn footwork(plan: Plan) -> Text {
   text
 }
 
+fn wrapping(plan: Plan) -> Text {
+  (wraps, turns) = (plan.route.wrap_count(), plan.grid.height() - 1)
+  if wraps == 0 { return "" }
+  "  Turns to wrap: {wraps} of {turns}. Pass the shuttle around the edge thread by hand.\n"
+}
+
 fn sequence_section(plan: Plan) -> Text {
   var text =
     "Pedal sequence: row 1 is the bottom line of your grid, as cloth grows away from you.\n"
+  text.add("  Start the shuttle from the {plan.route.start.name}.\n")
   digits = "{plan.grid.height()}".size
   for row in 0..plan.grid.height() {
     number = "{row + 1}".pad_start(digits)
-    text.add("  row {number}: {pedals_pressed(plan, row)}, lifting {frames_lifted(plan, row)}\n")
+    text.add("  row {number}: {pedals_pressed(plan, row)}, lifting {frames_lifted(plan, row)}")
+    text.add("{wrap_reminder(plan, row)}\n")
   }
 
-  text + footwork(plan)
+  text + footwork(plan) + wrapping(plan)
 }
 
 pub fn describe(float: Float) -> Text {

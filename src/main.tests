@@ -46,6 +46,7 @@ test "the instructions for a twill" with scenarios {
         pedal 4 (right foot): frames 1 4
 
       Pedal sequence: row 1 is the bottom line of your grid, as cloth grows away from you.
+        Start the shuttle from the right.
         row 1: left foot on 2, lifting frames 1 2
         row 2: right foot on 3, lifting frames 2 3
         row 3: left foot on 1, lifting frames 3 4

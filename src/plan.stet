@@ -1,6 +1,7 @@
 // Everything that the weaver has to do to get her pattern from her loom.
 part proofs/plan
 
+import ./edges { Route }
 import ./feet { Foot }
 import ./grid { Grid }
 import ./threading { Lift, Threading, different_columns, same_column }
@@ -15,6 +16,7 @@ pub type Plan {
   pub readonly threading: Threading,
   pub readonly treadling: Treadling,
   pub readonly left_pedals: Size,
+  pub readonly route: Route,
 }
   claim @threading.suits(@grid)
   claim @treadling.presses.size == @grid.rows.size
@@ -26,6 +28,9 @@ pub type Plan {
       raises(@treadling.ties, @treadling.presses[row], @threading.frame_of[thread]) == is_over
     }
   }
+
+  // Every turn holds its edge thread, and she wraps no more of them than she has to.
+  claim @route.holds_edges(@grid) and @route.wraps_only_slips(@grid) and @route.is_best(@grid)
 
 pub spec fn Plan.fits(self, loom: Loom) -> Bool {
   @threading.frame_count() <= loom.frames and @treadling.ties.size <= loom.pedals
@@ -77,7 +82,13 @@ pub fn Plan.new(grid: Grid, loom: Loom, effort: u32 = 1) -> Plan {
   var pressed = treadle(ties, lifts)
   pressed.use_idle_pedals(lifts, loom.pedals)
   arranged = feet.arrange(pressed)
-  Plan { grid, threading: frames, treadling: arranged.treadling, left_pedals: arranged.left_pedals }
+  Plan {
+    grid,
+    threading: frames,
+    treadling: arranged.treadling,
+    left_pedals: arranged.left_pedals,
+    route: Route.of(grid),
+  }
 }
 
 // The foot that presses this pedal when it's the only one.
