@@ -1,7 +1,7 @@
 import ../grid { parse }
 import ../plan { Loom }
 import ../samples { Sample, two_footed_plan }
-import ./reading { after, attribute, is_shown, number, value_at }
+import ./reading { after, attribute, is_shown, number, told_from_left, value_at }
 
 // Returns, for each thread, whether one of these groups is visible and has a stroke on it.
 fn threads_shown(groups: [Text], layout: Layout, clock: Timeline, tick: Int) -> List<Bool> {
@@ -36,6 +36,7 @@ fn watch(plan: Plan) {
 
   winding = after(svg, "scale(")
   (boat, mask) = (after(svg, "id='shuttle'"), after(svg, "id='woven'"))
+  from_left = told_from_left(plan)
   for row, cells in pattern.rows {
     tick = row * 100
     expect threads_shown(frames, layout, clock, tick + 50) == cells
@@ -43,6 +44,7 @@ fn watch(plan: Plan) {
 
     (start, end) = (value_at(boat, clock, tick + 29)[0], value_at(boat, clock, tick + 68)[0])
     expect min(start, end) < layout.left and max(start, end) > layout.right
+    expect (start < end) == from_left[row]
 
     rows_left = pattern.height() - row
     expect value_at(mask, clock, tick + 50) == [rows_left * 10]

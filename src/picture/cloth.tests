@@ -2,7 +2,7 @@ import ../floats
 import ../grid { parse }
 import ../plan { Loom }
 import ../samples { Sample, two_footed_plan }
-import ./reading { after, attribute, number }
+import ./reading { after, attribute, number, told_from_left }
 
 // Returns the cells that a path's strokes pass through, as a column and a line from the top.
 fn covered(path: Str) -> Set<(Int, Int)> {
@@ -20,6 +20,26 @@ fn covered(path: Str) -> Set<(Int, Int)> {
   cells
 }
 
+// The crosswise thread crosses each row the way that she's told to, and turns outside the cloth.
+fn follow_weft(plan: Plan, svg: Str) {
+  (width, height) = (plan.grid.width * 10, plan.grid.height() * 10)
+  from_left = told_from_left(plan)
+  pieces = attribute(after(svg, "</defs>"), "d").split('a').list()
+  expect pieces.size == from_left.size
+  for row, piece in pieces {
+    (lead, end) = piece.cut('H')
+    expect end == "{if from_left[row] { width } else { 0 }}"
+
+    // An arc that goes up the page clockwise, with a sweep of 1, bulges to the left.
+    expect lead == match (row, from_left[row]) {
+      (0, true) => "M0 {height - 5}"
+      (0, false) => "M{width} {height - 5}"
+      (_, true) => "5 5 0 0 1 0 -10"
+      (_, false) => "5 5 0 0 0 0 -10"
+    }
+  }
+}
+
 fn inspect(plan: Plan) {
   svg = draw(plan, []).xml()
   var over = Set<(Int, Int)>(), under = Set<(Int, Int)>()
@@ -31,6 +51,7 @@ fn inspect(plan: Plan) {
 
   expect covered(attribute(after(svg, "id='warp-on-top'"), "d")) == over
   expect covered(attribute(after(svg, "id='weft-on-top'"), "d")) == under
+  follow_weft(plan, svg)
 }
 
 test "the drawn cloth matches the grid cell for cell" (sample: Sample) {

@@ -1,4 +1,6 @@
 // Reads a finished SVG back, as a viewer would.
+import ../instructions
+import ../plan { Plan }
 import ./timeline { Timeline }
 
 pub fn after(svg: Str, marker: Str) -> Text {
@@ -39,4 +41,10 @@ pub fn elements(svg: Str, name: Str) -> List<Text> {
 pub fn points_at(line: Str, clock: Timeline, tick: Int) -> List<Int> {
   if line.contains("<animate") { return value_at(line, clock, tick) }
   attribute(line, "points").words().map(number)
+}
+
+// For each row, whether the printed instructions have her throw the shuttle from the left.
+pub fn told_from_left(plan: Plan) -> List<Bool> {
+  is_first_from_left = instructions.write(plan, []).contains("Start the shuttle from the left.")
+  List.filled_by(plan.grid.height(), row => is_first_from_left == (row % 2 == 0))
 }

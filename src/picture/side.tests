@@ -1,7 +1,7 @@
 import ../grid { parse }
 import ../plan { Loom }
 import ../samples { Sample, noise, two_footed_plan }
-import ./reading { after, attribute, elements, number, points_at, value_at }
+import ./reading { after, attribute, elements, number, points_at, told_from_left, value_at }
 
 // While the shuttle crosses, a thread and its frame are up, and their cord is pulled down, just if
 // the thread is on top. Between rows, they're all at rest.
@@ -28,16 +28,18 @@ fn watch_frames(plan: Plan, svg: Str, clock: Timeline) {
   }
 }
 
-// The pedal is down for any row that lifts something, and the shuttle comes and goes by turns.
+// The pedal is down for any row that lifts something, and the shuttle nears when it's from her
+// left.
 fn watch_weaver(plan: Plan, svg: Str, clock: Timeline) {
   plank = after(svg, "<g transform='rotate(0 {hinge_x} {pedal_y})'>").cut_text("<path").0
   boat = after(svg, " r='0' ")
+  from_left = told_from_left(plan)
   for row, cells in plan.grid.rows {
     is_down = plank.contains("<animate") and value_at(plank, clock, row * 100 + 50)[0] < 0
     expect is_down == cells.has(true)
 
     (before, later) = (value_at(boat, clock, row * 100 + 29), value_at(boat, clock, row * 100 + 68))
-    expect min(before[0], later[0]) > 0 and (before[0] < later[0]) == (row % 2 == 0)
+    expect min(before[0], later[0]) > 0 and (before[0] < later[0]) == from_left[row]
   }
 }
 
