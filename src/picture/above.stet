@@ -1,9 +1,10 @@
 // The loom from above, with the weaver at the bottom. New rows join the cloth at a fixed line,
 // which weavers call the fell, and the cloth is wound toward her to make room for them.
 import markup
+import ../edges { Route }
 import ../floats { Float }
 import ../plan { Plan }
-import ./cloth { starts_on_left }
+import ./cloth
 import ./drawing {
   Panel, bar, dark_wood, frame_badge, frame_color, label, pale_warp, pale_wood, stroke, warp, weft,
   wood,
@@ -60,18 +61,18 @@ fn Layout.crossbar(self, y: Int, height: Int, color: Str) -> Html {
   bar(@left - 30, y - height / 2, @right - @left + 60, height, color)
 }
 
-fn Layout.edge_before(self, row: Int) -> Int {
-  if starts_on_left(row) { @left } else { @right }
+fn Layout.edge_before(self, route: Route, row: Size) -> Int {
+  if route.side_before(row) == :left { @left } else { @right }
 }
 
-fn Layout.shuttle_before(self, row: Int) -> Int {
-  if starts_on_left(row) { @left - 66 } else { @right + 66 }
+fn Layout.shuttle_before(self, route: Route, row: Size) -> Int {
+  if route.side_before(row) == :left { @left - 66 } else { @right + 66 }
 }
 
-fn shuttle(layout: Layout, clock: Timeline) -> Html {
-  var position = clock.track([layout.shuttle_before(0), layout.lane])
+fn shuttle(route: Route, layout: Layout, clock: Timeline) -> Html {
+  var position = clock.track([layout.shuttle_before(route, 0), layout.lane])
   for row in 0..clock.rows {
-    position.move(row, :throw, [layout.shuttle_before(row + 1), layout.lane])
+    position.move(row, :throw, [layout.shuttle_before(route, row + 1), layout.lane])
   }
 
   boat: Html = """
@@ -83,13 +84,14 @@ fn shuttle(layout: Layout, clock: Timeline) -> Html {
 }
 
 // The thread runs from the last row, through the two ends of the new one, to the shuttle.
-fn trailing_thread(layout: Layout, clock: Timeline) -> Html {
+fn trailing_thread(route: Route, layout: Layout, clock: Timeline) -> Html {
   (lane, slot) = (layout.lane, layout.fell + layout.pitch / 2)
-  left = layout.left
-  var points = clock.track([left, slot, left, slot, left, slot, layout.shuttle_before(0), lane])
+  edge = layout.edge_before(route, 0)
+  var points =
+    clock.track([edge, slot, edge, slot, edge, slot, layout.shuttle_before(route, 0), lane])
   for row in 0..clock.rows {
-    (near, far) = (layout.edge_before(row), layout.edge_before(row + 1))
-    (start, end) = (layout.shuttle_before(row), layout.shuttle_before(row + 1))
+    (near, far) = (layout.edge_before(route, row), layout.edge_before(route, row + 1))
+    (start, end) = (layout.shuttle_before(route, row), layout.shuttle_before(route, row + 1))
     last_row = if row == 0 { slot } else { slot + layout.pitch }
     points.move(row, :step, [near, last_row, near, lane, start, lane, start, lane])
     points.move(row, :throw, [near, last_row, near, lane, end, lane, end, lane])
@@ -162,8 +164,8 @@ pub fn draw(plan: Plan, loose: [Float], clock: Timeline) -> Panel {
     List.filled_by(frames, frame => layout.threads(plan, frame, back_beam_y, layout.front_beam))
   content: Html = """
     {stroke(resting.join(""), pale_warp, F64(layout.pitch) / 4.0)}
-    {trailing_thread(layout, clock)}
-    {shuttle(layout, clock)}
+    {trailing_thread(plan.route, layout, clock)}
+    {shuttle(plan.route, layout, clock)}
     {List.filled_by(frames, frame => lifted_threads(plan, layout, clock, frame))}
     {List.filled_by(frames, frame => frame_bar(plan, layout, clock, frame))}
     {growing_cloth(plan, loose, layout, clock)}

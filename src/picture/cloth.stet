@@ -1,5 +1,6 @@
 // The finished cloth from above, in units of which each thread takes `cell`.
 import markup
+import ../edges { Side }
 import ../floats { Float }
 import ../instructions
 import ../plan { Plan }
@@ -56,14 +57,19 @@ fn weft_on_top(plan: Plan) -> Text {
   path
 }
 
-pub fn starts_on_left(row: Int) -> Bool { row % 2 == 0 }
+fn edge_x(plan: Plan, edge: Side) -> Int {
+  if edge == :left { 0 } else { plan.grid.width * cell }
+}
 
 // The crosswise thread is all one piece, which turns at the edges.
 fn whole_weft(plan: Plan) -> Text {
-  var path = "M0 {row_middle(plan, 0)}"
+  var path = "M{edge_x(plan, plan.route.start)} {row_middle(plan, 0)}"
   for row in 0..plan.grid.height() {
-    if row > 0 { path.add("a5 5 0 0 {Int(starts_on_left(row))} 0 -{cell}") }
-    path.add("H{if starts_on_left(row) { plan.grid.width * cell } else { 0 }}")
+    if row > 0 {
+      path.add("a5 5 0 0 {Int(plan.route.side_before(row) == :left)} 0 -{cell}")
+    }
+
+    path.add("H{edge_x(plan, plan.route.side_before(row + 1))}")
   }
 
   path

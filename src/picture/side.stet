@@ -1,7 +1,6 @@
 // The loom from the weaver's right, so that she sits on the left of the picture.
 import markup
 import ../plan { Plan }
-import ./cloth { starts_on_left }
 import ./drawing {
   Panel, bar, card, dark_wood, dot, faint_ink, frame_badge, frame_color, label, pale_warp,
   pale_wood, shoe_leather, stroke, warp, weft, wood,
@@ -110,11 +109,11 @@ fn beater(clock: Timeline) -> Html {
 }
 
 // The shuttle is seen end on, so it grows as it comes nearer. It leaves its thread for the beater.
-fn shuttle(clock: Timeline) -> Html {
+fn shuttle(plan: Plan, clock: Timeline) -> Html {
   (x, y) = (beater_x - 20, warp_y - 11)
   var radius = clock.track([0]), laid = clock.track([0]), position = clock.track([x, y])
   for row in 0..clock.rows {
-    (first, last) = if starts_on_left(row) { (4, 11) } else { (11, 4) }
+    (first, last) = if plan.route.side_before(row) == :left { (4, 11) } else { (11, 4) }
     radius.move(row, :press, [first])
     radius.move(row, :throw, [last])
     radius.move(row, :beat, [0])
@@ -179,7 +178,7 @@ pub fn draw(plan: Plan, clock: Timeline) -> Panel {
     {cloth_section(plan, clock)}
     {List.filled_by(frames, frame => threads(plan, clock, frame))}
     {List.filled_by(frames, frame => frame_edge(plan, clock, frame))}
-    {shuttle(clock)}
+    {shuttle(plan, clock)}
     {beater(clock)}
     {label(122, warp_y + 28, "cloth, cut through", :middle)}
     {label(beater_x - 12, warp_y - 62, "beater", :end)}
