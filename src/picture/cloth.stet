@@ -4,7 +4,7 @@ import ../edges { Side }
 import ../floats { Float }
 import ../instructions
 import ../plan { Plan }
-import ./drawing { stroke, warning, warp, weft }
+import ./drawing { stroke, warning, warp, weft, wrapped }
 
 pub const cell = 10
 
@@ -75,6 +75,26 @@ fn whole_weft(plan: Plan) -> Text {
   path
 }
 
+// A ring on a turn that's wrapped by hand. Its shape sets it apart as well as its color.
+pub fn wrap_ring(x: Int, y: Int, radius: Int) -> Html {
+  """
+    <circle class='wrap' cx='{x}' cy='{y}' r='{radius}' fill='white' stroke='{wrapped}'
+     stroke-width='{radius}'/>
+    """
+}
+
+// Each ring is at the tip of its turn, where it hides none of the pattern.
+fn wrapped_turns(plan: Plan) -> List<Html> {
+  var rings = List<Html>()
+  for row, wrap in plan.route.wraps {
+    edge = wrap else continue
+    x = edge_x(plan, edge) + if edge == :left { -cell / 2 } else { cell / 2 }
+    rings.push(wrap_ring(x, row_middle(plan, row) + cell / 2, 3))
+  }
+
+  rings
+}
+
 // A white edge lets the outline show on either color of thread.
 pub fn outline(x: Int, y: Int, width: Int, height: Int, is_on_front: Bool, tip: Str) -> Html {
   dashes = if is_on_front { "none" } else { "1.5 3" }
@@ -125,6 +145,7 @@ pub fn draw(plan: Plan, loose: [Float]) -> Html {
     <use href='#warp-on-top' stroke='{warp}' stroke-width='7.4'/>
     <use href='#warp-on-top' stroke='#4668ab' stroke-width='2.4' x='-1'/>
     </g>
+    {wrapped_turns(plan)}
     {loose.map(float => flag(float, plan.grid.height()))}
     """
 }

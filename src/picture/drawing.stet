@@ -13,6 +13,7 @@ pub const pale_warp = "#bcc8de"
 pub const weft = "#f0bd55"
 pub const shoe_leather = "#4b3a33"
 pub const warning = "#e5202e"
+pub const wrapped = "#0b8a4a"
 
 // A part of the picture, drawn from its own top left corner.
 pub data Panel { title: Text, width: Int, height: Int, content: Html }

@@ -13,6 +13,7 @@ import ./timeline { Timeline }
 const gap = 16
 const header_height = 76
 const legend_height = 44
+const legend_line_spacing = 24
 
 // The panel's card may be larger than it needs, so that the cards line up.
 fn place(panel: Panel, x: Int, y: Int, width: Int, height: Int) -> Html {
@@ -25,7 +26,16 @@ fn place(panel: Panel, x: Int, y: Int, width: Int, height: Int) -> Html {
     """
 }
 
-fn legend(loose: [Float], y: Int) -> Html {
+// Wrapped turns get a second line, since the first fills a narrow picture.
+fn wraps_legend(wraps: Int) -> Html {
+  if wraps == 0 { return "" }
+  """
+    {cloth.wrap_ring(14, legend_line_spacing + 6, 5)}
+    {label(36, legend_line_spacing + 11, "turns to wrap by hand: {wraps}")}
+    """
+}
+
+fn legend(loose: [Float], wraps: Int, y: Int) -> Html {
   on_front = loose.count(float => float.is_on_front)
   """
     <g transform='translate({2 * gap} {y})'>
@@ -35,6 +45,7 @@ fn legend(loose: [Float], y: Int) -> Html {
     {label(476, 11, "loose stretches on the front: {on_front}")}
     {cloth.outline(700, 0, 28, 12, false, "back")}
     {label(736, 11, "on the back: {loose.size - on_front}")}
+    {wraps_legend(wraps)}
     </g>
     """
 }
@@ -51,7 +62,8 @@ pub fn draw(plan: Plan, loose: [Float], pace: Duration) -> Text {
   second_row = header_height + side_view.height + gap
   width = second_column + column_width + gap
   bottom = max(header_height + top_view.height, second_row + pedal_view.height)
-  height = bottom + legend_height
+  wraps = plan.route.wrap_count()
+  height = bottom + legend_height + if wraps > 0 { legend_line_spacing } else { 0 }
 
   // A large picture keeps its size and scrolls, since it couldn't be read if it shrank to the
   // window.
@@ -69,7 +81,7 @@ pub fn draw(plan: Plan, loose: [Float], pace: Duration) -> Text {
     {place(top_view, gap, header_height, top_view.width, bottom - header_height)}
     {place(side_view, second_column, header_height, column_width, side_view.height)}
     {place(pedal_view, second_column, second_row, column_width, bottom - second_row)}
-    {legend(loose, bottom + gap)}
+    {legend(loose, wraps, bottom + gap)}
     </svg>
 
     """

@@ -1,7 +1,7 @@
 import ../floats { Stretch }
 import ../plan { Loom }
 import ../samples { Sample, two_footed_plan }
-import ./reading { after, attribute, elements, number }
+import ./reading { after, attribute, elements, number, told_to_wrap }
 
 test "every tag is closed in order" (sample: Sample) {
   pattern = sample.grid()
@@ -56,4 +56,29 @@ test "the cloth's flags are just the loose stretches, and the legend counts them
   expect flags.map(rect => read_flag(rect, pattern.height())) == loose
   expect svg.contains("on the front: {loose.count(float => float.is_on_front)}<")
   expect svg.contains("on the back: {loose.count(float => not float.is_on_front)}<")
+}
+
+test "the rings are on just the turns that she's told to wrap, and the legend counts them" (
+  sample: Sample,
+) {
+  plan = Plan(sample.grid(), Loom { frames: 6, pedals: 63 })
+  (width, height) = (plan.grid.width * 10, plan.grid.height() * 10)
+  var turns = List<(Int, Int)>()
+  for row, wrap in told_to_wrap(plan) {
+    if wrap is some(edge) {
+      turns.push((if edge == "left" { -5 } else { width + 5 }, height - row * 10))
+    }
+  }
+
+  svg = draw(plan, [], 1s)
+  (woven, some(rest)) =
+    after(svg, "clip-path='url(#woven)'").cut_text("From the side") else panic("no side view")
+  rings = elements(woven, "circle class='wrap'")
+  expect rings.map(ring => (number(attribute(ring, "cx")), number(attribute(ring, "cy")))) == turns
+
+  key = after(rest, "on the back: ")
+  expect key.contains("wrap") == (turns.size > 0)
+  if turns.is_empty() { return }
+  expect key.contains("<circle class='wrap'")
+    and key.contains(">turns to wrap by hand: {turns.size}<")
 }

@@ -48,3 +48,11 @@ pub fn told_from_left(plan: Plan) -> List<Bool> {
   is_first_from_left = instructions.write(plan, []).contains("Start the shuttle from the left.")
   List.filled_by(plan.grid.height(), row => is_first_from_left == (row % 2 == 0))
 }
+
+// For each row, the edge that the printed instructions have her wrap first.
+pub fn told_to_wrap(plan: Plan) -> List<Text?> {
+  sequence = after(instructions.write(plan, []), "Pedal sequence")
+  sequence.lines().filter(line => line.starts_with("  row")).map(line => {
+    line.cut_text("first wrap the ").1.map(words => copy words.cut(' ').0)
+  })
+}
