@@ -11,7 +11,11 @@ const pedal_spacing = 40
 const tie_spacing = 18
 const line_spacing = 24
 const lines_shown = 7
-const sequence_width = 230
+const narrowest_sequence = 230
+const line_margin = 10
+
+// The viewer chooses the font, so this is more than a line's letters average in any likely one.
+const letter_width = 7
 
 // A gap divides the left foot's pedals from the right's.
 fn pedal_x(plan: Plan, pedal: Size) -> Int {
@@ -65,20 +69,31 @@ fn shoe(plan: Plan, clock: Timeline, foot: Foot) -> Html {
   "<g id='{foot.name}-foot'>{position.transform(:translate, sole)}</g>"
 }
 
+fn row_in_words(plan: Plan, row: Size) -> Text {
+  "Row {row + 1}: {instructions.pedals_pressed(plan, row)}{instructions.wrap_reminder(plan, row)}"
+}
+
+fn sequence_width(rows: [Text]) -> Int {
+  var width = narrowest_sequence
+  for words in rows {
+    width = max(width, words.size * letter_width + 2 * line_margin)
+  }
+
+  width
+}
+
 // The list scrolls so that the row being woven is always on the second line.
-fn sequence(plan: Plan, clock: Timeline, x: Int) -> Html {
+fn sequence(rows: [Text], clock: Timeline, x: Int, width: Int) -> Html {
   var position = clock.track([0, 0]), lines = List<Html>()
-  for row in 0..clock.rows {
+  for row, words in rows {
     position.move(row, :step, [0, -row * line_spacing])
     y = top + (row + 1) * line_spacing + 16
-    lines.push(
-      "<text x='{x + 10}' y='{y}'>Row {row + 1}: {instructions.pedals_pressed(plan, row)}</text>"
-    )
+    lines.push("<text x='{x + line_margin}' y='{y}'>{words}</text>")
   }
 
   """
-    {bar(x, top + line_spacing, sequence_width, line_spacing, paper)}
-    <clipPath id='sequence'>{bar(x, top, sequence_width, lines_shown * line_spacing, card)}</clipPath>
+    {bar(x, top + line_spacing, width, line_spacing, paper)}
+    <clipPath id='sequence'>{bar(x, top, width, lines_shown * line_spacing, card)}</clipPath>
     <g clip-path='url(#sequence)'>{position.transform(:translate, Html.join(lines))}</g>
     """
 }
@@ -86,14 +101,16 @@ fn sequence(plan: Plan, clock: Timeline, x: Int) -> Html {
 pub fn draw(plan: Plan, clock: Timeline) -> Panel {
   count = plan.treadling.ties.size
   sequence_x = max(pedal_x(plan, count) + 20, 314)
+  rows = List.filled_by(clock.rows, row => row_in_words(plan, row))
+  width = sequence_width(rows)
   content: Html = """
     {List.filled_by(count, pedal => plank(plan, clock, pedal))}
     {shoe(plan, clock, :left)}{shoe(plan, clock, :right)}
-    {sequence(plan, clock, sequence_x)}
+    {sequence(rows, clock, sequence_x, width)}
     """
   Panel {
     title: "Pedals, and the frames that they lift",
-    width: sequence_x + sequence_width + 16,
+    width: sequence_x + width + 16,
     height: ties_bottom(plan) + 152,
     content,
   }
