@@ -1,7 +1,7 @@
 import ../grid { parse }
 import ../plan { Loom }
 import ../samples { Sample, two_footed_plan }
-import ./reading { after, attribute, is_shown, number, told_from_left, value_at }
+import ./reading { after, attribute, is_shown, motion_at, number, told_from_left, value_at }
 
 // Returns, for each thread, whether one of these groups is visible and has a stroke on it.
 fn threads_shown(groups: [Text], layout: Layout, clock: Timeline, tick: Int) -> List<Bool> {
@@ -62,3 +62,34 @@ test "it does so with two pedals at once, and with none" {
 }
 
 test "it does so on any loom with no pedal to spare" { watch(two_footed_plan(each(0..20))) }
+
+// The twill starts from the right, and the basket weave from the left.
+const wide_twill = "#..##..#\n..##..##\n.##..##.\n##..##..\n"
+const basket = "..##\n..##\n##..\n##..\n"
+
+test "the trailing thread runs from the edge where the last row ended to the shuttle" {
+  plan = Plan(parse(each(wide_twill, basket)), Loom { frames: 4, pedals: 6 })
+  (layout, clock) = (Layout.of(plan), Timeline { rows: 4, pace: 1s })
+  svg = draw(plan, [], clock).content.xml()
+  (thread, boat) = (after(svg, "<polyline"), after(svg, "id='shuttle'"))
+  for row, is_from_left in told_from_left(plan) {
+    (behind, ahead) = if is_from_left {
+      (layout.left, layout.right)
+    } else {
+      (layout.right, layout.left)
+    }
+
+    // These are as the row begins, before the throw, after it and after the beat.
+    for (tick, edge) in [(1, behind), (29, behind), (68, behind), (90, ahead)] {
+      now = row * 100 + tick
+      points = motion_at(thread, clock, now).0
+      expect points[0] == edge and points[2] == edge
+      expect layout.fell < points[1] < layout.fell + 2 * layout.pitch
+      expect points.last_items(2) == value_at(boat, clock, now)
+    }
+
+    // The beat lays it across the cloth.
+    slot = layout.fell + layout.pitch / 2
+    expect motion_at(thread, clock, row * 100 + 75).1[2..6] == [behind, slot, ahead, slot]
+  }
+}

@@ -12,8 +12,8 @@ pub fn attribute(svg: Str, name: Str) -> Text { after(svg, " {name}='").cut('\''
 
 pub fn number(text: Str) -> Int { text.to_int() else panic("{text} isn't a whole number") }
 
-// Returns what the first animation in the text shows just before a tick. It has to be still then.
-pub fn value_at(svg: Str, clock: Timeline, tick: Int) -> List<Int> {
+// Returns the values that the first animation in the text is between, just before a tick.
+pub fn motion_at(svg: Str, clock: Timeline, tick: Int) -> (List<Int>, List<Int>) {
   times = attribute(svg, "keyTimes").split(';').map(time => time.to_float() else panic("bad time"))
   values = attribute(svg, "values").split(';').map(value => value.words().map(number))
   expect times.size == values.size and times.first() == 0.0 and times.last() == 1.0
@@ -21,8 +21,14 @@ pub fn value_at(svg: Str, clock: Timeline, tick: Int) -> List<Int> {
 
   now = (F64(tick) - 0.5) / F64(clock.ticks())
   next = times.find_where(time => time > now) else panic("the animation is over")
-  expect values[next - 1] == values[next]
-  values[next]
+  (values[next - 1], values[next])
+}
+
+// Returns what the first animation in the text shows just before a tick. It has to be still then.
+pub fn value_at(svg: Str, clock: Timeline, tick: Int) -> List<Int> {
+  (from, to) = motion_at(svg, clock, tick)
+  expect from == to
+  to
 }
 
 // Whether the first group in the text is visible. One that never changes has no animation.
