@@ -93,3 +93,25 @@ test "the trailing thread runs from the edge where the last row ended to the shu
     expect motion_at(thread, clock, row * 100 + 75).1[2..6] == [behind, slot, ahead, slot]
   }
 }
+
+test "the beater reaches the cloth only once the shuttle is across" {
+  plan = Plan(parse(".#.#.\n#.#.#\n.#.#.\n#.#.#\n"), Loom { frames: 4, pedals: 6 })
+  (layout, clock) = (Layout.of(plan), Timeline { rows: 4, pace: 1s })
+  svg = draw(plan, [], clock).content.xml()
+  (beam, boat) = (beater(layout, clock).xml(), after(svg, "id='shuttle'"))
+  expect svg.contains(beam)
+  for row in 0..clock.rows {
+    across = value_at(boat, clock, row * 100 + 100)
+    var has_beaten = false
+    for tick in row * 100 + 1..=row * 100 + 100 {
+      (from, to) = motion_at(beam, clock, tick)
+      if motion_at(boat, clock, tick) != (across, across) {
+        expect from == to and to[1] < layout.lane
+      }
+
+      if to[1] + 5 >= layout.fell { has_beaten = true }
+    }
+
+    expect has_beaten
+  }
+}
