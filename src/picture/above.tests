@@ -1,7 +1,9 @@
 import ../grid { parse }
 import ../plan { Loom }
 import ../samples { Sample, two_footed_plan }
-import ./reading { after, attribute, is_shown, motion_at, number, told_from_left, value_at }
+import ./reading {
+  after, animations_of, attribute, is_shown, motion_at, number, told_from_left, value_at,
+}
 
 // Returns, for each thread, whether one of these groups is visible and has a stroke on it.
 fn threads_shown(groups: [Text], layout: Layout, clock: Timeline, tick: Int) -> List<Bool> {
@@ -114,4 +116,10 @@ test "the beater reaches the cloth only once the shuttle is across" {
 
     expect has_beaten
   }
+}
+
+test "the beater's label moves" {
+  plan = Plan(parse(basket), Loom { frames: 4, pedals: 6 })
+  svg = draw(plan, [], Timeline { rows: 4, pace: 1s }).content.xml()
+  expect animations_of(svg, ">beater<") != []
 }

@@ -62,3 +62,16 @@ pub fn told_to_wrap(plan: Plan) -> List<Text?> {
     line.cut_text("first wrap the ").1.map(words => copy words.cut(' ').0)
   })
 }
+
+// Returns the animations of the groups around a marker, which move it or fade it.
+pub fn animations_of(svg: Str, marker: Str) -> List<Text> {
+  expect svg.count(marker) == 1
+  var groups = List<Text>()
+  for piece in svg.cut_text(marker).0.split_text("<g ").list()[1..] {
+    inside = after(piece, ">")
+    groups.push(if inside.starts_with("<animate") { inside.cut('>').0 } else { "" })
+    groups.truncate(groups.size - piece.count("</g>"))
+  }
+
+  groups.filter(animation => animation != "")
+}

@@ -1,7 +1,9 @@
 import ../grid { parse }
 import ../plan { Loom }
-import ../samples { Sample, noise, two_footed_plan }
-import ./reading { after, attribute, elements, number, points_at, told_from_left, value_at }
+import ../samples { Sample, noise, twill, two_footed_plan }
+import ./reading {
+  after, animations_of, attribute, elements, number, points_at, told_from_left, value_at,
+}
 
 // While the shuttle crosses, a thread and its frame are up, and their cord is pulled down, just if
 // the thread is on top. Between rows, they're all at rest.
@@ -83,4 +85,10 @@ test "it does so with crowded frames" {
 test "in the cut, a thread passes above the rows where it's on top" {
   plan = Plan(parse(".\n#"), Loom { frames: 1, pedals: 1 })
   expect winding_path(plan, 0) == "M-7 0S-6 -6 0 -6S8 6 14 6S21 0 28 0"
+}
+
+test "the labels of the beater and the shuttle move" {
+  plan = Plan(parse(twill), Loom { frames: 4, pedals: 6 })
+  svg = draw(plan, Timeline { rows: 4, pace: 1s }).content.xml()
+  expect animations_of(svg, each(">beater<", ">shuttle<")) != []
 }
