@@ -2,7 +2,7 @@ import ../grid { parse }
 import ../plan { Loom }
 import ../samples { Sample, two_footed_plan }
 import ./reading {
-  after, animations_of, attribute, is_shown, motion_at, number, told_from_left, value_at,
+  after, animations_of, attribute, elements, is_shown, motion_at, number, told_from_left, value_at,
 }
 
 // Returns, for each thread, whether one of these groups is visible and has a stroke on it.
@@ -118,8 +118,14 @@ test "the beater reaches the cloth only once the shuttle is across" {
   }
 }
 
-test "the beater's label moves" {
+test "the beater's label stays beside it" {
   plan = Plan(parse(basket), Loom { frames: 4, pedals: 6 })
   svg = draw(plan, [], Timeline { rows: 4, pace: 1s }).content.xml()
+  beam = Layout.of(plan).crossbar(0, 10, dark_wood).xml()
   expect animations_of(svg, ">beater<") != []
+  expect animations_of(svg, ">beater<") == animations_of(svg, beam)
+
+  words =
+    elements(svg, "text").first_where(text => text.ends_with(">beater")) else panic("no label")
+  expect 0 <= number(attribute(words, "y")) - number(attribute(beam, "y")) <= 10
 }

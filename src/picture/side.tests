@@ -1,8 +1,9 @@
 import ../grid { parse }
 import ../plan { Loom }
 import ../samples { Sample, noise, twill, two_footed_plan }
+import ./timeline { Phase }
 import ./reading {
-  after, animations_of, attribute, elements, number, points_at, told_from_left, value_at,
+  after, animations_of, attribute, elements, motion_at, number, points_at, told_from_left, value_at,
 }
 
 // While the shuttle crosses, a thread and its frame are up, and their cord is pulled down, just if
@@ -63,12 +64,27 @@ fn watch_cloth(plan: Plan, svg: Str, clock: Timeline) {
   }
 }
 
+// The beater's label moves just as it does, and the shuttle's comes and goes with the shuttle.
+fn watch_labels(svg: Str, clock: Timeline) {
+  expect animations_of(svg, ">beater<") == animations_of(svg, "d='M{beater_x} {floor_y}V")
+
+  [fading] = animations_of(svg, ">shuttle<") else panic("the shuttle's label has to fade")
+  boat = after(svg, " r='0' ")
+  for row in 0..clock.rows {
+    for phase in Phase.all {
+      (from, to) = motion_at(boat, clock, row * 100 + phase.end)
+      expect motion_at(fading, clock, row * 100 + phase.end) == ([from[0].sign()], [to[0].sign()])
+    }
+  }
+}
+
 fn watch(plan: Plan) {
   clock = Timeline { rows: plan.grid.height(), pace: 1s }
   svg = draw(plan, clock).content.xml()
   watch_frames(plan, svg, clock)
   watch_weaver(plan, svg, clock)
   watch_cloth(plan, svg, clock)
+  watch_labels(svg, clock)
 }
 
 test "the side view weaves the grid" (sample: Sample) {
