@@ -132,7 +132,8 @@ fn beater(layout: Layout, clock: Timeline) -> Html {
     position.move(row, :release, [0, layout.beater])
   }
 
-  position.transform(:translate, layout.crossbar(0, 10, dark_wood))
+  beam: Html = "{layout.crossbar(0, 10, dark_wood)}{label(layout.right + 38, 4, "beater")}"
+  position.transform(:translate, beam)
 }
 
 // The whole cloth is always there, behind a mask that uncovers each row as it's beaten.
@@ -173,7 +174,6 @@ pub fn draw(plan: Plan, loose: [Float], clock: Timeline) -> Panel {
     {layout.crossbar(back_beam_y, 18, wood)}
     {layout.crossbar(layout.front_beam, 18, wood)}
     {label(layout.right + 38, layout.beater - 28, "frames")}
-    {label(layout.right + 38, layout.beater + 4, "beater")}
     {label((layout.left + layout.right) / 2, layout.front_beam + 28, "you sit here", :middle)}
     """
   Panel {

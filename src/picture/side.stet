@@ -104,6 +104,7 @@ fn beater(clock: Timeline) -> Html {
     {stroke("M{beater_x} {floor_y}V{warp_y + 22}", dark_wood, 7.0)}
     {stroke("M{beater_x} {warp_y + 22}V{warp_y - 56}", faint_ink, 3.0)}
     {bar(beater_x - 7, warp_y - 64, 14, 16, dark_wood)}
+    {label(beater_x - 12, warp_y - 62, "beater", :end)}
     """
   swing.transform(:rotate, arm)
 }
@@ -112,11 +113,14 @@ fn beater(clock: Timeline) -> Html {
 fn shuttle(plan: Plan, clock: Timeline) -> Html {
   (x, y) = (beater_x - 20, warp_y - 11)
   var radius = clock.track([0]), laid = clock.track([0]), position = clock.track([x, y])
+  var named = clock.track([0])
   for row in 0..clock.rows {
     (first, last) = if plan.route.side_before(row) == :left { (4, 11) } else { (11, 4) }
     radius.move(row, :press, [first])
     radius.move(row, :throw, [last])
     radius.move(row, :beat, [0])
+    named.move(row, :press, [1])
+    named.move(row, :beat, [0])
     laid.jump_after(row, :press, [1])
     laid.jump_after(row, :beat, [0])
     position.move(row, :beat, [fell_x - pitch / 2, warp_y])
@@ -127,6 +131,7 @@ fn shuttle(plan: Plan, clock: Timeline) -> Html {
     <circle cx='{x}' cy='{y}' r='0' fill='{wood}' stroke='{dark_wood}' stroke-width='2'>
     {radius.animate("r")}</circle>
     {laid.fade(position.transform(:translate, dot(0, 0, 4, weft)))}
+    {named.fade(label(beater_x - 9, warp_y + 17, "shuttle", :end))}
     """
 }
 
@@ -181,8 +186,6 @@ pub fn draw(plan: Plan, clock: Timeline) -> Panel {
     {shuttle(plan, clock)}
     {beater(clock)}
     {label(122, warp_y + 28, "cloth, cut through", :middle)}
-    {label(beater_x - 12, warp_y - 62, "beater", :end)}
-    {label(beater_x - 9, warp_y + 17, "shuttle", :end)}
     {label(140, pedal_y + 16, "pedals", :end)}
     """
   Panel { title: "From the side", width, height, content }
