@@ -59,5 +59,8 @@ awk 'BEGIN {
 "$PROGRAM" blanket.txt --max-float 8 -o blanket.svg > out
 grep -q '1,000 lengthwise threads and 2,000 rows, on 4 frames and 6 pedals' out
 grep -q 'Rows that take both feet: 1125 of 2000' out
+grep -q 'Start the shuttle from the right' out
+grep -q 'Turns to wrap: 750 of 1999' out
+grep -q 'turns to wrap by hand: 750<' blanket.svg
 grep -q 'Loose stretches: 250,' out
 test "$(tail -n 1 blanket.svg)" = '</svg>'
