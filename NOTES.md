@@ -1,21 +1,7 @@
 # Notes
 
 ## Open questions
-- **Should an edge thread that's never caught be flagged?** The shuttle only holds the outermost
-  thread if that changes face as it turns. In patterns/twill.txt, starting from the left as the
-  animation does, neither edge is ever caught, so on a real loom both would hang free. She's told of
-  no loose stretches, and the picture draws the turns around them. Starting from the right would
-  catch both. The command could flag this, or choose the side and tell her.
-- **Should a loose stretch be followed across a repeat?** The grid is taken as the whole cloth. If she
-  repeats it, two short stretches can meet at the seam and make a long one that isn't flagged.
-- **Should she be told when the search was cut short?** A plan doesn't say whether it has the fewest
-  two-pedal rows or just the fewest found. From about 12 frames, a loom with more pedals can get a
-  plan with more such rows.
-- **Which row is woven first?** The spec doesn't say. Cloth grows away from the weaver, so starting
-  with the grid's top line would give her its mirror image. The bottom line is therefore row 1.
-- **What if the loom has too few pedals, even two at a time?** The spec only refuses for frames. Such
-  a pattern is refused too, with the number of pedals required.
-- **How long is a "long" loose stretch?** More than 4 threads, unless she chooses another number.
+None.
 
 ## Rules that must always hold
 1. If I thread the loom and press the pedals as I'm told, my cloth matches my grid cell for cell.
@@ -26,8 +12,19 @@
    can't weave a pattern that it can.
 6. Every long loose stretch is flagged, on either face of the cloth, and nothing else is.
 7. The animation weaves the same cloth as the instructions do.
+8. If I start from the side that I'm told and wrap where I'm told, every turn holds its edge thread.
+9. I'm never told to wrap a turn that catches by itself, and the other side would never need fewer
+   wraps.
+10. The animation starts from the same side and wraps the same turns as the instructions.
 
 ## Other rules
+- The grid is the whole cloth, so no loose stretch is followed across the seam of a repeat.
+- A pattern that needs more pedals than the loom has, even two at a time, is refused with the number.
+- A cloth one thread wide has that thread at both edges.
+- Loose stretches go by the grid alone, so an edge thread's is still flagged where it's wrapped.
+- The count of turns to wrap, in the instructions and in the legend, is left out if there are none.
+- The labels "beater" and "shuttle" stay with their parts. From the side the shuttle is out of sight
+  between throws, and so is its label.
 - A pedal raises its frames, as on a jack loom, so two pedals raise all the frames of both.
 - A thread that crosses two or more others and never changes face is flagged, however short it is.
 - A row that lifts nothing takes no pedal. A thread that never rises still takes a frame.

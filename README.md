@@ -1,9 +1,10 @@
 # Loom in Slow Motion
 
 Give it a cloth pattern, and it works out how to weave it: which frame each lengthwise thread goes
-on, which frames each pedal lifts, and which foot presses what for each row. It also writes an
-animated SVG of the loom at work, from above and from the side, with long loose stretches of thread
-outlined in red. Open that in a browser. A viewer that can't animate shows the finished cloth.
+on, which frames each pedal lifts, which foot presses what for each row, and how to keep the edges
+held. It also writes an animated SVG of the loom at work, from above and from the side, with long
+loose stretches of thread outlined in red. Open that in a browser. A viewer that can't animate shows
+the finished cloth.
 
 ## Running it
 
@@ -33,7 +34,29 @@ thread lies on top, and `.` (or `-` or `0`) where it's underneath. The bottom li
 It exits with 1 if the loom has too few frames or pedals, 2 for a bad pattern or option, and 3 if the
 output can't be written. It exits with 4 if the search for a tie-up gave up without an answer. That
 can happen on a large loom with far fewer pedals than the pattern has kinds of row, and it doesn't
-mean that the loom can't weave it.
+mean that the loom can't weave it. On a large loom the search may also settle for the best plan that
+it has found, without saying so, and a higher `--effort` may then leave fewer two-pedal rows.
+
+## Holding the edges
+
+The shuttle carries the crosswise thread across the loom, and comes back with the next row, even if
+that row lifts nothing. As it turns, its thread should loop around the outermost lengthwise thread.
+That happens by itself if it went out over that thread and comes back under it, or the other way
+round. If it goes over both times, or under both times, it misses. The edge thread then hangs free,
+and if the two rows are the same, the second pulls the first straight back out.
+
+So the instructions say which side to start from, and which turns you have to *wrap*:
+
+    Start the shuttle from the left.
+    row 1: left foot on 1, lifting frame 1
+    row 2: left foot on 1, lifting frame 1; first wrap the right edge
+
+To wrap, pass the shuttle around the outermost thread at that edge by hand, before you send it
+across. If the last row came out over that thread, take the shuttle down around its outside and back
+under it. If it came out under, go up around it and back over. Then weave the row as usual.
+
+The side that you're given is the one with fewer turns to wrap, or the left if it makes no
+difference. In the picture, a wrapped turn has a green ring on it.
 
 ## What's sure
 
@@ -56,6 +79,9 @@ mean that the loom can't weave it.
 - Your loom is called too small only if no plan for the pattern fits it.
 - Every loose stretch in the cloth is found, along both kinds of thread and on the right face, and
   nothing else is.
+- If the shuttle starts from the plan's side and is wrapped where the plan says, every turn holds its
+  edge thread. No turn that catches by itself is wrapped. The other side would never need fewer
+  wraps, and a tie goes to the left.
 - The instructions and the picture are made from the same plan and the same loose stretches, which
   are those of the pattern that was read.
 
@@ -69,7 +95,8 @@ stop the program with exit code 101.
 - Reading the file and the options, the wording of refusals, the exit codes, that `--out` doesn't
   overwrite a pattern, and that the instructions stay out of the picture.
 - The printed instructions, by following them as a weaver would, with rows of no pedal, one and two.
-  The feet, the lifted frames and the totals that they name have to agree with the tie-up.
+  The feet, the lifted frames and the totals that they name have to agree with the tie-up. The side
+  and the wraps that they name have to agree with a model that carries the shuttle to and fro.
 - That the search settles small patterns without giving up, and leaves the fewest two-pedal rows. On
   four frames, and with a few pedals on five and six, it's compared with trying every tie-up.
 - That it finds a tie-up for cloths that were woven on looms of 8 to 16 frames.
@@ -78,6 +105,8 @@ stop the program with exit code 101.
 - That no loose stretch is listed twice.
 - The picture, which is read back from the SVG: the cloth and its flags, the legend, the threads,
   frames and shuttle in both views, the cut through the cloth, the pedals, the feet and the sequence.
+  So are the trailing thread, the beater's timing from above, and the labels on the parts that move.
+- That the picture starts from the same side and wraps the same turns as the instructions, and that
+  its list of rows is wide enough, going by the widths of Helvetica's letters.
 
-Nothing checks how the picture looks in a browser, or the motion of the beater and of the thread that
-trails from the shuttle.
+Nothing checks how the picture looks in a browser, or the beater's timing in the side view.
