@@ -52,8 +52,9 @@ So the instructions say which side to start from, and which turns you have to *w
     row 2: left foot on 1, lifting frame 1; first wrap the right edge
 
 To wrap, pass the shuttle around the outermost thread at that edge by hand, before you send it
-across. If the last row came out over that thread, take the shuttle down around its outside and back
-under it. If it came out under, go up around it and back over. Then weave the row as usual.
+across. If the last row came out over that thread, take the shuttle down on its outside, under it,
+and up again on its inside. If it came out under, go up, over and down. Then send the shuttle between
+the raised threads and the others, as usual.
 
 The side that you're given is the one with fewer turns to wrap, or the left if it makes no
 difference. In the picture, a wrapped turn has a green ring on it.
