@@ -1,27 +1,44 @@
 # Notes
 
 ## Open questions
-None.
+- Does a loose stretch "fall in" the swatch if only part of it does? I took it that it does, since a
+  thread that's loose from end to end would otherwise go unflagged. The part that's in the swatch is
+  outlined, however short, and its tooltip gives the whole stretch.
+- Do the limits of 4,000 threads and 10,000 rows apply to a grid that's larger already? I took them to
+  limit only what `--threads` and `--rows` ask for. Such a grid is still woven at its own size, but
+  only if that option is left out.
 
 ## Rules that must always hold
-1. If I thread the loom and press the pedals as I'm told, my cloth matches my grid cell for cell.
+1. If I thread the loom and press the pedals as I'm told, my cloth matches my grid cell for cell,
+   repeated rightward and upward to the size that I asked for.
 2. Each lengthwise thread is on exactly one frame, and identical columns share a frame.
 3. No row needs more than two pedals, and none needs two if my loom has a pedal for each kind of row.
 4. I'm never told to use more frames or pedals than my loom has.
 5. If my loom has too few frames, I'm told how many the pattern needs. I'm never told that my loom
    can't weave a pattern that it can.
 6. Every long loose stretch is flagged, on either face of the cloth, and nothing else is.
-7. The animation weaves the same cloth as the instructions do.
+7. The animation weaves the same cloth as the instructions do, or a swatch of it.
 8. If I start from the side that I'm told and wrap where I'm told, every turn holds its edge thread.
 9. I'm never told to wrap a turn that catches by itself, and the other side would never need fewer
    wraps.
-10. The animation starts from the same side and wraps the same turns as the instructions.
+10. The animation starts from the same side and wraps the same turns as the instructions, as far as
+    its swatch goes.
+11. If I follow the short instructions, repeating as I'm told, I do just what I'd be told for the
+    cloth written out in full.
+12. Every loose stretch of the whole cloth is listed, or counted on the line of one like it, exactly
+    once.
+13. The swatch is the cloth's bottom left corner, woven by the same pedals, from the same side, with
+    the same wraps.
 
 ## Other rules
-- The grid is the whole cloth, so no loose stretch is followed across the seam of a repeat.
+- The grid is one repeat, even if it holds a smaller one several times. Loose stretches run across the
+  joins between repeats, and end at the cloth's edges.
+- A cloth that's larger than its grid either way has its threads counted for each frame. One of the
+  grid's own size doesn't, even if she gives that size.
+- The list beside the pedals has each of the swatch's rows in turn, and says nothing of rounds.
 - A pattern that needs more pedals than the loom has, even two at a time, is refused with the number.
 - A cloth one thread wide has that thread at both edges.
-- Loose stretches go by the grid alone, so an edge thread's is still flagged where it's wrapped.
+- Loose stretches go by the cells alone, so an edge thread's is still flagged where it's wrapped.
 - The count of turns to wrap, in the instructions and in the legend, is left out if there are none.
 - The labels "beater" and "shuttle" stay with their parts. From the side the shuttle is out of sight
   between throws, and so is its label.
