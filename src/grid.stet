@@ -1,18 +1,51 @@
 // The pattern that the weaver wants, and the text that she writes it in.
 
+// The size of the grid as she wrote it.
+pub data Repeat { threads: Size, rows: Size }
+
 // A cell is true where the lengthwise thread lies over the crosswise one. Rows are in the order of
 // weaving, so row 0 is the bottom line of the text. Thread 0 is on the left.
-pub type Grid { pub readonly width: Size, pub readonly rows: List<List<Bool>> }
+pub type Grid {
+  pub readonly width: Size,
+  pub readonly rows: List<List<Bool>>,
+  pub readonly repeat: Repeat,
+}
   claim @width > 0 and @rows.size > 0
   claim every row in @rows { row.size == @width }
+  claim 0 < @repeat.threads <= @width and 0 < @repeat.rows <= @rows.size
+  claim is_tiled(@rows, @rows, @repeat)
+
+// The bottom left corner of `tile` repeats rightward and upward, and may be cut short at the end.
+pub spec fn is_tiled(rows: [[Bool]], tile: [[Bool]], repeat: Repeat) -> Bool {
+  repeat.threads > 0 and 0 < repeat.rows <= tile.size and every row, cells in rows {
+    every thread, is_over in cells {
+      tile[row % repeat.rows].get(thread % repeat.threads) == is_over
+    }
+  }
+}
 
 // Returns none unless the rows make a rectangle of at least one cell.
 pub fn Grid.of_rows(take rows: List<List<Bool>>) -> Grid? {
   width = (try rows.first()).size
-  if width > 0 and rows.all(row => row.size == width) { Grid { width, rows } } else { none }
+  repeat = Repeat { threads: width, rows: rows.size }
+  if width > 0 and rows.all(row => row.size == width) { Grid { width, rows, repeat } } else { none }
 }
 
 pub fn Grid.height(self) -> Size { @rows.size }
+
+// Returns a cloth of another size, made of the same repeat.
+pub fn Grid.resized(take self, width: Size, height: Size) -> Grid {
+  require width >= @repeat.threads and height >= @repeat.rows
+  claim result.width == width and result.rows.size == height and result.repeat == @repeat
+  claim is_tiled(result.rows, @rows, @repeat)
+
+  if width == @width and height == @height() { return self }
+  widened = List.filled_by(@repeat.rows, row => {
+    List.filled_by(width, thread => @rows[row][thread % @repeat.threads])
+  })
+
+  Grid { width, rows: List.filled_by(height, row => widened[row % @repeat.rows]), repeat: @repeat }
+}
 
 pub spec fn Grid.cells_of(self, thread: Int) -> List<Bool> {
   @rows.map(cells => cells.get(thread) == true)
@@ -84,6 +117,10 @@ pub fn parse(text: Str) -> Grid {
   claim if succeeds {
     result.rows.size == lines.size
       and every row, cells in result.rows { spells(lines[lines.size - 1 - row].trim_end(), cells) }
+  }
+
+  claim if succeeds {
+    result.repeat.threads == result.width and result.repeat.rows == lines.size
   }
 
   // Any rectangle of cells is accepted, and nothing else is.

@@ -31,3 +31,10 @@ test "any text is read or refused" (text: Text) {
   grid = parse(text) catch _ { return }
   expect grid.height() == text.lines().count(line => not line.is_blank())
 }
+
+test "a grid repeats from its bottom left corner, and its last repeat is cut short" {
+  cloth = parse("..#\n##.").resized(7, 5)
+  expect cloth.rows == parse("##.##.#\n..#..#.\n##.##.#\n..#..#.\n##.##.#").rows
+  expect cloth.repeat == Repeat { threads: 3, rows: 2 }
+  expect cloth.resized(3, 2) == parse("..#\n##.")
+}

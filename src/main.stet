@@ -10,12 +10,16 @@ import ./plan { Loom, Plan, TooFewFrames }
 import ./tie_up { NoTieUp }
 
 type Count = u32 where it >= 1, "has to be at least 1"
+type Threads = Int where it <= 4000, "can be at most 4000"
+type Rows = Int where it <= 10_000, "can be at most 10000"
 type Pace = Duration where it >= 1ms, "has to be at least 1ms"
 
 // Works out a loom's threading and pedal sequence for a pattern, and animates the weaving.
 data Options {
   pattern: cli.FileOrDash,  // a grid of # (lengthwise thread on top) and . (underneath)
   out: cli.File?,           // where to save the SVG. Without it, the SVG is printed
+  threads: Threads?,        // repeat the grid until the cloth has N lengthwise threads
+  rows: Rows?,              // repeat the grid until the cloth has N rows
   frames: Count = 4,        // how many frames your loom has
   pedals: Count?,           // how many pedals it has (two more than its frames by default)
   max_float: Count = 4,     // flag a thread that passes more than N others loosely
@@ -69,6 +73,22 @@ fn read_pattern(path: Path?) -> grid.Grid {
   }
 }
 
+// The cloth is the grid's size unless she asks for more.
+fn cloth_size(option: Str, asked: Int?, in_grid: Size) -> Size {
+  claim fails == (asked is some(size) and size < in_grid)
+  claim if succeeds { result == (asked else in_grid) }
+
+  size = asked else in_grid
+  if size < in_grid {
+    fail Failure {
+      trouble: :bad_input,
+      message: "{option} has to be at least {in_grid}, to hold the whole grid",
+    }
+  }
+
+  size
+}
+
 fn too_small(needed: Str, has: Int) -> Failure {
   Failure {
     trouble: :loom_too_small,
@@ -119,13 +139,17 @@ fn deliver(svg: Str, words: Str, out: Path?) {
 }
 
 fn run(options: Options) {
-  // The instructions are for her pattern, her loom and her limit, and the picture shows the same.
+  // The instructions are for her pattern at her size, her loom and her limit, and the picture is
+  // made from the same.
   claim before instructions.write(weaving, loose) {
     last read_pattern returned pattern
-      and weaving.grid == pattern
+      and weaving.grid.width == (options.threads else pattern.width)
+      and weaving.grid.height() == (options.rows else pattern.height())
+      and weaving.grid.repeat == pattern.repeat
+      and grid.is_tiled(weaving.grid.rows, pattern.rows, pattern.repeat)
       and weaving.fits(options.loom())
       and every float: floats.Float {
-        loose.has(float) == float.is_loose_in(pattern, options.max_float)
+        loose.has(float) == float.is_loose_in(weaving.grid, options.max_float)
       }
   }
 
@@ -136,9 +160,12 @@ fn run(options: Options) {
 
   out = options.out?.path()
   pattern = read_pattern(options.pattern.path())
+  threads = cloth_size("--threads", options.threads, pattern.width)
+  rows = cloth_size("--rows", options.rows, pattern.height())
   if out is some(path) { protect_pattern(path) }
-  weaving = make_plan(pattern, options.loom(), options.effort)
-  loose = floats.find(pattern, options.max_float)
+  cloth = pattern.resized(threads, rows)
+  weaving = make_plan(cloth, options.loom(), options.effort)
+  loose = floats.find(cloth, options.max_float)
   deliver(
     picture.draw(weaving, loose, options.pace),
     instructions.write(weaving, loose),

@@ -377,3 +377,42 @@ test "--out does replace an earlier picture, or an empty file" with scenarios {
     expect read_file("out.svg") == run_command("twill").stdout
   })
 }
+
+test "a cloth smaller than the grid, or too large, is refused by its option's name" with scenarios {
+  (option, size) = each(
+    ("--threads", "3"),
+    ("--threads", "0"),
+    ("--threads", "-1"),
+    ("--threads", "4001"),
+    ("--rows", "3"),
+    ("--rows", "10001"),
+    ("--rows", "99999999999999999999"),
+  )
+  with_tool(() => {
+    result = run_command("twill -o out.svg {option} {size}")
+    expect result.exit_code == 2 and result.stdout == "" and result.stderr.contains(option)
+    expect read_file("out.svg") is none
+  })
+}
+
+test "asking for the grid's own size changes nothing" with scenarios {
+  with_tool(() => {
+    expect run_command("- --threads 3 --rows 5", input: noise(3, 5))
+      == run_command("-", input: noise(3, 5))
+  })
+}
+
+test "the limits on her options don't refuse a grid that's larger already" with scenarios {
+  with_tool(() => {
+    expect instructions_for("#.".repeat(2001), "--rows 2")
+      .starts_with("4,002 lengthwise threads and 2 rows,")
+  })
+}
+
+test "a loose stretch runs across the join between two repeats" with scenarios {
+  with_tool(() => {
+    expect instructions_for("###.##").ends_with("Loose stretches: none.\n")
+    expect instructions_for("###.##", "--threads 9")
+      .ends_with("1, which may snag.\n  row 1 is loose on the back over threads 5 to 9\n")
+  })
+}
