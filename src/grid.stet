@@ -33,6 +33,8 @@ pub fn Grid.of_rows(take rows: List<List<Bool>>) -> Grid? {
 
 pub fn Grid.height(self) -> Size { @rows.size }
 
+pub fn Grid.is_one_repeat(self) -> Bool { @width == @repeat.threads and @height() == @repeat.rows }
+
 // Returns a cloth of another size, made of the same repeat.
 pub fn Grid.resized(take self, width: Size, height: Size) -> Grid {
   require width >= @repeat.threads and height >= @repeat.rows

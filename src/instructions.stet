@@ -42,14 +42,29 @@ pub fn summary(plan: Plan) -> Text {
   "{threads} and {rows}, on {frames} and {pedals}"
 }
 
+// Follows a list of threads or rows. It's empty if the list has them all.
+fn repeating(listed: Size, total: Size, nouns: Str) -> Text {
+  if total == listed { return "" }
+  "  Repeat these until you have {total} {nouns}. "
+    + "Whole repeats: {total / listed}. Extra {nouns}: {total % listed}.\n"
+}
+
+fn heddles(plan: Plan) -> Text {
+  if plan.grid.is_one_repeat() { return "" }
+  var counts = List.filled(plan.threading.frame_count(), 0)
+  for frame in plan.threading.frame_of { counts[frame] += 1 }
+  "  Threads on each frame: {counts.map(count => "{count}").join(" ")}\n"
+}
+
 // Threads come in fives, so that she can keep her place.
 fn threading_section(plan: Plan) -> Text {
   var text = "Threading: each lengthwise thread's frame, from the left. Frame 1 is nearest you.\n"
-  for line in plan.threading.frame_of.chunks(20) {
+  listed = plan.grid.repeat.threads
+  for line in plan.threading.frame_of[..listed].chunks(20) {
     text.add("  {line.chunks(5).map(frames => numbered(frames)).join("   ")}\n")
   }
 
-  text
+  text + repeating(listed, plan.grid.width, "threads") + heddles(plan)
 }
 
 fn tie_up_section(plan: Plan) -> Text {

@@ -1,7 +1,7 @@
 import ./floats
 import ./grid { parse }
 import ./plan { Loom }
-import ./samples { Sample, noise, two_footed_plan }
+import ./samples { Sample, Towel, noise, two_footed_plan }
 
 fn numbers_in(text: Str) -> List<Int> { text.words().filter_map(word => word.to_int()) }
 
@@ -151,4 +151,44 @@ test "every loose stretch is listed, on its face and by the numbers that she cou
       row 2 is loose on the front over threads 2 to 4
 
     """
+}
+
+fn sections_for(cloth: grid.Grid, loom: Loom) -> List<Text> {
+  write(Plan(cloth, loom), []).split_text("\n\n").map(section => copy section)
+}
+
+// Goes through a list as often as the line below it says, if there's such a line.
+fn repeat_as_told<T: Copy>(listed: [T], section: Str, nouns: Str) -> List<T> {
+  line = section.lines().first_where(each => each.contains("Repeat")) else return copy listed
+  [total, whole, extra] = numbers_in(line.replace(".", "")) else panic("it takes three numbers")
+  expect line
+    == "  Repeat these until you have {total} {nouns}. Whole repeats: {whole}. "
+      + "Extra {nouns}: {extra}."
+
+  var items = List<T>()
+  for _ in 0..whole { items.extend(listed) }
+  items.extend(listed[..extra])
+  expect items.size == total and total > listed.size and extra < listed.size
+  items
+}
+
+fn listed_frames(threading: Str) -> List<Int> {
+  threading.lines()[1..].filter(line => not line.has(':')).flat_map(line => numbers_in(line))
+}
+
+test "the short threading is that of the cloth written out, and counts its heddles" (towel: Towel) {
+  loom = Loom { frames: 6, pedals: 63 }
+  (short, full) = (sections_for(towel.cloth(), loom), sections_for(towel.written_out(), loom))
+  expect short[0] == full[0] and short[2] == full[2]
+
+  frames = listed_frames(full[1])
+  expect listed_frames(short[1]).size == towel.sample.width
+  expect repeat_as_told(listed_frames(short[1]), short[1], "threads") == frames
+  if towel.extra_threads == 0 and towel.extra_rows == 0 {
+    expect short == full
+    return
+  }
+
+  counts = List.filled_by(Set.of(frames).size, at => "{frames.count(frame => frame == at + 1)}")
+  expect short[1].ends_with("\n  Threads on each frame: {counts.join(" ")}")
 }

@@ -416,3 +416,36 @@ test "a loose stretch runs across the join between two repeats" with scenarios {
       .ends_with("1, which may snag.\n  row 1 is loose on the back over threads 5 to 9\n")
   })
 }
+
+test "a wider cloth lists the grid's threads once, and takes its side from its own edges"
+    with scenarios {
+  pattern = "#..#\n..##\n.##.\n##..\n"
+  with_tool(() => {
+    expect instructions_for(pattern, "--threads 13") == """
+      13 lengthwise threads and 4 rows, on 4 frames and 4 pedals.
+
+      Threading: each lengthwise thread's frame, from the left. Frame 1 is nearest you.
+        1 2 3 4
+        Repeat these until you have 13 threads. Whole repeats: 3. Extra threads: 1.
+        Threads on each frame: 4 3 3 3
+
+      Tie-up: the frames that each pedal lifts. Pedal 1 is on your left.
+        pedal 1 (left foot): frames 3 4
+        pedal 2 (left foot): frames 1 2
+        pedal 3 (right foot): frames 2 3
+        pedal 4 (right foot): frames 1 4
+
+      Pedal sequence: row 1 is the bottom line of your grid, as cloth grows away from you.
+        Start the shuttle from the left.
+        row 1: left foot on 2, lifting frames 1 2
+        row 2: right foot on 3, lifting frames 2 3
+        row 3: left foot on 1, lifting frames 3 4; first wrap the left edge
+        row 4: right foot on 4, lifting frames 1 4
+        Steps from one pedal to another that change feet: 3 of 3.
+        Turns to wrap: 1 of 3. Pass the shuttle around the edge thread by hand.
+
+      Loose stretches: none.
+
+      """
+  })
+}

@@ -16,6 +16,27 @@ pub fn Sample.grid(self) -> Grid {
   Grid.of_rows(rows) else panic("a sample's rows have one width")
 }
 
+type Extra = Size where it <= 60
+
+// A generated cloth, which has a few more threads and rows than its grid, or many, or none.
+pub data Towel { sample: Sample, extra_threads: Extra, extra_rows: Extra }
+
+pub fn Towel.cloth(self) -> Grid {
+  pattern = @sample.grid()
+  pattern.resized(pattern.width + @extra_threads, pattern.height() + @extra_rows)
+}
+
+// The same cloth as she'd write it out by hand, copying from a repeat back.
+pub fn Towel.written_out(self) -> Grid {
+  var rows = copy @sample.grid().rows
+  for edit cells in rows {
+    for thread in 0..@extra_threads { cells.push(cells[thread]) }
+  }
+
+  for row in 0..@extra_rows { rows.push(rows[row]) }
+  Grid.of_rows(rows) else panic("a towel's rows have one width")
+}
+
 pub fn noise(width: Size, height: Size) -> Text {
   var rng = random.new(1), text = ""
   for _ in 0..height {
