@@ -3,6 +3,12 @@
 // The size of the grid as she wrote it.
 pub data Repeat { threads: Size, rows: Size }
 
+// The rows that she weaves before she starts over. They're even, so the shuttle ends where it
+// began.
+pub fn Repeat.round(self) -> Size {
+  if @rows % 2 == 0 { @rows } else { 2 * @rows }
+}
+
 // A cell is true where the lengthwise thread lies over the crosswise one. Rows are in the order of
 // weaving, so row 0 is the bottom line of the text. Thread 0 is on the left.
 pub type Grid {

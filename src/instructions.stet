@@ -1,4 +1,5 @@
 // The plan in words. The code counts threads, frames, pedals and rows from 0, and these from 1.
+import ./edges { Side }
 import ./floats { Float }
 import ./plan { Plan }
 
@@ -30,8 +31,8 @@ pub fn pedals_pressed(plan: Plan, row: Size) -> Text {
 }
 
 // Ends a row's line. It's empty unless the turn before that row has to be wrapped.
-pub fn wrap_reminder(plan: Plan, row: Size) -> Text {
-  if plan.route.wraps[row] is some(edge) { "; first wrap the {edge.name} edge" } else { "" }
+pub fn wrap_reminder(wrap: Side?) -> Text {
+  if wrap is some(edge) { "; first wrap the {edge.name} edge" } else { "" }
 }
 
 pub fn summary(plan: Plan) -> Text {
@@ -109,14 +110,17 @@ fn sequence_section(plan: Plan) -> Text {
   var text =
     "Pedal sequence: row 1 is the bottom line of your grid, as cloth grows away from you.\n"
   text.add("  Start the shuttle from the {plan.route.start.name}.\n")
-  digits = "{plan.grid.height()}".size
-  for row in 0..plan.grid.height() {
+  listed = min(plan.grid.repeat.round(), plan.grid.height())
+  digits = "{listed}".size
+  for row in 0..listed {
     number = "{row + 1}".pad_start(digits)
     text.add("  row {number}: {pedals_pressed(plan, row)}, lifting {frames_lifted(plan, row)}")
-    text.add("{wrap_reminder(plan, row)}\n")
+    wrap = plan.wrap_in_round(row)
+    exception = if row == 0 and wrap is not none { ", except the first time" } else { "" }
+    text.add("{wrap_reminder(wrap)}{exception}\n")
   }
 
-  text + footwork(plan) + wrapping(plan)
+  text + repeating(listed, plan.grid.height(), "rows") + footwork(plan) + wrapping(plan)
 }
 
 pub fn describe(float: Float) -> Text {

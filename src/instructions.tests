@@ -2,6 +2,7 @@ import ./floats
 import ./grid { parse }
 import ./plan { Loom }
 import ./samples { Sample, Towel, noise, two_footed_plan }
+import ./tie_up { NoTieUp }
 
 fn numbers_in(text: Str) -> List<Int> { text.words().filter_map(word => word.to_int()) }
 
@@ -191,4 +192,51 @@ test "the short threading is that of the cloth written out, and counts its heddl
 
   counts = List.filled_by(Set.of(frames).size, at => "{frames.count(frame => frame == at + 1)}")
   expect short[1].ends_with("\n  Threads on each frame: {counts.join(" ")}")
+}
+
+// What each row's line tells her to do, without its number.
+fn listed_rows(sequence: Str) -> List<Text> {
+  lines = sequence.lines().filter(line => line.starts_with("  row"))
+  List.filled_by(lines.size, row => {
+    number = "{row + 1}".pad_start("{lines.size}".size)
+    copy lines[row].strip_prefix("  row {number}: ") else panic("the row has the wrong number")
+  })
+}
+
+// The side to start from, and the totals.
+fn other_lines(sequence: Str) -> List<Str> {
+  sequence.lines().filter(line => not (line.starts_with("  row") or line.starts_with("  Repeat")))
+}
+
+fn follow_rounds(towel: Towel, loom: Loom) {
+  (short, full) = (sections_for(towel.cloth(), loom), sections_for(towel.written_out(), loom))
+  expect short[2] == full[2] and other_lines(short[3]) == other_lines(full[3])
+
+  (round, in_grid) = (listed_rows(short[3]), towel.sample.grid().height())
+  expect round.size == min(in_grid * (1 + in_grid % 2), in_grid + towel.extra_rows)
+
+  var rows = repeat_as_told(round, short[3], "rows")
+  if round[0].ends_with(" edge, except the first time") {
+    expect rows.size > round.size
+    rows = rows.map(words => copy words.trim_suffix(", except the first time"))
+    rows[0] = rows[0].cut(';').0
+  }
+
+  expect rows == listed_rows(full[3])
+}
+
+test "repeating the round does just what she'd be told for the cloth written out" (towel: Towel) {
+  follow_rounds(towel, Loom { frames: 6, pedals: 63 })
+}
+
+test "it does so with as few pedals as the refusal asks for" (towel: Towel) {
+  narrow = Towel { ..towel, sample: Sample { ..towel.sample, width: min(towel.sample.width, 4) } }
+  loom = Loom { frames: 4, pedals: 1 }
+  _ = Plan(narrow.written_out(), loom) catch NoTieUp(needed) {
+    expect Plan(narrow.cloth(), loom) fails NoTieUp(same) and same == needed
+    follow_rounds(narrow, Loom { ..loom, pedals: needed.enough })
+    return
+  }
+
+  follow_rounds(narrow, loom)
 }

@@ -449,3 +449,67 @@ test "a wider cloth lists the grid's threads once, and takes its side from its o
       """
   })
 }
+
+test "a round is twice the grid's rows if their number is odd" with scenarios {
+  pattern = "..#\n.#.\n#..\n"
+  with_tool(() => {
+    expect instructions_for(pattern, "--threads 7 --rows 20") == """
+      7 lengthwise threads and 20 rows, on 3 frames and 3 pedals.
+
+      Threading: each lengthwise thread's frame, from the left. Frame 1 is nearest you.
+        1 2 3
+        Repeat these until you have 7 threads. Whole repeats: 2. Extra threads: 1.
+        Threads on each frame: 3 2 2
+
+      Tie-up: the frames that each pedal lifts. Pedal 1 is on your left.
+        pedal 1 (left foot): frame 1
+        pedal 2 (right foot): frame 2
+        pedal 3 (right foot): frame 3
+
+      Pedal sequence: row 1 is the bottom line of your grid, as cloth grows away from you.
+        Start the shuttle from the left.
+        row 1: left foot on 1, lifting frame 1
+        row 2: right foot on 2, lifting frame 2
+        row 3: right foot on 3, lifting frame 3; first wrap the left edge
+        row 4: left foot on 1, lifting frame 1
+        row 5: right foot on 2, lifting frame 2
+        row 6: right foot on 3, lifting frame 3; first wrap the right edge
+        Repeat these until you have 20 rows. Whole repeats: 3. Extra rows: 2.
+        Steps from one pedal to another that change feet: 13 of 19.
+        Turns to wrap: 6 of 19. Pass the shuttle around the edge thread by hand.
+
+      Loose stretches: none.
+
+      """
+  })
+}
+
+test "the turn between rounds is wrapped, except the first time" with scenarios {
+  pattern = "##..\n..##\n..##\n##..\n"
+  with_tool(() => {
+    expect instructions_for(pattern, "--rows 12") == """
+      4 lengthwise threads and 12 rows, on 2 frames and 2 pedals.
+
+      Threading: each lengthwise thread's frame, from the left. Frame 1 is nearest you.
+        1 1 2 2
+        Threads on each frame: 2 2
+
+      Tie-up: the frames that each pedal lifts. Pedal 1 is on your left.
+        pedal 1 (left foot): frame 1
+        pedal 2 (right foot): frame 2
+
+      Pedal sequence: row 1 is the bottom line of your grid, as cloth grows away from you.
+        Start the shuttle from the left.
+        row 1: left foot on 1, lifting frame 1; first wrap the left edge, except the first time
+        row 2: right foot on 2, lifting frame 2
+        row 3: right foot on 2, lifting frame 2; first wrap the left edge
+        row 4: left foot on 1, lifting frame 1
+        Repeat these until you have 12 rows. Whole repeats: 3. Extra rows: 0.
+        Steps from one pedal to another that change feet: 6 of 6.
+        Turns to wrap: 5 of 11. Pass the shuttle around the edge thread by hand.
+
+      Loose stretches: none.
+
+      """
+  })
+}

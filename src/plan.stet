@@ -1,7 +1,7 @@
 // Everything that the weaver has to do to get her pattern from her loom.
 part proofs/plan
 
-import ./edges { Route }
+import ./edges { Route, Side }
 import ./feet { Foot }
 import ./grid { Grid }
 import ./threading { Lift, Threading, different_columns, same_column }
@@ -102,4 +102,11 @@ pub fn Plan.pedal_under(self, foot: Foot, row: Size) -> Size? {
     :one(pedal) => if @foot_for(pedal) == foot { pedal } else { none }
     :two(left, right) => if foot == :left { left } else { right }
   }
+}
+
+// The edge to wrap before this row of any round. For a round's first row it's the turn between
+// rounds, which the cloth's own first row doesn't have.
+pub fn Plan.wrap_in_round(self, row: Size) -> Side? {
+  round = @grid.repeat.round()
+  @route.wraps[if row == 0 and round < @grid.height() { round } else { row }]
 }

@@ -70,7 +70,8 @@ fn shoe(plan: Plan, clock: Timeline, foot: Foot) -> Html {
 }
 
 fn row_in_words(plan: Plan, row: Size) -> Text {
-  "Row {row + 1}: {instructions.pedals_pressed(plan, row)}{instructions.wrap_reminder(plan, row)}"
+  reminder = instructions.wrap_reminder(plan.route.wraps[row])
+  "Row {row + 1}: {instructions.pedals_pressed(plan, row)}{reminder}"
 }
 
 fn sequence_width(rows: [Text]) -> Int {
