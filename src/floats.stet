@@ -1,6 +1,6 @@
 // Finds loose stretches of thread, which weavers call floats. A thread is only held where it passes
 // from one face of the cloth to the other, so a long stretch on either face can snag.
-import ./grid { Grid }
+import ./grid { Grid, Repeat }
 
 pub type Direction = lengthwise | crosswise
 
@@ -111,4 +111,34 @@ pub fn find(grid: Grid, longest: Size) -> List<Float> {
   }
 
   floats
+}
+
+// What loose stretches have in common if they're alike. They start on this cell of the grid.
+data Kind { direction: Direction, length: Int, thread: Size, row: Size }
+
+fn Float.kind(self, repeat: Repeat) -> Kind {
+  (thread, row) = match @direction {
+    :lengthwise => (@thread, @stretch.start)
+    :crosswise => (@stretch.start, @thread)
+  }
+
+  length = @stretch.end - @stretch.start
+  Kind { direction: @direction, length, thread: thread % repeat.threads, row: row % repeat.rows }
+}
+
+// The first loose stretch of a kind, and how many more are like it.
+pub data Group { first: Float, others: Size }
+
+pub fn group_alike(loose: [Float], repeat: Repeat) -> List<Group> {
+  var groups = List<Group>(), places = Map<Kind, Size>()
+  for float in loose {
+    place = places.get_or_insert(float.kind(repeat), groups.size)
+    if place < groups.size {
+      groups[place].others += 1
+    } else {
+      groups.push(Group { first: float, others: 0 })
+    }
+  }
+
+  groups
 }

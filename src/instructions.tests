@@ -1,4 +1,3 @@
-import ./floats
 import ./grid { parse }
 import ./plan { Loom }
 import ./samples { Sample, Towel, noise, two_footed_plan }
@@ -239,4 +238,31 @@ test "it does so with as few pedals as the refusal asks for" (towel: Towel) {
   }
 
   follow_rounds(narrow, loom)
+}
+
+// Reads which way a listed stretch runs, its length, and the cell of the grid where it starts.
+fn read_kind(line: Str, pattern: grid.Grid) -> (Bool, Int, Int, Int) {
+  [number, from, to] = numbers_in(line) else panic("a stretch takes three numbers")
+  is_row = line.starts_with("  row")
+  (thread, row) = if is_row { (from, number) } else { (number, from) }
+  (is_row, to - from, thread % pattern.width, row % pattern.height())
+}
+
+fn stretches_for(cloth: grid.Grid, longest: Size) -> List<Text> {
+  page = write(Plan(cloth, Loom { frames: 6, pedals: 63 }), floats.find(cloth, longest))
+  page.split_text("\n\n").list()[4].lines().map(line => copy line)
+}
+
+test "each loose stretch is listed, or counted once on the line of the first like it" (
+  towel: Towel,
+) {
+  (pattern, longest) = (towel.sample.grid(), each(1, 4))
+  full = stretches_for(towel.written_out(), longest)
+  var kinds = Map<(Bool, Int, Int, Int), List<Text>>()
+  for line in full[1..] { kinds.get_or_insert(read_kind(line, pattern), []).push(line) }
+
+  expect stretches_for(towel.cloth(), longest)
+    == [full[0]] + kinds.map((_, lines) => {
+      if lines.size == 1 { lines[0] } else { "{lines[0]}, and {lines.size - 1} more like it" }
+    })
 }
