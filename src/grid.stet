@@ -42,7 +42,7 @@ pub fn Grid.height(self) -> Size { @rows.size }
 pub fn Grid.is_one_repeat(self) -> Bool { @width == @repeat.threads and @height() == @repeat.rows }
 
 // Returns a cloth of another size, made of the same repeat.
-pub fn Grid.resized(take self, width: Size, height: Size) -> Grid {
+pub fn Grid.resized(self, width: Size, height: Size) -> Grid {
   require width >= @repeat.threads and height >= @repeat.rows
   claim result.width == width and result.rows.size == height and result.repeat == @repeat
   claim is_tiled(result.rows, @rows, @repeat)
@@ -53,6 +53,22 @@ pub fn Grid.resized(take self, width: Size, height: Size) -> Grid {
   })
 
   Grid { width, rows: List.filled_by(height, row => widened[row % @repeat.rows]), repeat: @repeat }
+}
+
+const smallest_swatch = 24
+
+// Takes whole steps off a size, for as long as two of them and `smallest_swatch` remain.
+fn cut_down(size: Size, step: Size) -> Size {
+  require step > 0
+
+  least = max(2 * step, smallest_swatch)
+  if size < least { size } else { least + (size - least) % step }
+}
+
+// The bottom left corner that the picture weaves. Only whole repeats and rounds are left out, so
+// its edges are the cloth's.
+pub fn Grid.swatch(self) -> Grid {
+  @resized(cut_down(@width, @repeat.threads), cut_down(@height(), @repeat.round()))
 }
 
 pub spec fn Grid.cells_of(self, thread: Int) -> List<Bool> {

@@ -1,3 +1,5 @@
+import ./samples { noise }
+
 test "the bottom line is the first row" {
   grid = parse("##.\n..#\n")
   expect grid.rows == [[false, false, true], [true, true, false]]
@@ -37,4 +39,26 @@ test "a grid repeats from its bottom left corner, and its last repeat is cut sho
   expect cloth.rows == parse("##.##.#\n..#..#.\n##.##.#\n..#..#.\n##.##.#").rows
   expect cloth.repeat == Repeat { threads: 3, rows: 2 }
   expect cloth.resized(3, 2) == parse("..#\n##.")
+}
+
+// Takes one step off at a time, as she puts it.
+fn by_taking_off(size: Int, step: Int) -> Int {
+  var left = size
+  while (left - step) / step >= 2 and left - step >= 24 { left -= step }
+  left
+}
+
+test "a swatch loses repeats and rounds while two remain, and 24 threads or rows" {
+  (side, round) = each((1, 2), (2, 2), (5, 10), (7, 14), (8, 8), (12, 12), (13, 26), (30, 30))
+  pattern = parse(noise(side, side))
+  for size in side..130 {
+    swatch = pattern.resized(size, size).swatch()
+    expect swatch.width == by_taking_off(size, side)
+    expect swatch.height() == by_taking_off(size, round)
+  }
+}
+
+test "the towel's swatch is 25 by 25" {
+  swatch = parse(noise(8, 8)).resized(433, 721).swatch()
+  expect swatch.width == 25 and swatch.height() == 25
 }

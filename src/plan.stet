@@ -29,8 +29,8 @@ pub type Plan {
     }
   }
 
-  // Every turn holds its edge thread, and she wraps no more of them than she has to.
-  claim @route.holds_edges(@grid) and @route.wraps_only_slips(@grid) and @route.is_best(@grid)
+  // Every turn holds its edge thread, and none is wrapped that catches by itself.
+  claim @route.holds_edges(@grid) and @route.wraps_only_slips(@grid)
 
 pub spec fn Plan.fits(self, loom: Loom) -> Bool {
   @threading.frame_count() <= loom.frames and @treadling.ties.size <= loom.pedals
@@ -49,6 +49,10 @@ const steps_per_effort = 50_000_000
 // `effort` limits each search for a tie-up.
 pub fn Plan.new(grid: Grid, loom: Loom, effort: u32 = 1) -> Plan {
   claim if succeeds { result.grid == grid and result.fits(loom) }
+
+  // A swatch keeps the whole cloth's side, which may not be its own best, so this isn't on the
+  // type.
+  claim if succeeds { result.route.is_best(grid) }
 
   claim (fails TooFewFrames) == (different_columns(grid, grid.width) > loom.frames)
   claim if fails TooFewFrames(refusal) { refusal.needed == different_columns(grid, grid.width) }
@@ -88,6 +92,19 @@ pub fn Plan.new(grid: Grid, loom: Loom, effort: u32 = 1) -> Plan {
     treadling: arranged.treadling,
     left_pedals: arranged.left_pedals,
     route: Route.of(grid),
+  }
+}
+
+// The part of the plan that weaves the cloth's swatch. Nothing is decided again.
+pub fn Plan.swatch(self) -> Plan {
+  corner = @grid.swatch()
+  (width, height) = (corner.width, corner.height())
+  Plan {
+    grid: corner,
+    threading: Threading { ..@threading, frame_of: @threading.frame_of[..width] },
+    treadling: Treadling { ties: @treadling.ties, presses: @treadling.presses[..height] },
+    left_pedals: @left_pedals,
+    route: Route { start: @route.start, wraps: @route.wraps[..height] },
   }
 }
 

@@ -1,6 +1,6 @@
 import random
 import ./grid { parse }
-import ./samples { Sample, twill }
+import ./samples { Sample, Towel, twill }
 
 // Works the loom by the plan, without looking at its grid.
 fn Plan.weave(self) -> List<List<Bool>> {
@@ -61,4 +61,14 @@ test "two twills side by side take twelve pedals, and her other two spare a row 
   plan = Plan(pattern, Loom { frames: 12, pedals: 14 }, effort: 0)
   expect plan.weave() == rows
   expect plan.treadling.presses.count(press => press is :two(_, _)) == 34
+}
+
+test "a swatch weaves the cloth's bottom left corner, and has the cloth's edges" (towel: Towel) {
+  swatch = Plan(towel.cloth(), Loom { frames: 6, pedals: 63 }).swatch()
+  (cloth, width) = (towel.written_out(), swatch.grid.width)
+  corner = cloth.rows[..swatch.grid.height()]
+  expect swatch.grid.rows == corner.map(cells => copy cells[..width])
+  expect swatch.weave() == swatch.grid.rows
+  expect swatch.grid.column(width - 1) == corner.map(cells => cells[cloth.width - 1])
+  expect swatch.grid.rows.last() == cloth.rows.last().map(cells => copy cells[..width])
 }
