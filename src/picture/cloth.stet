@@ -2,6 +2,7 @@
 import markup
 import ../edges { Side }
 import ../floats { Float }
+import ../grid { Grid }
 import ../instructions
 import ../plan { Plan }
 import ./drawing { stroke, warning, warp, weft, wrapped }
@@ -107,14 +108,17 @@ pub fn outline(x: Int, y: Int, width: Int, height: Int, is_on_front: Bool, tip: 
     """
 }
 
-fn flag(float: Float, height: Int) -> Html {
-  stretch = float.stretch
-  length = stretch.end - stretch.start
-  (left, top, across, down) = match float.direction {
-    :lengthwise => (float.thread, height - stretch.end, 1, length)
-    :crosswise => (stretch.start, height - 1 - float.thread, length, 1)
+// Outlines as much of a loose stretch as falls in the swatch. Its tip tells of the whole stretch.
+fn flag(float: Float, swatch: Grid) -> Html? {
+  (start, end) = (float.stretch.start, float.stretch.end)
+  (left, bottom, right, above) = match float.direction {
+    :lengthwise => (float.thread, start, float.thread + 1, end)
+    :crosswise => (start, float.thread, end, float.thread + 1)
   }
 
+  (across, down) = (min(right, swatch.width) - left, min(above, swatch.height()) - bottom)
+  if across <= 0 or down <= 0 { return none }
+  top = swatch.height() - bottom - down
   tip = instructions.describe(float)
   outline(
     left * cell + 1,
@@ -146,6 +150,6 @@ pub fn draw(plan: Plan, loose: [Float]) -> Html {
     <use href='#warp-on-top' stroke='#4668ab' stroke-width='2.4' x='-1'/>
     </g>
     {wrapped_turns(plan)}
-    {loose.map(float => flag(float, plan.grid.height()))}
+    {loose.filter_map(float => flag(float, plan.grid))}
     """
 }

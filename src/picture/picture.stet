@@ -1,6 +1,7 @@
 // Puts the views together as one SVG file.
 import markup
 import ../floats { Float }
+import ../grid { Grid }
 import ../instructions
 import ../plan { Plan }
 import ./above
@@ -11,7 +12,8 @@ import ./side
 import ./timeline { Timeline }
 
 const gap = 16
-const header_height = 76
+const title_height = 76
+const note_height = 20
 const legend_height = 44
 const legend_line_spacing = 24
 
@@ -50,13 +52,27 @@ fn legend(loose: [Float], wraps: Int, y: Int) -> Html {
     """
 }
 
-// `pace` is how long each row takes.
-pub fn draw(plan: Plan, loose: [Float], pace: Duration) -> Text {
-  clock = Timeline { rows: plan.grid.height(), pace }
-  top_view = above.draw(plan, loose, clock)
-  side_view = side.draw(plan, clock)
-  pedal_view = pedals.draw(plan, clock)
+fn counted(count: Size, noun: Str) -> Text {
+  if count == 1 { "1 {noun}" } else { "{count} {noun}s" }
+}
 
+fn swatch_note(swatch: Grid) -> Html {
+  size = "{counted(swatch.width, "thread")} by {counted(swatch.height(), "row")}"
+  label(gap, 60 + note_height, "This is a swatch of {size}, from the cloth's bottom left corner.")
+}
+
+// The views weave the swatch, and the subtitle and the legend tell of the whole cloth. `pace` is
+// how long each row takes.
+pub fn draw(plan: Plan, loose: [Float], pace: Duration) -> Text {
+  swatch = plan.swatch()
+  clock = Timeline { rows: swatch.grid.height(), pace }
+  top_view = above.draw(swatch, loose, clock)
+  side_view = side.draw(swatch, clock)
+  pedal_view = pedals.draw(swatch, clock)
+
+  is_whole = swatch.grid.width == plan.grid.width and clock.rows == plan.grid.height()
+  note: Html = if is_whole { "" } else { swatch_note(swatch.grid) }
+  header_height = title_height + if is_whole { 0 } else { note_height }
   second_column = top_view.width + 2 * gap
   column_width = max(side_view.width, pedal_view.width)
   second_row = header_height + side_view.height + gap
@@ -77,7 +93,7 @@ pub fn draw(plan: Plan, loose: [Float], pace: Duration) -> Text {
     <title>Loom in Slow Motion</title>
     <rect width='{width}' height='{height}' fill='{paper}'/>
     <text x='{gap}' y='38' font-family='Georgia, serif' font-size='26'>Loom in Slow Motion</text>
-    {label(gap, 60, instructions.summary(plan))}
+    {label(gap, 60, instructions.summary(plan))}{note}
     {place(top_view, gap, header_height, top_view.width, bottom - header_height)}
     {place(side_view, second_column, header_height, column_width, side_view.height)}
     {place(pedal_view, second_column, second_row, column_width, bottom - second_row)}
