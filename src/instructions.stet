@@ -1,7 +1,7 @@
 // The plan in words. The code counts threads, frames, pedals and rows from 0, and these from 1.
 import ./edges { Side }
 import ./floats { Float }
-import ./grid { Repeat }
+import ./grid { Grid }
 import ./plan { Plan }
 
 fn numbered(indexes: [Int]) -> Text { indexes.map(index => "{index + 1}").join(" ") }
@@ -133,10 +133,17 @@ pub fn describe(float: Float) -> Text {
   }
 }
 
-fn floats_section(loose: [Float], repeat: Repeat) -> Text {
+fn floats_section(loose: [Float], cloth: Grid) -> Text {
   if loose.is_empty() { return "Loose stretches: none.\n" }
   var text = "Loose stretches: {loose.size}, which may snag.\n"
-  for group in floats.group_alike(loose, repeat) {
+
+  // No two are alike in a single repeat, and comparing them would slow down a large grid.
+  if cloth.is_one_repeat() {
+    for float in loose { text.add("  {describe(float)}\n") }
+    return text
+  }
+
+  for group in floats.group_alike(loose, cloth.repeat) {
     more = if group.others > 0 { ", and {group.others} more like it" } else { "" }
     text.add("  {describe(group.first)}{more}\n")
   }
@@ -150,6 +157,6 @@ pub fn write(plan: Plan, loose: [Float]) -> Text {
     threading_section(plan),
     tie_up_section(plan),
     sequence_section(plan),
-    floats_section(loose, plan.grid.repeat),
+    floats_section(loose, plan.grid),
   ].join("\n")
 }
