@@ -6,6 +6,8 @@ pub data Repeat { threads: Size, rows: Size }
 // The rows that she weaves before she starts over. They're even, so the shuttle ends where it
 // began.
 pub fn Repeat.round(self) -> Size {
+  claim result % 2 == 0 and (result == @rows or (result == 2 * @rows and @rows % 2 == 1))
+
   if @rows % 2 == 0 { @rows } else { 2 * @rows }
 }
 
@@ -57,9 +59,26 @@ pub fn Grid.resized(self, width: Size, height: Size) -> Grid {
 
 const smallest_swatch = 24
 
-// Takes whole steps off a size, for as long as two of them and `smallest_swatch` remain.
+spec fn is_enough_to_watch(size: Int, step: Int) -> Bool { size >= 2 * step and size >= 24 }
+
+// Whole steps have been taken off `size` for as long as enough remained.
+pub spec fn is_cut_down(left: Int, size: Int, step: Int) -> Bool {
+  step > 0
+    and left <= size
+    and (size - left) % step == 0
+    and (left == size or is_enough_to_watch(left, step))
+    and not is_enough_to_watch(left - step, step)
+}
+
+pub spec fn Grid.is_corner_of(self, cloth: Grid) -> Bool {
+  @width <= cloth.width and @rows.size <= cloth.rows.size and every row, cells in @rows {
+    every thread, is_over in cells { is_over == cloth.rows[row][thread] }
+  }
+}
+
 fn cut_down(size: Size, step: Size) -> Size {
   require step > 0
+  claim is_cut_down(result, size, step)
 
   least = max(2 * step, smallest_swatch)
   if size < least { size } else { least + (size - least) % step }
@@ -68,6 +87,11 @@ fn cut_down(size: Size, step: Size) -> Size {
 // The bottom left corner that the picture weaves. Only whole repeats and rounds are left out, so
 // its edges are the cloth's.
 pub fn Grid.swatch(self) -> Grid {
+  claim result.is_corner_of(self) and result.repeat == @repeat
+  claim is_cut_down(result.width, @width, @repeat.threads)
+  claim is_cut_down(result.rows.size, @rows.size, @repeat.round())
+  claim every row, cells in result.rows { cells[result.width - 1] == @rows[row][@width - 1] }
+
   @resized(cut_down(@width, @repeat.threads), cut_down(@height(), @repeat.round()))
 }
 

@@ -1,5 +1,5 @@
 // Everything that the weaver has to do to get her pattern from her loom.
-part proofs/plan
+part proofs/plan, proofs/repeats
 
 import ./edges { Route, Side }
 import ./feet { Foot }
@@ -97,7 +97,19 @@ pub fn Plan.new(grid: Grid, loom: Loom, effort: u32 = 1) -> Plan {
 
 // The part of the plan that weaves the cloth's swatch. Nothing is decided again.
 pub fn Plan.swatch(self) -> Plan {
+  claim result.grid == @grid.swatch() and result.grid.is_corner_of(@grid)
+
+  // It has the cloth's threading, tie-up, feet, pedals, side and wraps.
+  claim result.threading.frame_of == @threading.frame_of[..result.grid.width]
+    and result.threading.frame_count() == @threading.frame_count()
+  claim result.treadling.ties == @treadling.ties and result.left_pedals == @left_pedals
+  claim result.treadling.presses == @treadling.presses[..result.grid.height()]
+  claim result.route.start == @route.start
+    and result.route.wraps == @route.wraps[..result.grid.height()]
+
   corner = @grid.swatch()
+  proof first_repeat_has_every_frame(self)
+  proof corner_tells_columns_apart(corner, @grid)
   (width, height) = (corner.width, corner.height())
   Plan {
     grid: corner,

@@ -31,6 +31,7 @@ pub spec fn Threading.suits(self, grid: Grid) -> Bool {
     and (every frame, thread in @first_threads {
       thread < grid.width and @frame_of[thread] == frame
     })
+    and (every thread, frame in @frame_of { @first_threads[frame] <= thread })
     and every a in 0..grid.width {
       every b in 0..grid.width { (@frame_of[a] == @frame_of[b]) == same_column(grid, a, b) }
     }
@@ -50,6 +51,10 @@ pub fn Threading.of(grid: Grid) -> Threading {
     }
 
     invariant every frame, first in first_threads { first < thread and frame_of[first] == frame }
+    invariant every done, frame in frame_of {
+      frame < first_threads.size and first_threads[frame] <= done
+    }
+
     invariant every cells, frame in frames_by_column {
       frame < first_threads.size and grid.cells_of(first_threads[frame]) == cells
     }
