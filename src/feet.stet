@@ -78,6 +78,7 @@ fn reordered(before: Treadling, order: [Size]) -> Treadling {
   claim never panics
   claim result.ties.size == order.size and result.lifts_as(before)
   claim if before.uses_one_at_a_time() { result.uses_one_at_a_time() }
+  claim result.is_consistent(before.presses)
 
   ties = order.map(pedal => before.ties[pedal])
   var presses = List<Press>()
@@ -109,6 +110,7 @@ pub fn arrange(before: Treadling) -> Arrangement {
   proved require before.is_sound()
   claim result.treadling.ties.size <= before.ties.size and result.treadling.lifts_as(before)
   claim if before.uses_one_at_a_time() { result.treadling.uses_one_at_a_time() }
+  claim result.treadling.is_consistent(before.presses)
   claim if before.presses_all(before.ties.size) { result.treadling.ties.size == before.ties.size }
 
   count = before.ties.size

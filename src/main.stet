@@ -111,7 +111,9 @@ fn no_tie_up(needed: NoTieUp, pedals: Int) -> Failure {
 
 fn make_plan(pattern: grid.Grid, loom: Loom, effort: Count) -> Plan {
   claim if succeeds { result.grid == pattern and result.fits(loom) }
-  claim if succeeds { result.route.is_best(pattern) }
+  claim if succeeds {
+    result.route.is_best(pattern) and result.can_be_told_briefly()
+  }
 
   // She's never told that her loom is too small for a pattern that it can weave.
   claim if fails Failure(refusal) and refusal.trouble == :loom_too_small {
@@ -150,6 +152,7 @@ fn run(options: Options) {
       and grid.is_tiled(weaving.grid.rows, pattern.rows, pattern.repeat)
       and weaving.fits(options.loom())
       and weaving.route.is_best(weaving.grid)
+      and weaving.can_be_told_briefly()
       and every float: floats.Float {
         loose.has(float) == float.is_loose_in(weaving.grid, options.max_float)
       }

@@ -36,6 +36,18 @@ pub spec fn Plan.fits(self, loom: Loom) -> Bool {
   @threading.frame_count() <= loom.frames and @treadling.ties.size <= loom.pedals
 }
 
+// Repeating the first repeat's threads and the first round's rows does just what the whole plan
+// says.
+pub spec fn Plan.can_be_told_briefly(self) -> Bool {
+  (frames, presses) = (@threading.frame_of, @treadling.presses)
+  round = @grid.repeat.round()
+  (every thread, frame in frames { frame == frames[thread % @grid.repeat.threads] })
+    and (every row, press in presses { press == presses[row % round] })
+    and every row, wrap in @route.wraps {
+      wrap == if row == 0 { none } else { @wrap_in_round(row % round) }
+    }
+}
+
 fn treadle(ties: [Lift], lifts: [Lift]) -> Treadling {
   proved require can_make_all(ties, lifts)
   claim never panics
@@ -53,6 +65,7 @@ pub fn Plan.new(grid: Grid, loom: Loom, effort: u32 = 1) -> Plan {
   // A swatch keeps the whole cloth's side, which may not be its own best, so this isn't on the
   // type.
   claim if succeeds { result.route.is_best(grid) }
+  claim if succeeds { result.can_be_told_briefly() }
 
   claim (fails TooFewFrames) == (different_columns(grid, grid.width) > loom.frames)
   claim if fails TooFewFrames(refusal) { refusal.needed == different_columns(grid, grid.width) }
@@ -86,13 +99,16 @@ pub fn Plan.new(grid: Grid, loom: Loom, effort: u32 = 1) -> Plan {
   var pressed = treadle(ties, lifts)
   pressed.use_idle_pedals(lifts, loom.pedals)
   arranged = feet.arrange(pressed)
-  Plan {
+  plan = Plan {
     grid,
     threading: frames,
     treadling: arranged.treadling,
     left_pedals: arranged.left_pedals,
     route: Route.of(grid),
   }
+
+  proof everything_repeats(plan)
+  plan
 }
 
 // The part of the plan that weaves the cloth's swatch. Nothing is decided again.

@@ -47,6 +47,15 @@ pub spec fn Treadling.gives_all(self, lifts: [Lift]) -> Bool {
   @presses.size == lifts.size and every row, lift in lifts { gives(@ties, @presses[row], lift) }
 }
 
+// Rows that are the same are pressed the same way, even if other pedals would do as well.
+pub spec fn Treadling.is_consistent<T: Exact>(self, rows: [T]) -> Bool {
+  @presses.size == rows.size and every a in 0..rows.size {
+    every b in 0..rows.size {
+      if rows[a] == rows[b] { @presses[a] == @presses[b] }
+    }
+  }
+}
+
 pub spec fn Treadling.uses_one_at_a_time(self) -> Bool {
   every press in @presses { press is not :two(_, _) }
 }
@@ -123,13 +132,19 @@ pub spec fn has_pedal_for_each(ties: [[Bool]], lifts: [[Bool]]) -> Bool {
 // Returns none if these pedals can't make one of the lifts.
 pub fn Treadling.of(ties: [Lift], lifts: [Lift]) -> Treadling? {
   claim if result is some(treadling) { treadling.ties == ties and treadling.gives_all(lifts) }
+  claim if result is some(treadling) { treadling.is_consistent(lifts) }
   claim if can_make_all(ties, lifts) { result is not none }
   claim if has_pedal_for_each(ties, lifts) {
     result is some(treadling) and treadling.uses_one_at_a_time()
   }
 
   var presses = List<Press>()
-  for lift in lifts { presses.push(try find_press(ties, lift)) }
+  for lift in lifts {
+    invariant every row, press in presses { find_press(ties, lifts[row]) == press }
+
+    presses.push(try find_press(ties, lift))
+  }
+
   Treadling { ties, presses }
 }
 
@@ -172,6 +187,7 @@ pub fn Treadling.use_idle_pedals(edit self, lifts: [Lift], pedals: Size) {
   claim @gives_all(lifts) and @ties.size <= pedals
   claim @uses_one_at_a_time() or @presses_all(pedals)
   claim if (old self).uses_one_at_a_time() { @uses_one_at_a_time() }
+  claim if (old self).is_consistent(lifts) { @is_consistent(lifts) }
 
   while @busiest_pair() is some(busiest) and @idle_pedal(pedals) is some(idle) {
     lift = lifts[busiest]

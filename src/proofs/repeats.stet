@@ -10,6 +10,50 @@ proof fn threading_repeats(plan: Plan) {
   }
 }
 
+proof fn rows_repeat(cloth: Grid, row: Int) {
+  require 0 <= row < cloth.rows.size
+
+  spec round = cloth.repeat.round()
+  claim cloth.rows[row] == cloth.rows[row % round]
+
+  prove row % round % cloth.repeat.rows == row % cloth.repeat.rows
+}
+
+proof fn wraps_repeat(plan: Plan, row: Int) {
+  require 0 < row < plan.grid.rows.size
+
+  spec round = plan.grid.repeat.round()
+  claim plan.route.wraps[row] == plan.wrap_in_round(row % round)
+
+  // The same turn in the first round is at the same edge, and between the same two rows.
+  first = if row % round == 0 { round } else { row % round }
+  prove first % 2 == row % 2
+  prove first % round == row % round and (first - 1) % round == (row - 1) % round
+  rows_repeat(plan.grid, row)
+  rows_repeat(plan.grid, row - 1)
+  rows_repeat(plan.grid, first)
+  rows_repeat(plan.grid, first - 1)
+}
+
+proof fn everything_repeats(plan: Plan) {
+  require plan.treadling.is_consistent(plan.grid.rows)
+  claim plan.can_be_told_briefly()
+
+  round = plan.grid.repeat.round()
+  threading_repeats(plan)
+  prove every row, press in plan.treadling.presses {
+    press == plan.treadling.presses[row % round]
+  } by {
+    rows_repeat(plan.grid, row)
+  }
+
+  prove every row in 1..plan.grid.rows.size {
+    plan.route.wraps[row] == plan.wrap_in_round(row % round)
+  } by {
+    wraps_repeat(plan, row)
+  }
+}
+
 proof fn first_repeat_has_every_frame(plan: Plan) {
   claim every thread in plan.threading.first_threads { thread < plan.grid.repeat.threads }
 
