@@ -113,6 +113,21 @@ pub fn find(grid: Grid, longest: Size) -> List<Float> {
   floats
 }
 
+// They run the same way, are equally long, and start on the same cell of the grid.
+spec fn Float.is_like(self, other: Float, repeat: Repeat) -> Bool {
+  (across, along) = match @direction {
+    :lengthwise => (repeat.threads, repeat.rows)
+    :crosswise => (repeat.rows, repeat.threads)
+  }
+
+  @direction == other.direction
+    and @stretch.end - @stretch.start == other.stretch.end - other.stretch.start
+    and across > 0
+    and @thread % across == other.thread % across
+    and along > 0
+    and @stretch.start % along == other.stretch.start % along
+}
+
 // What loose stretches have in common if they're alike. They start on this cell of the grid.
 data Kind { direction: Direction, length: Int, thread: Size, row: Size }
 
@@ -130,8 +145,39 @@ fn Float.kind(self, repeat: Repeat) -> Kind {
 pub data Group { first: Float, others: Size }
 
 pub fn group_alike(loose: [Float], repeat: Repeat) -> List<Group> {
+  require repeat.threads > 0 and repeat.rows > 0
+
+  // Each stretch belongs to exactly one group, which is headed by the first like it and counts all.
+  claim every float in loose {
+    any group in result { group.first.is_like(float, repeat) }
+  }
+
+  claim every a, group in result {
+    every b in 0..a { not group.first.is_like(result[b].first, repeat) }
+  }
+
+  claim every group in result {
+    loose.first_where(float => float.is_like(group.first, repeat)) == group.first
+      and loose.count(float => float.is_like(group.first, repeat)) == 1 + group.others
+  }
+
+  claim result.sum(group => 1 + group.others) == loose.size
+
   var groups = List<Group>(), places = Map<Kind, Size>()
-  for float in loose {
+  for at, float in loose {
+    invariant every kind, place in places {
+      place < groups.size and groups[place].first.kind(repeat) == kind
+    }
+
+    invariant every place, group in groups { places.get(group.first.kind(repeat)) == place }
+    invariant every done in loose[..at] { places.has(done.kind(repeat)) }
+    invariant every group in groups {
+      loose[..at].first_where(done => done.is_like(group.first, repeat)) == group.first
+        and loose[..at].count(done => done.is_like(group.first, repeat)) == 1 + group.others
+    }
+
+    invariant groups.sum(group => 1 + group.others) == at
+
     place = places.get_or_insert(float.kind(repeat), groups.size)
     if place < groups.size {
       groups[place].others += 1
