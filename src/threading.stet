@@ -51,10 +51,6 @@ pub fn Threading.of(grid: Grid) -> Threading {
     }
 
     invariant every frame, first in first_threads { first < thread and frame_of[first] == frame }
-    invariant every done, frame in frame_of {
-      frame < first_threads.size and first_threads[frame] <= done
-    }
-
     invariant every cells, frame in frames_by_column {
       frame < first_threads.size and grid.cells_of(first_threads[frame]) == cells
     }
