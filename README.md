@@ -25,6 +25,8 @@ thread lies on top, and `.` (or `-` or `0`) where it's underneath. The bottom li
 | Option | Meaning | Default |
 |-|-|-|
 | `-o`, `--out PATH` | Save the SVG here, and print the instructions | The SVG is printed, and the instructions go to standard error |
+| `--threads N` | The cloth's lengthwise threads, from the grid's number up to 4,000 | The grid's |
+| `--rows N` | The cloth's rows, from the grid's number up to 10,000 | The grid's |
 | `-f`, `--frames N` | The frames that your loom has | 4 |
 | `-p`, `--pedals N` | The pedals that it has | Two more than its frames |
 | `--max-float N` | Flag a thread that passes more than N others loosely | 4 |
@@ -36,6 +38,53 @@ output can't be written. It exits with 4 if the search for a tie-up gave up with
 can happen on a large loom with far fewer pedals than the pattern has kinds of row, and it doesn't
 mean that the loom can't weave it. On a large loom the search may also settle for the best plan that
 it has found, without saying so, and a higher `--effort` may then leave fewer two-pedal rows.
+
+## A whole towel from one repeat
+
+Write just one repeat of the pattern, and say how large the cloth is. The grid repeats rightward and
+upward from its bottom left corner, and its last repeat may be cut short.
+patterns/waffle-repeat.txt holds one repeat of a waffle, 8 threads by 8 rows:
+
+    .#.....#
+    #.#...#.
+    ##.#.#.#
+    ###.#.##
+    ##.#.#.#
+    #.#...#.
+    .#.....#
+    #.......
+
+This makes a towel of it:
+
+    tmp/loom patterns/waffle-repeat.txt -o tmp/towel.svg --frames 5 --threads 433 --rows 721
+
+**Leave out the closing thread and row.** Books often end a pattern with a copy of its first thread
+and its first row, so that it looks symmetrical. Those belong to the next repeat, and if you write
+them in your grid they're doubled at every join. Get them by asking for one more of each. This towel
+is 54 repeats of 8 threads and one more, which makes 433, by 90 repeats of 8 rows and one more, 721.
+
+Everything is worked out and counted for the whole cloth, but told briefly. These are some of the
+towel's lines:
+
+    1 2 3 4 5   4 3 2
+    Repeat these until you have 433 threads. Whole repeats: 54. Extra threads: 1.
+    Threads on each frame: 55 108 108 108 54
+
+    row 8: right foot on 4, lifting frame 2
+    Repeat these until you have 721 rows. Whole repeats: 90. Extra rows: 1.
+
+    lengthwise thread 1 is loose on the front over rows 3 to 7, and 4949 more like it
+
+- For the extra threads or rows, start the list again and stop after that many. The threads on each
+  frame, from frame 1, are the heddles to set out.
+- The rows that are listed are one *round*. That's the grid's rows, or twice them if their number is
+  odd, so that the shuttle ends where it began. If you have to wrap an edge between rounds, row 1
+  says so, and adds "except the first time".
+- Loose stretches are alike if they run the same way, are equally long and start on the same cell of
+  the grid. Only the first of each kind is listed.
+- The picture weaves a swatch from the cloth's bottom left corner, 25 by 25 for this towel. It leaves
+  out whole repeats and rounds for as long as two remain, and at least 24 threads or rows, so its
+  edges are the cloth's. Its subtitle and its legend count the whole cloth.
 
 ## Holding the edges
 
@@ -64,7 +113,8 @@ difference. In the picture, a wrapped turn has a green ring on it.
 **Proved,** for every pattern and loom:
 - The grid is the text that you wrote, cell for cell, from the bottom line up. Any rectangle of cells
   is accepted, and nothing else is.
-- In any plan that's made, each row's pedals lift just the threads that the grid has on top, and no
+- The cloth has the size that you asked for, and is your grid repeated from its bottom left corner.
+- In any plan that's made, each row's pedals lift just the threads that the cloth has on top, and no
   row has more than two pedals. The tie-up that's chosen can always make every row, and no pedal is
   lost as they're arranged.
 - Each lengthwise thread is on exactly one frame, and two share a frame just when their columns are
@@ -84,13 +134,19 @@ difference. In the picture, a wrapped turn has a green ring on it.
   edge thread. No turn that catches by itself is wrapped. The other side would never need fewer
   wraps, and a tie goes to the left.
 - The instructions and the picture are made from the same plan and the same loose stretches, which
-  are those of the pattern that was read.
+  are those of the whole cloth.
+- Repeating the frames of the first repeat, and the pedals and wraps of the first round, gives just
+  the whole cloth's plan, with no wrap before the very first row.
+- When loose stretches are grouped, each is in exactly one group, which is headed by the first like it
+  and counts them all.
+- The swatch is the cloth's bottom left corner, of the size given above, and its right edge thread is
+  the same as the cloth's. It has the cloth's threading, tie-up, pedals, side and wraps.
 
-The proofs start at the pattern's text and the loom's size, and stop at the plan, the loose stretches
-and a refusal's numbers. They don't say that a run finishes, or that the search reaches an answer
-before it gives up. A tie-up that it finds by trial and error is checked against every row on each
-run. Indexes and arithmetic that aren't proved safe are checked at run time, and a slip there would
-stop the program with exit code 101.
+The proofs start at the pattern's text and the sizes of the cloth and the loom, and stop at the plan,
+its swatch, the loose stretches, their groups and a refusal's numbers. They don't say that a run
+finishes, or that the search reaches an answer before it gives up. A tie-up that it finds by trial and
+error is checked against every row on each run. Indexes and arithmetic that aren't proved safe are
+checked at run time, and a slip there would stop the program with exit code 101.
 
 **Only tested:**
 - Reading the file and the options, the wording of refusals, the exit codes, that `--out` doesn't
@@ -98,6 +154,8 @@ stop the program with exit code 101.
 - The printed instructions, by following them as a weaver would, with rows of no pedal, one and two.
   The feet, the lifted frames and the totals that they name have to agree with the tie-up. The side
   and the wraps that they name have to agree with a model that carries the shuttle to and fro.
+- The short instructions, by repeating as they say and comparing that with the page for the cloth
+  written out in full. That covers the totals, the heddles and the lines of loose stretches.
 - That the search settles small patterns without giving up, and leaves the fewest two-pedal rows. On
   four frames, and with a few pedals on five and six, it's compared with trying every tie-up.
 - That it finds a tie-up for cloths that were woven on looms of 8 to 16 frames.
@@ -107,6 +165,8 @@ stop the program with exit code 101.
 - The picture, which is read back from the SVG: the cloth and its flags, the legend, the threads,
   frames and shuttle in both views, the cut through the cloth, the pedals, the feet and the sequence.
   So are the trailing thread, the beater's timing from above, and the labels on the parts that move.
+- That the picture draws the swatch, gives its size, flags the parts of loose stretches that fall in
+  it, and counts the whole cloth in its subtitle and legend.
 - That the picture starts from the same side and wraps the same turns as the instructions, and that
   its list of rows is wide enough, going by the widths of Helvetica's letters.
 
