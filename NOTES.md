@@ -1,12 +1,11 @@
 # Notes
 
 ## Open questions
-- Does a loose stretch "fall in" the swatch if only part of it does? I took it that it does, since a
-  thread that's loose from end to end would otherwise go unflagged. The part that's in the swatch is
-  outlined, however short, and its tooltip gives the whole stretch.
-- Do the limits of 4,000 threads and 10,000 rows apply to a grid that's larger already? I took them to
-  limit only what `--threads` and `--rows` ask for. Such a grid is still woven at its own size, but
-  only if that option is left out.
+- How should `--card` say where to wrap? The `row N:` lines that it replaces are the only ones that
+  say so, and a card of pedals alone would break rule 8. So I kept the card just as the ticket lays it
+  out, and where a turn has to be wrapped I added lines right below it, such as "Wrap the left edge
+  before rows 5 7 of the card." A cloth with nothing to wrap gets no such line. Would a mark on the
+  card itself be easier to weave from?
 
 ## Rules that must always hold
 1. If I thread the loom and press the pedals as I'm told, my cloth matches my grid cell for cell,
@@ -29,12 +28,19 @@
     once.
 13. The swatch is the cloth's bottom left corner, woven by the same pedals, from the same side, with
     the same wraps.
+14. The card names the same pedals, in the same order, as the lines that it replaces.
 
 ## Other rules
 - The grid is one repeat, even if it holds a smaller one several times. Loose stretches run across the
   joins between repeats, and end at the cloth's edges.
 - A cloth that's larger than its grid either way has its threads counted for each frame. One of the
   grid's own size doesn't, even if she gives that size.
+- The limits of 4,000 threads and 10,000 rows apply only to what `--threads` and `--rows` ask for. A
+  grid that's larger already is woven at its own size, if that option is left out.
+- A loose stretch that's partly in the swatch is outlined as far as the swatch goes, however short
+  that part is. Its tooltip gives the whole stretch.
+- Below a card, the wrap between rounds comes first, on a line of its own. Then come the left edge's
+  rows and the right edge's, up to twenty to a line.
 - The list beside the pedals has each of the swatch's rows in turn, and says nothing of rounds.
 - A pattern that needs more pedals than the loom has, even two at a time, is refused with the number.
 - A cloth one thread wide has that thread at both edges.
