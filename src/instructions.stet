@@ -3,6 +3,10 @@ import ./edges { Side }
 import ./floats { Float }
 import ./grid { Grid }
 import ./plan { Plan }
+import ./treadling { Press }
+
+// How the pedal sequence is told: in a sentence for each row, or by the pedals' numbers alone.
+pub type Layout = sentences | card
 
 fn numbered(indexes: [Int]) -> Text { indexes.map(index => "{index + 1}").join(" ") }
 
@@ -58,14 +62,20 @@ fn heddles(plan: Plan) -> Text {
   "  Threads on each frame: {counts.map(count => "{count}").join(" ")}\n"
 }
 
-// Threads come in fives, so that she can keep her place.
+// Threads and rows come in fives, so that she can keep her place.
+fn in_fives(entries: [Text]) -> Text {
+  var text = ""
+  for line in entries.chunks(20) {
+    text.add("  {line.chunks(5).map(group => group.join(" ")).join("   ")}\n")
+  }
+
+  text
+}
+
 fn threading_section(plan: Plan) -> Text {
   var text = "Threading: each lengthwise thread's frame, from the left. Frame 1 is nearest you.\n"
   listed = plan.grid.repeat.threads
-  for line in plan.threading.frame_of[..listed].chunks(20) {
-    text.add("  {line.chunks(5).map(frames => numbered(frames)).join("   ")}\n")
-  }
-
+  text.add(in_fives(plan.threading.frame_of[..listed].map(frame => "{frame + 1}")))
   text + repeating(listed, plan.grid.width, "threads") + heddles(plan)
 }
 
@@ -107,11 +117,8 @@ fn wrapping(plan: Plan) -> Text {
   "  Turns to wrap: {wraps} of {turns}. Pass the shuttle around the edge thread by hand.\n"
 }
 
-fn sequence_section(plan: Plan) -> Text {
-  var text =
-    "Pedal sequence: row 1 is the bottom line of your grid, as cloth grows away from you.\n"
-  text.add("  Start the shuttle from the {plan.route.start.name}.\n")
-  listed = min(plan.grid.repeat.round(), plan.grid.height())
+fn sentences(plan: Plan, listed: Size) -> Text {
+  var text = ""
   digits = "{listed}".size
   for row in 0..listed {
     number = "{row + 1}".pad_start(digits)
@@ -120,6 +127,31 @@ fn sequence_section(plan: Plan) -> Text {
     exception = if row == 0 and wrap is not none { ", except the first time" } else { "" }
     text.add("{wrap_reminder(wrap)}{exception}\n")
   }
+
+  text
+}
+
+fn card_entry(press: Press) -> Text {
+  match press {
+    :rest => "-"
+    :one(pedal) => "{pedal + 1}"
+    :two(left, right) => "{left + 1}+{right + 1}"
+  }
+}
+
+fn card(plan: Plan, listed: Size) -> Text {
+  in_fives(plan.treadling.presses[..listed].map(card_entry))
+}
+
+fn sequence_section(plan: Plan, layout: Layout) -> Text {
+  var text =
+    "Pedal sequence: row 1 is the bottom line of your grid, as cloth grows away from you.\n"
+  text.add("  Start the shuttle from the {plan.route.start.name}.\n")
+  listed = min(plan.grid.repeat.round(), plan.grid.height())
+  text.add(match layout {
+    :sentences => sentences(plan, listed)
+    :card => card(plan, listed)
+  })
 
   text + repeating(listed, plan.grid.height(), "rows") + footwork(plan) + wrapping(plan)
 }
@@ -151,12 +183,12 @@ fn floats_section(loose: [Float], cloth: Grid) -> Text {
   text
 }
 
-pub fn write(plan: Plan, loose: [Float]) -> Text {
+pub fn write(plan: Plan, loose: [Float], layout: Layout = :sentences) -> Text {
   [
     "{summary(plan)}.\n",
     threading_section(plan),
     tie_up_section(plan),
-    sequence_section(plan),
+    sequence_section(plan, layout),
     floats_section(loose, plan.grid),
   ].join("\n")
 }

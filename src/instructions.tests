@@ -266,3 +266,37 @@ test "each loose stretch is listed, or counted once on the line of the first lik
       if lines.size == 1 { lines[0] } else { "{lines[0]}, and {lines.size - 1} more like it" }
     })
 }
+
+// Copies the pedals out of the rows' sentences, as she would by hand.
+fn copy_out_card(rows: [Text]) -> Text {
+  var card = ""
+  for at, words in rows {
+    pedals = numbers_in(words.cut(',').0).map(pedal => "{pedal}")
+    card.add(if at % 20 == 0 { "  " } else if at % 5 == 0 { "   " } else { " " })
+    card.add(if pedals.is_empty() { "-" } else { pedals.join("+") })
+    if at % 20 == 19 or at == rows.size - 1 { card.push('\n') }
+  }
+
+  card
+}
+
+// The card has to stand in for the rows' lines, and leave the rest of the page as it is.
+fn check_card(plan: Plan) {
+  loose = floats.find(plan.grid, 4)
+  page = write(plan, loose)
+  sequence = page.split_text("\n\n").list()[3]
+  row_lines = sequence.lines().filter(line => line.starts_with("  row")).join("\n") + "\n"
+  (above, some(below)) = page.cut_text(row_lines) else panic("the rows' lines aren't together")
+  expect write(plan, loose, :card) == "{above}{copy_out_card(listed_rows(sequence))}{below}"
+}
+
+test "the card says just what the lines that it replaces do" (towel: Towel) {
+  check_card(Plan(towel.cloth(), Loom { frames: 6, pedals: 63 }))
+}
+
+test "it does so for rows of no pedal, one and two" { check_card(two_footed_plan(each(0..40))) }
+
+test "it does so wherever its last line ends, and with pedals of two digits" {
+  (frames, pedals) = each((4, 6), (6, 63))
+  check_card(Plan(parse(noise(frames, each(1..=81))), Loom { frames, pedals }))
+}

@@ -144,7 +144,7 @@ fn deliver(svg: Str, words: Str, out: Path?) {
 fn run(options: Options) {
   // The instructions are for her pattern at her size, her loom and her limit, and the picture is
   // made from the same.
-  claim before instructions.write(weaving, loose) {
+  claim before instructions.write(weaving, loose, _) {
     last read_pattern returned pattern
       and weaving.grid.width == (options.threads else pattern.width)
       and weaving.grid.height() == (options.rows else pattern.height())
@@ -158,7 +158,7 @@ fn run(options: Options) {
       }
   }
 
-  claim before instructions.write(weaving, loose) { picture.draw(weaving, loose, _) returned _ }
+  claim before instructions.write(weaving, loose, _) { picture.draw(weaving, loose, _) returned _ }
   claim before deliver(svg, words, _) {
     picture.draw returned svg and instructions.write returned words
   }
