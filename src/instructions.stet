@@ -139,8 +139,35 @@ fn card_entry(press: Press) -> Text {
   }
 }
 
+// The listed rows before which she wraps this edge, apart from the turn between rounds.
+fn rows_to_wrap(plan: Plan, listed: Size, edge: Side) -> List<Int> {
+  var rows = List<Int>()
+  for row in 1..listed {
+    if plan.wrap_in_round(row) == edge { rows.push(row) }
+  }
+
+  rows
+}
+
+// The card holds only pedals, and without these lines she couldn't hold her edges.
+fn card_wraps(plan: Plan, listed: Size) -> Text {
+  var text = ""
+  if plan.wrap_in_round(0) is some(edge) {
+    text.add("  Wrap the {edge.name} edge before row 1 of the card, except the first time.\n")
+  }
+
+  for edge in Side.all {
+    for rows in rows_to_wrap(plan, listed, edge).chunks(20) {
+      noun = if rows.size == 1 { "row" } else { "rows" }
+      text.add("  Wrap the {edge.name} edge before {noun} {numbered(rows)} of the card.\n")
+    }
+  }
+
+  text
+}
+
 fn card(plan: Plan, listed: Size) -> Text {
-  in_fives(plan.treadling.presses[..listed].map(card_entry))
+  in_fives(plan.treadling.presses[..listed].map(card_entry)) + card_wraps(plan, listed)
 }
 
 fn sequence_section(plan: Plan, layout: Layout) -> Text {

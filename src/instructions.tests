@@ -280,14 +280,37 @@ fn copy_out_card(rows: [Text]) -> Text {
   card
 }
 
-// The card has to stand in for the rows' lines, and leave the rest of the page as it is.
+// Reads the lines below a card, and returns how they'd have each row's sentence end.
+fn read_wraps(lines: [Str], row_count: Size) -> List<Text> {
+  var endings: List<Text> = List.filled(row_count, "")
+  for line in lines {
+    edge = if line.contains("left") { "left" } else { "right" }
+    exception = if line.contains("except") { ", except the first time" } else { "" }
+    rows = numbers_in(line)
+    named = (if rows.size == 1 { "row " } else { "rows " }) + rows.map(row => "{row}").join(" ")
+    expect line == "  Wrap the {edge} edge before {named} of the card{exception}."
+    expect 1 <= rows.size <= 20 and rows.is_sorted()
+    for row in rows {
+      endings[row - 1].add(" first wrap the {edge} edge{exception}")
+    }
+  }
+
+  endings
+}
+
+// The card and its wraps have to stand in for the rows' lines, and leave the rest as it is.
 fn check_card(plan: Plan) {
   loose = floats.find(plan.grid, 4)
   page = write(plan, loose)
   sequence = page.split_text("\n\n").list()[3]
   row_lines = sequence.lines().filter(line => line.starts_with("  row")).join("\n") + "\n"
   (above, some(below)) = page.cut_text(row_lines) else panic("the rows' lines aren't together")
-  expect write(plan, loose, :card) == "{above}{copy_out_card(listed_rows(sequence))}{below}"
+  (rows, with_card) = (listed_rows(sequence), write(plan, loose, :card))
+  through_card = "{above}{copy_out_card(rows)}"
+  expect with_card.starts_with(through_card) and with_card.ends_with(below)
+
+  wrap_lines = with_card[through_card.size..with_card.size - below.size].lines()
+  expect read_wraps(wrap_lines, rows.size) == rows.map(words => copy (words.cut(';').1 else ""))
 }
 
 test "the card says just what the lines that it replaces do" (towel: Towel) {
@@ -299,4 +322,16 @@ test "it does so for rows of no pedal, one and two" { check_card(two_footed_plan
 test "it does so wherever its last line ends, and with pedals of two digits" {
   (frames, pedals) = each((4, 6), (6, 63))
   check_card(Plan(parse(noise(frames, each(1..=81))), Loom { frames, pedals }))
+}
+
+test "the rows to wrap come twenty to a line, the left edge's first" {
+  page = write(Plan(parse("#\n".repeat(43)), Loom { frames: 1, pedals: 1 }), [], :card)
+  expect page.lines().filter(line => line.starts_with("  Wrap")) == [
+    "  Wrap the left edge before rows 3 5 7 9 11 13 15 17 19 21 23 25 27 29 31 33 35 37 39 41 "
+      + "of the card.",
+    "  Wrap the left edge before row 43 of the card.",
+    "  Wrap the right edge before rows 2 4 6 8 10 12 14 16 18 20 22 24 26 28 30 32 34 36 38 40 "
+      + "of the card.",
+    "  Wrap the right edge before row 42 of the card.",
+  ]
 }
