@@ -20,6 +20,7 @@ data Options {
   out: cli.File?,           // where to save the SVG. Without it, the SVG is printed
   threads: Threads?,        // repeat the grid until the cloth has N lengthwise threads
   rows: Rows?,              // repeat the grid until the cloth has N rows
+  card: Bool,               // give the pedal sequence as a card of pedal numbers
   frames: Count = 4,        // how many frames your loom has
   pedals: Count?,           // how many pedals it has (two more than its frames by default)
   max_float: Count = 4,     // flag a thread that passes more than N others loosely
@@ -159,6 +160,7 @@ fn run(options: Options) {
   }
 
   claim before instructions.write(weaving, loose, _) { picture.draw(weaving, loose, _) returned _ }
+  claim before instructions.write(_, _, layout) { (layout == :card) == options.card }
   claim before deliver(svg, words, _) {
     picture.draw returned svg and instructions.write returned words
   }
@@ -173,7 +175,7 @@ fn run(options: Options) {
   loose = floats.find(cloth, options.max_float)
   deliver(
     picture.draw(weaving, loose, options.pace),
-    instructions.write(weaving, loose),
+    instructions.write(weaving, loose, if options.card { :card } else { :sentences }),
     out,
   ) catch e {
     fail Failure { trouble: :lost_output, message: "{e}" }
