@@ -132,6 +132,9 @@ fn sentences(plan: Plan, listed: Size) -> Text {
 }
 
 fn card_entry(press: Press) -> Text {
+  claim result
+    == if press is :rest { "-" } else { press.pedals().map(pedal => "{pedal + 1}").join("+") }
+
   match press {
     :rest => "-"
     :one(pedal) => "{pedal + 1}"
@@ -141,6 +144,18 @@ fn card_entry(press: Press) -> Text {
 
 // The listed rows before which she wraps this edge, apart from the turn between rounds.
 fn rows_to_wrap(plan: Plan, listed: Size, edge: Side) -> List<Int> {
+  claim every row: Size {
+    result.has(row) == (0 < row < listed and plan.route.wraps[row] == edge)
+  }
+
+  // Going round and round the card, she wraps every turn that the whole cloth needs, and no other.
+  spec round = plan.grid.repeat.round()
+  claim if plan.can_be_told_briefly() and listed == min(round, plan.grid.height()) {
+    every row, wrap in plan.route.wraps {
+      if row % round > 0 { result.has(row % round) == (wrap == edge) }
+    }
+  }
+
   var rows = List<Int>()
   for row in 1..listed {
     if plan.wrap_in_round(row) == edge { rows.push(row) }
@@ -167,6 +182,11 @@ fn card_wraps(plan: Plan, listed: Size) -> Text {
 }
 
 fn card(plan: Plan, listed: Size) -> Text {
+  claim before in_fives(entries) {
+    entries.size == listed
+      and every row, entry in entries { entry == card_entry(plan.treadling.presses[row]) }
+  }
+
   in_fives(plan.treadling.presses[..listed].map(card_entry)) + card_wraps(plan, listed)
 }
 
