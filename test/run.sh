@@ -64,3 +64,10 @@ grep -q 'Turns to wrap: 750 of 1999' out
 grep -q 'turns to wrap by hand: 750<' blanket.svg
 grep -q 'Loose stretches: 250,' out
 test "$(tail -n 1 blanket.svg)" = '</svg>'
+
+# The blanket's card has the pedals of all its rows, and all its turns to wrap.
+"$PROGRAM" blanket.txt --max-float 8 --card -o card.svg > card
+sed -n '/^  row *[0-9]*:/ { s/.*no pedal.*/-/; s/.* on //; s/,.*//; s/ and /+/; p; }' out > pedals
+test "$(wc -l < pedals)" = 2000
+sed -n '/^Pedal sequence/,/^$/p' card | grep '^  [-0-9]' | tr -s ' ' '\n' | grep . | cmp - pedals
+test "$(grep '^  Wrap the ' card | tr -cd '0-9 \n' | wc -w)" = 750

@@ -18,3 +18,9 @@ grep -q "^Loose stretches: $total," out
 grep -q 'a swatch of 24 threads by 24 rows' waffle.svg
 test "$(wc -c < waffle.svg)" -lt 200000
 test "$(tail -n 1 waffle.svg)" = '</svg>'
+
+# Its card is still one round, and only the rows' lines give way to it.
+"$PROGRAM" waffle.txt --frames 5 --threads 4000 --rows 10000 --card -o card.svg > card
+cmp card.svg waffle.svg
+grep -qx '  3 4 2 5 1   5 2 4' card
+test "$(grep -v -e '^  3 4 2 5 1 ' -e '^  Wrap the ' card)" = "$(grep -v '^  row [0-9]*:' out)"
