@@ -27,6 +27,7 @@ thread lies on top, and `.` (or `-` or `0`) where it's underneath. The bottom li
 | `-o`, `--out PATH` | Save the SVG here, and print the instructions | The SVG is printed, and the instructions go to standard error |
 | `--threads N` | The cloth's lengthwise threads, from the grid's number up to 4,000 | The grid's |
 | `--rows N` | The cloth's rows, from the grid's number up to 10,000 | The grid's |
+| `--card` | Give the pedal sequence as a card of pedal numbers | A sentence for each row |
 | `-f`, `--frames N` | The frames that your loom has | 4 |
 | `-p`, `--pedals N` | The pedals that it has | Two more than its frames |
 | `--max-float N` | Flag a thread that passes more than N others loosely | 4 |
@@ -108,6 +109,37 @@ the raised threads and the others, as usual.
 The side that you're given is the one with fewer turns to wrap, or the left if it makes no
 difference. In the picture, a wrapped turn has a green ring on it.
 
+## A card for the beater
+
+At the loom there's no time to read a sentence for each row. `--card` gives just the pedals, to tape
+to the beater, which is the bar that you pull to pack each row in:
+
+    tmp/loom patterns/sampler.txt -o tmp/sampler.svg --card
+
+Its pedal sequence begins:
+
+    Start the shuttle from the left.
+    3 4 2+5 1+5 1+6   2+6 1+6 1+5 2+5 3   4 2 5 1 6   3+5 1+4 3+6 3 4
+    Wrap the left edge before rows 5 15 19 of the card.
+    Wrap the right edge before rows 8 10 14 of the card.
+
+Read the card like a book, from left to right and then down. Each entry is one row of cloth, starting
+with the bottom line of your grid. Press what it says, send the shuttle across, beat, and go on.
+
+| Entry | What to do |
+|-|-|
+| `3` | Press pedal 3. Pedal 1 is on your left, and the tie-up says which foot to use |
+| `2+5` | Press both at once, with your left foot on 2 and your right foot on 5 |
+| `-` | Press nothing, and still send the shuttle across |
+
+- Rows come in fives, twenty to a line. The wider gaps only help you to keep your place and count, so
+  here row 5 is `1+6`, the last of the first group.
+- **Keep any "Wrap" lines with the card,** or ring those rows on it in pencil. They name the turns to
+  wrap, as in "Holding the edges" above. A cloth with nothing to wrap has no such lines.
+- If a line below says "Repeat these", go back to the card's start each time that you reach its end,
+  and count its rows from 1 again, so that you wrap at the same places each time. If you have to wrap
+  between rounds, a line says so for row 1, and adds "except the first time".
+
 ## What's sure
 
 **Proved,** for every pattern and loom:
@@ -137,16 +169,20 @@ difference. In the picture, a wrapped turn has a green ring on it.
   are those of the whole cloth.
 - Repeating the frames of the first repeat, and the pedals and wraps of the first round, gives just
   the whole cloth's plan, with no wrap before the very first row.
+- The card's entries are the plan's pedals for its rows, in order, each written as a number, two joined
+  by a plus sign, or a dash. From its second row on, the rows that are picked out to wrap at each edge
+  are just the plan's. Laying these out on the page, how many rows the card has, and its line for the
+  turn between rounds are only tested.
 - When loose stretches are grouped, each is in exactly one group, which is headed by the first like it
   and counts them all.
 - The swatch is the cloth's bottom left corner, of the size given above, and its right edge thread is
   the same as the cloth's. It has the cloth's threading, tie-up, pedals, side and wraps.
 
 The proofs start at the pattern's text and the sizes of the cloth and the loom, and stop at the plan,
-its swatch, the loose stretches, their groups and a refusal's numbers. They don't say that a run
-finishes, or that the search reaches an answer before it gives up. A tie-up that it finds by trial and
-error is checked against every row on each run. Indexes and arithmetic that aren't proved safe are
-checked at run time, and a slip there would stop the program with exit code 101.
+its swatch, the card's entries, the loose stretches, their groups and a refusal's numbers. They don't
+say that a run finishes, or that the search reaches an answer before it gives up. A tie-up that it
+finds by trial and error is checked against every row on each run. Indexes and arithmetic that aren't
+proved safe are checked at run time, and a slip there would stop the program with exit code 101.
 
 **Only tested:**
 - Reading the file and the options, the wording of refusals, the exit codes, that `--out` doesn't
@@ -156,6 +192,8 @@ checked at run time, and a slip there would stop the program with exit code 101.
   and the wraps that they name have to agree with a model that carries the shuttle to and fro.
 - The short instructions, by repeating as they say and comparing that with the page for the cloth
   written out in full. That covers the totals, the heddles and the lines of loose stretches.
+- The printed card, by copying one out from the rows' sentences. The lines below it have to name the
+  same wraps as those do, and the rest of the page, the picture and the refusals have to stay the same.
 - That the search settles small patterns without giving up, and leaves the fewest two-pedal rows. On
   four frames, and with a few pedals on five and six, it's compared with trying every tie-up.
 - That it finds a tie-up for cloths that were woven on looms of 8 to 16 frames.
