@@ -144,7 +144,7 @@ fn card_entry(press: Press) -> Text {
 
 // The listed rows before which she wraps this edge, apart from the turn between rounds.
 fn rows_to_wrap(plan: Plan, listed: Size, edge: Side) -> List<Int> {
-  claim every row: Size {
+  claim every row: Int {
     result.has(row) == (0 < row < listed and plan.route.wraps[row] == edge)
   }
 
