@@ -142,51 +142,50 @@ with the bottom line of your grid. Press what it says, send the shuttle across, 
 
 ## What's sure
 
+The program first works out a *plan*: each thread's frame, the frames that each pedal lifts (the
+*tie-up*), each row's pedals, the side to start from and the turns to wrap. The proofs cover the way
+from your pattern's text to that plan. Reading your file and options, and turning the plan into the
+words, card and picture that you see, are only tested.
+
 **Proved,** for every pattern and loom:
-- The grid is the text that you wrote, cell for cell, from the bottom line up. Any rectangle of cells
-  is accepted, and nothing else is.
+- Your grid is read cell for cell, from the bottom line up. Any rectangle of cells is accepted, and
+  nothing else is, apart from blank lines and spaces at a line's end.
 - The cloth has the size that you asked for, and is your grid repeated from its bottom left corner.
-- In any plan that's made, each row's pedals lift just the threads that the cloth has on top, and no
-  row has more than two pedals. The tie-up that's chosen can always make every row, and no pedal is
-  lost as they're arranged.
-- Each lengthwise thread is on exactly one frame, and two share a frame just when their columns are
-  identical.
-- A plan uses no more frames or pedals than the loom has. If any row takes two pedals, it ties up
-  all that the loom has.
+- Each row's pedals lift just the threads that the cloth has on top, and no row takes more than two.
+- Each lengthwise thread is on exactly one frame. Identical columns share a frame, and no others do.
+- A plan uses no more frames or pedals than your loom has. If any row takes two pedals, the plan ties
+  up all of your loom's pedals.
 - With enough frames, and a pedal for each kind of row that lifts something, the pattern isn't
   refused and no row takes two pedals.
-- A pattern is refused for its frames just when it has more different columns than the loom has
-  frames, and the refusal holds that number.
-- A refusal for pedals holds two numbers, which may be equal. No tie-up can weave the pattern with
-  fewer pedals than the first, however it's threaded, and some tie-up can with the second.
+- A pattern is refused for too few frames just when it has more different columns than your loom has
+  frames. The number that it's said to need is the number of those columns.
+- A refusal for too few pedals gives a number, or a range. Fewer pedals than the low end can't weave
+  the pattern, however it's threaded, and the high end is enough.
 - Your loom is called too small only if no plan for the pattern fits it.
-- Every loose stretch in the cloth is found, along both kinds of thread and on the right face, and
-  nothing else is.
-- If the shuttle starts from the plan's side and is wrapped where the plan says, every turn holds its
-  edge thread. No turn that catches by itself is wrapped. The other side would never need fewer
-  wraps, and a tie goes to the left.
-- The instructions and the picture are made from the same plan and the same loose stretches, which
-  are those of the whole cloth.
-- Repeating the frames of the first repeat, and the pedals and wraps of the first round, gives just
-  the whole cloth's plan, with no wrap before the very first row.
-- The card's entries are the plan's pedals for its rows, in order, each written as a number, two joined
-  by a plus sign, or a dash. From its second row on, the rows that are picked out to wrap at each edge
-  are just the plan's. Laying these out on the page, how many rows the card has, and its line for the
-  turn between rounds are only tested.
-- When loose stretches are grouped, each is in exactly one group, which is headed by the first like it
-  and counts them all.
-- The swatch is the cloth's bottom left corner, of the size given above, and its right edge thread is
-  the same as the cloth's. It has the cloth's threading, tie-up, pedals, side and wraps.
+- Every loose stretch in the cloth is found, along both kinds of thread and on the correct face, and
+  nothing else is. Where alike ones are grouped, each is counted once, with the first of its kind.
+- If you start from the plan's side and wrap where it says, every turn holds its edge thread. No turn
+  that catches by itself is wrapped. The other side would never need fewer wraps, and if both need
+  as many, you start from the left.
+- Repeating the first repeat's threading, and the first round's pedals and wraps, gives the plan for
+  the whole cloth. There's no wrap before the very first row.
+- The card's entries are the plan's pedals, in order, and from row 2 on its rows to wrap are the
+  plan's. How many rows the card has, and its wrap between rounds, are only tested.
+- The instructions and the picture are made from the same plan and the same loose stretches.
+- The swatch is the cloth's bottom left corner, of the size given under "A whole towel from one
+  repeat". It has the cloth's right edge thread, threading, tie-up, pedals, side and wraps.
 
-The proofs start at the pattern's text and the sizes of the cloth and the loom, and stop at the plan,
-its swatch, the card's entries, the loose stretches, their groups and a refusal's numbers. They don't
-say that a run finishes, or that the search reaches an answer before it gives up. A tie-up that it
-finds by trial and error is checked against every row on each run. Indexes and arithmetic that aren't
-proved safe are checked at run time, and a slip there would stop the program with exit code 101.
+It isn't proved that you get a plan whenever there is one. With fewer pedals than kinds of row, the
+search may give up (exit code 4), even on a pattern that it solved for a smaller loom. A tie-up that
+it finds by trial and error is checked against every row on each run.
+
+Nor is it proved that a run finishes. Indexes and arithmetic that aren't proved safe are checked as it
+runs, and a slip there would stop it with exit code 101.
 
 **Only tested:**
-- Reading the file and the options, the wording of refusals, the exit codes, that `--out` doesn't
-  overwrite a pattern, and that the instructions stay out of the picture.
+- Reading the file and the options, the wording of refusals, the exit codes, and that the
+  instructions stay out of the picture.
+- That `--out` doesn't overwrite a pattern. It does overwrite one that has a typo or a title in it.
 - The printed instructions, by following them as a weaver would, with rows of no pedal, one and two.
   The feet, the lifted frames and the totals that they name have to agree with the tie-up. The side
   and the wraps that they name have to agree with a model that carries the shuttle to and fro.
@@ -196,9 +195,10 @@ proved safe are checked at run time, and a slip there would stop the program wit
   same wraps as those do, and the rest of the page, the picture and the refusals have to stay the same.
 - That the search settles small patterns without giving up, and leaves the fewest two-pedal rows. On
   four frames, and with a few pedals on five and six, it's compared with trying every tie-up.
-- That it finds a tie-up for cloths that were woven on looms of 8 to 16 frames.
+- That it finds a tie-up for some sample cloths that were woven on looms of 8 to 16 frames. It gives
+  up on a few others.
 - That a run with the number of pedals that a refusal calls enough then succeeds.
-- How well the feet alternate.
+- How well the feet alternate. Two pedals that are pressed together may both be on one foot's side.
 - That no loose stretch is listed twice.
 - The picture, which is read back from the SVG: the cloth and its flags, the legend, the threads,
   frames and shuttle in both views, the cut through the cloth, the pedals, the feet and the sequence.
