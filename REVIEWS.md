@@ -46,3 +46,42 @@ README.md or NOTES.md allows each of these, but they could hurt a weaver.
 
 The question in NOTES.md about the "Wrap" lines below the card is still open. They were right in every
 case that I tried.
+
+## 2027-01-08, a second look
+
+**No bug found.** I looked where the review above didn't.
+
+### What I tried
+- The animation as Chromium plays it: 150 pictures of up to 1,500 rows, at four paces, stopped four
+  times in each of 5,692 rows, over two plays. The frames in both views, the feet, the list of rows, the
+  shuttle and the growing cloth agreed with the grid and the instructions. Both beaters kept time.
+- "Without `--card`, I get just what I get today": 1,000 random runs gave the same page, picture and
+  exit code as a build from before the card. The 23 given cases print what they should.
+- How few rows take both feet. On five frames with 6 to 10 pedals, 500 patterns agreed with trying
+  every tie-up. Of 630 cloths from a known tie-up on 5 to 16 frames, none was refused, and 3 got more
+  such rows than that tie-up has. Then 116 twill samplers, block twills and summer-and-winter cloths,
+  each with several numbers of pedals, which showed the gaps below.
+- The split between the feet on 200 patterns of 17 to 40 kinds of row. Moving one pedal never helped.
+- Patterns with no order to them, of up to 10,000 rows or 1,000 frames. The slowest took 15 seconds.
+- Odd file names, ways to spell the options, extremes of `--pace`, UTF-16 and stray marks in a pattern,
+  closed streams, and `--out` to a terminal, a hard link or a stream that's being appended to.
+
+### For the owner to decide
+README.md or NOTES.md allows both. The cloth is right whenever there's a plan. Each number in these
+patterns is a line of 0s and 1s, in hex.
+
+5. **The search can settle for many more two-pedal rows than are needed, and doesn't say so.** More
+   pedals or more effort can even make it worse. Should the page say when the search was cut short?
+   - Three twills and plain weave, with `--frames 8`: `cc 99 33 66 cc 99 33 66 e4 c9 93 27 4e 9c 39 72
+     e8 d1 a3 47 8e 1d 3a 74 55 aa`. Of its 26 rows, 22 take both feet with `--pedals 14`, but 25 do
+     with `--pedals 16`, where `--effort 10` finds 17.
+   - Summer and winter, with `--frames 12`: `003 c2d ffc c2e 003 b41 ffc b42 003 50d ffc 50e 003 6bd
+     ffc 6be 003 f39 ffc f3a 003 b1d ffc b1e 003 6b5 ffc 6b6 003 761 ffc 762 003 04d ffc 04e 003 3ed ffc
+     3ee 003 381 ffc 382 003 895 ffc 896`. Of its 48 rows, 24 take both feet with `--pedals 16`. Adding
+     `--effort 10` makes that 34, and `--pedals 18` at the usual effort makes it 30.
+6. **Gap 3 also meets ordinary samplers on eight frames.** Two twills and plain weave,
+   `e4 c9 93 27 4e 9c 39 72 e8 d1 a3 47 8e 1d 3a 74 55 aa`, exit with 4 on `--frames 8 --pedals 12`, and
+   `--effort 3` weaves them. Of 45 such samplers, it gave up on none with the usual 10 pedals, on 7 with
+   12, and on 1 with 14. `--effort 3` settled seven of those eight: it wove two, and showed that five
+   need more pedals. README.md expects this only "on a large loom with far fewer pedals than the
+   pattern has kinds of row". Should the usual effort be higher?
