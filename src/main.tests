@@ -370,6 +370,18 @@ test "--out never replaces a pattern, whichever one is woven" (sample: Sample) w
   })
 }
 
+const not_a_picture = "--out would overwrite a file that isn't a picture"
+
+test "--out leaves a pattern with a title alone, though it can't be woven" with scenarios {
+  with_tool(() => {
+    write_file("mine.txt", "{twill}my twill\n")
+    expect run_command("twill -o mine.txt") == refusal(2, not_a_picture)
+
+    woven = run_command("mine.txt -o p.svg")
+    expect woven.exit_code == 2 and woven.stdout == "" and woven.stderr.contains("line 5")
+  })
+}
+
 test "--out does replace an earlier picture, or an empty file" with scenarios {
   with_tool(() => {
     write_file("out.svg", each("", run_command("-", input: "#").stdout))
