@@ -1,5 +1,8 @@
 // These tests run the real main on a simulated machine.
-import server/scenarios { CommandResult, read_file, run_command, write_file }
+import file_details
+import server/scenarios {
+  CommandResult, main_host, read_file, read_file_bytes, run_command, write_file,
+}
 import ./samples { Sample, noise, twill }
 
 fn with_tool(scene: fn()) {
@@ -379,6 +382,38 @@ test "--out leaves a pattern with a title alone, though it can't be woven" with 
 
     woven = run_command("mine.txt -o p.svg")
     expect woven.exit_code == 2 and woven.stdout == "" and woven.stderr.contains("line 5")
+  })
+}
+
+test "--out replaces a file just if it's empty or a picture" (rest: List<u8>) with scenarios {
+  hers = concat([each("", "<", "<sv", "<svg", "<SVG", " <svg", "<?xml?><svg", twill), rest])
+  with_tool(() => {
+    write_file("hers", hers)
+    result = run_command("twill -o hers")
+    if hers.is_empty() or hers.starts_with("<svg") {
+      expect result.exit_code == 0 and read_file("hers") == run_command("twill").stdout
+    } else {
+      expect result == refusal(2, not_a_picture) and read_file_bytes("hers") == hers
+    }
+  })
+}
+
+fn set_mode(path: Path, mode: Int) {
+  main_host().edit_disk(disk => {
+    with Fs, Disk, FileInfo, FileControl = edit disk {
+      file_details.chmod(path, mode) catch e { panic("{e}") }
+    }
+  })
+}
+
+test "--out leaves a file that can't be read, whatever it holds" with scenarios {
+  hers = each("", "<svg/>", twill)
+  with_tool(() => {
+    write_file("hers", hers)
+    set_mode("hers", 0o200)
+    expect run_command("twill -o hers") == refusal(2, not_a_picture)
+    set_mode("hers", 0o600)
+    expect read_file("hers") == hers
   })
 }
 
