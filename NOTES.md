@@ -29,6 +29,7 @@
 13. The swatch is the cloth's bottom left corner, woven by the same pedals, from the same side, with
     the same wraps.
 14. The card names the same pedals, in the same order, as the lines that it replaces.
+15. `--out` never replaces a file of mine, unless it's empty or a picture.
 
 ## Other rules
 - The grid is one repeat, even if it holds a smaller one several times. Loose stretches run across the
@@ -59,6 +60,8 @@
 - The feet may have different numbers of pedals. Putting two pedals that are pressed together on
   different sides counts twice as much as one change of feet, so such a pair may still share a side.
   Up to 16 pedals, the best split is used. With more, it's one that moving a single pedal can't improve.
-- A refused pattern writes no picture, and `--out` can't name a file that holds a pattern, whether or
-  not it's the one being woven. It replaces any other file.
+- A refused pattern writes no picture.
+- `--out` may name standard output or standard error, or a link straight to one, even if that stream
+  is being added to a file. That file's own name is refused like any other.
+- If `--out` names a folder, or is in one that can't be entered, the run exits with 3.
 - If `--out` is another name for standard output, the instructions go to standard error.

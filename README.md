@@ -34,6 +34,9 @@ thread lies on top, and `.` (or `-` or `0`) where it's underneath. The bottom li
 | `--pace TIME` | How long a row takes in the animation | `3s` |
 | `--effort N` | Search N times as long for a way to manage with few pedals | 1 |
 
+`--out` replaces only a file that's empty or begins with `<svg`. Any other file, or one that can't be
+read, is left untouched, and the run exits with 2. Pipes, terminals and `/dev/stdout` are written to.
+
 It exits with 1 if the loom has too few frames or pedals, 2 for a bad pattern or option, and 3 if the
 output can't be written. It exits with 4 if the search for a tie-up gave up without an answer. That
 can happen on a large loom with far fewer pedals than the pattern has kinds of row, and it doesn't
@@ -174,6 +177,7 @@ words, card and picture that you see, are only tested.
 - The instructions and the picture are made from the same plan and the same loose stretches.
 - The swatch is the cloth's bottom left corner, of the size given under "A whole towel from one
   repeat". It has the cloth's right edge thread, threading, tie-up, pedals, side and wraps.
+- Nothing is saved under a name that hasn't passed the check on `--out`.
 
 It isn't proved that you get a plan whenever there is one. With fewer pedals than kinds of row, the
 search may give up (exit code 4), even on a pattern that it solved for a smaller loom. A tie-up that
@@ -185,7 +189,8 @@ runs, and a slip there would stop it with exit code 101.
 **Only tested:**
 - Reading the file and the options, the wording of refusals, the exit codes, and that the
   instructions stay out of the picture.
-- That `--out` doesn't overwrite a pattern. It does overwrite one that has a typo or a title in it.
+- That the check on `--out` passes only an empty file, a picture or a stream. It's made before the
+  search and again just before saving, so only a file that's written in that last moment could be lost.
 - The printed instructions, by following them as a weaver would, with rows of no pedal, one and two.
   The feet, the lifted frames and the totals that they name have to agree with the tie-up. The side
   and the wraps that they name have to agree with a model that carries the shuttle to and fro.

@@ -1,5 +1,6 @@
 // The command line, the files and the exit codes. No other module uses a port.
 import cli
+import file_details
 import io
 import system
 import ./floats
@@ -46,21 +47,33 @@ table Trouble    | exit_code: u8 {
 
 type Failure { trouble: Trouble, message: Text }
 
-// Only a regular file is read, since reading a pipe or a terminal would wait.
-fn holds_pattern(path: Path) -> Bool {
-  if io.stat(path)?.kind != :file { return false }
+const stream_names: List<Text> = [
+  "/dev/stdout", "/dev/fd/1", "/proc/self/fd/1", "/dev/stderr", "/dev/fd/2", "/proc/self/fd/2",
+]
 
-  // A file that she can't read isn't one that she weaves from.
-  bytes = io.read(path) catch io.Error { reason: :denied, .. } { return false }
-  _ = grid.parse(bytes.utf8_lossy()) catch _ { return false }
-  true
+// This goes by the name, or by a link to it. If a stream is going to a file, the stream's name adds
+// to that file, but the file's own name would replace it.
+fn is_stream(path: Path) -> Bool {
+  if stream_names.has(path.display()) { return true }
+  target = file_details.link_target(path) catch _ { return false }
+  stream_names.has(target.utf8_lossy())
 }
 
-// This goes by what the file holds, because a pipe doesn't say which file its pattern came from.
-fn protect_pattern(out: Path) {
-  is_pattern = holds_pattern(out) catch e { fail Failure { trouble: :lost_output, message: "{e}" } }
-  if is_pattern {
-    fail Failure { trouble: :bad_input, message: "--out would overwrite a pattern" }
+// A file that can't be read isn't known to be either.
+fn is_empty_or_picture(path: Path) -> Bool {
+  var buffer: [u8; 4] = [0; 4]
+  size = io.open(path).read_at(0, edit buffer) catch _ { return false }
+  size == 0 or buffer[..size] == "<svg".bytes
+}
+
+// Only a regular file is read, since reading a pipe or a terminal would wait.
+fn protect_her_file(out: Path) {
+  stat = io.stat(out) catch e { fail Failure { trouble: :lost_output, message: "{e}" } }
+  if stat?.kind == :file and not is_stream(out) and not is_empty_or_picture(out) {
+    fail Failure {
+      trouble: :bad_input,
+      message: "--out would overwrite a file that isn't a picture",
+    }
   }
 }
 
@@ -165,21 +178,28 @@ fn run(options: Options) {
     picture.draw returned svg and instructions.write returned words
   }
 
+  // Nothing is saved but under a name that has passed the check.
+  claim never uses files except [files.read, io.save_or_print]
+  claim before io.save_or_print(target, _) {
+    if target is some(path) {
+      last protect_her_file(checked) returned _ and checked.bytes == path.bytes
+    }
+  }
+
   out = options.out?.path()
   pattern = read_pattern(options.pattern.path())
   threads = cloth_size("--threads", options.threads, pattern.width)
   rows = cloth_size("--rows", options.rows, pattern.height())
-  if out is some(path) { protect_pattern(path) }
+  if out is some(path) { protect_her_file(path) }
   cloth = pattern.resized(threads, rows)
   weaving = make_plan(cloth, options.loom(), options.effort)
   loose = floats.find(cloth, options.max_float)
-  deliver(
-    picture.draw(weaving, loose, options.pace),
-    instructions.write(weaving, loose, if options.card { :card } else { :sentences }),
-    out,
-  ) catch e {
-    fail Failure { trouble: :lost_output, message: "{e}" }
-  }
+  svg = picture.draw(weaving, loose, options.pace)
+  words = instructions.write(weaving, loose, if options.card { :card } else { :sentences })
+
+  // She may have saved something under that name during a long search.
+  if out is some(path) { protect_her_file(path) }
+  deliver(svg, words, out) catch e { fail Failure { trouble: :lost_output, message: "{e}" } }
 }
 
 fn main() -> u8 {

@@ -342,9 +342,11 @@ test "the picture is printed or saved, and never mixed with the instructions" wi
   })
 }
 
+const not_a_picture = "--out would overwrite a file that isn't a picture"
+
 test "a run that fails leaves her files alone" with scenarios {
   with_tool(() => {
-    expect run_command("twill -o ./twill") == refusal(2, "--out would overwrite a pattern")
+    expect run_command("twill -o ./twill") == refusal(2, not_a_picture)
     expect read_file("twill") == twill
     expect run_command("twill --frames 3 -o out.svg").exit_code == 1
     expect read_file("out.svg") is none
@@ -372,8 +374,6 @@ test "--out never replaces a pattern, whichever one is woven" (sample: Sample) w
     }
   })
 }
-
-const not_a_picture = "--out would overwrite a file that isn't a picture"
 
 test "--out leaves a pattern with a title alone, though it can't be woven" with scenarios {
   with_tool(() => {

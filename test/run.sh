@@ -41,7 +41,7 @@ for arguments in 'plain.txt -o link.txt' 'link.txt -o plain.txt' '- -o plain.txt
   code=0
   "$PROGRAM" $arguments < plain.txt 2> err || code=$?
   test "$code" = 2
-  grep -q 'would overwrite a pattern' err
+  grep -q "would overwrite a file that isn't a picture" err
   printf '#.\n.#\n' | cmp - plain.txt
 done
 
