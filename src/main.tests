@@ -924,3 +924,77 @@ test "--card takes no value" with scenarios {
     expect run_command(each("twill --card=yes", "twill --card 20")).exit_code == 2
   })
 }
+
+test "pedals that are pressed together are kept apart, at the cost of changes of feet"
+    with scenarios {
+  pattern = ".##.\n..#.\n#...\n..##\n##.#\n#.##\n..#.\n.##.\n####\n#..#\n"
+  with_tool(() => {
+    expect instructions_for(pattern) == """
+      4 lengthwise threads and 10 rows, on 4 frames and 6 pedals.
+
+      Threading: each lengthwise thread's frame, from the left. Frame 1 is nearest you.
+        1 2 3 4
+
+      Tie-up: the frames that each pedal lifts. Pedal 1 is on your left.
+        pedal 1 (left foot): frame 1
+        pedal 2 (left foot): frames 1 2 4
+        pedal 3 (left foot): frames 1 4
+        pedal 4 (right foot): frames 2 3
+        pedal 5 (right foot): frame 3
+        pedal 6 (right foot): frames 3 4
+
+      Pedal sequence: row 1 is the bottom line of your grid, as cloth grows away from you.
+        Start the shuttle from the left.
+        row  1: left foot on 3, lifting frames 1 4
+        row  2: both feet on 3 and 4, lifting frames 1 2 3 4; first wrap the right edge
+        row  3: right foot on 4, lifting frames 2 3
+        row  4: right foot on 5, lifting frame 3; first wrap the right edge
+        row  5: both feet on 3 and 5, lifting frames 1 3 4
+        row  6: left foot on 2, lifting frames 1 2 4; first wrap the right edge
+        row  7: right foot on 6, lifting frames 3 4
+        row  8: left foot on 1, lifting frame 1
+        row  9: right foot on 5, lifting frame 3
+        row 10: right foot on 4, lifting frames 2 3; first wrap the right edge
+        Steps from one pedal to another that change feet: 3 of 5.
+        Rows that take both feet: 2 of 10.
+        Turns to wrap: 4 of 9. Pass the shuttle around the edge thread by hand.
+
+      Loose stretches: 1, which may snag.
+        row 2 is loose on the back over threads 1 to 4
+
+      """
+  })
+}
+
+test "she's told how many of the cloth's rows have a foot reach across" with scenarios {
+  pattern = "##.\n.##\n##.\n#.#\n..#\n.##\n.#.\n#..\n"
+  with_tool(() => {
+    expect instructions_for(pattern, "-p 3 --rows 20 --card") == """
+      3 lengthwise threads and 20 rows, on 3 frames and 3 pedals.
+
+      Threading: each lengthwise thread's frame, from the left. Frame 1 is nearest you.
+        1 2 3
+        Threads on each frame: 1 1 1
+
+      Tie-up: the frames that each pedal lifts. Pedal 1 is on your left.
+        pedal 1 (left foot): frame 3
+        pedal 2 (left foot): frame 1
+        pedal 3 (right foot): frame 2
+
+      Pedal sequence: row 1 is the bottom line of your grid, as cloth grows away from you.
+        Start the shuttle from the right.
+        2 3 1+3 1 1+2   2+3 1+3 2+3
+        Wrap the right edge before row 1 of the card, except the first time.
+        Wrap the left edge before rows 4 6 of the card.
+        Wrap the right edge before row 5 of the card.
+        Repeat these until you have 20 rows. Whole repeats: 2. Extra rows: 4.
+        Steps from one pedal to another that change feet: 3 of 3.
+        Rows that take both feet: 11 of 20.
+        Rows where one foot reaches across: 2 of 20. Put your left foot on the lower number.
+        Turns to wrap: 9 of 19. Pass the shuttle around the edge thread by hand.
+
+      Loose stretches: none.
+
+      """
+  })
+}
