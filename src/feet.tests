@@ -75,17 +75,17 @@ fn random_presses(pedal_count: Size, seed: Int) -> List<Press> {
   })
 }
 
-// A change of feet scores 1, and a pair of pedals on different sides scores 2.
-fn score(presses: [Press], is_left: fn(Size) -> Bool) -> Int {
-  var total = 0
+// Rows with a pedal on each side come first, and changes of feet only settle a tie.
+fn score(presses: [Press], is_left: fn(Size) -> Bool) -> (Int, Int) {
+  var apart = 0, changed = 0
   for row, press in presses {
-    if press is :two(a, b) and is_left(a) != is_left(b) { total += 2 }
+    if press is :two(a, b) and is_left(a) != is_left(b) { apart += 1 }
     if row > 0 and presses[row - 1] is :one(a) and press is :one(b) and is_left(a) != is_left(b) {
-      total += 1
+      changed += 1
     }
   }
 
-  total
+  (apart, changed)
 }
 
 test "no other split scores more when some rows take both feet" {
@@ -96,6 +96,13 @@ test "no other split scores more when some rows take both feet" {
   expect scores.max() == score(after.treadling.presses, pedal => pedal < after.left_pedals)
 }
 
+test "one pair is kept apart, however many changes of feet that costs" {
+  steps = List.filled_by(40, row => Press.one([0, 2, 1, 2][row % 4]))
+  others = List.filled_by(each(0, 13, 14), at => Press.one(3 + at))
+  after = arranged(3 + others.size, [Press.two(0, 1)] + steps + others)
+  expect after.treadling.presses[0] is :two(left, right) and left < after.left_pedals <= right
+}
+
 test "with too many pedals to try every split, moving one across doesn't help" {
   count = each(17, 30)
   after = arranged(count, random_presses(count, each(0..10)))
@@ -104,4 +111,11 @@ test "with too many pedals to try every split, moving one across doesn't help" {
     expect score(presses, pedal => (pedal < after.left_pedals) != (pedal == moved))
       <= score(presses, pedal => pedal < after.left_pedals)
   }
+}
+
+test "with too many pedals to try every split, one that was already best stays" {
+  presses: List<Press> = [:one(2), :one(0), :one(1), :one(0), :one(3), :two(1, 2)]
+  after = arranged(17, presses + List.filled_by(13, at => Press.one(4 + at)))
+  sides = after.treadling.presses[..5].map(press => press.pedals()[0] < after.left_pedals)
+  expect sides == [true, true, false, true, false]
 }

@@ -40,6 +40,10 @@ fn read_pedals(line: Str, ties: [Tie]) -> List<Int> {
   pedals
 }
 
+fn reaches_in(presses: [List<Int>], is_left: fn(Int) -> Bool) -> Int {
+  presses.count(pedals => pedals is [a, b] and is_left(a) == is_left(b))
+}
+
 fn footwork_of(presses: [List<Int>], ties: [Tie]) -> List<Text> {
   var steps = 0, changes = 0, lines = List<Text>()
   for row in 1..presses.size {
@@ -56,6 +60,19 @@ fn footwork_of(presses: [List<Int>], ties: [Tie]) -> List<Text> {
 
   if doubles > 0 {
     lines.push("  Rows that take both feet: {doubles} of {presses.size}.")
+  }
+
+  reaches = reaches_in(presses, pedal => ties[pedal - 1].foot == "left")
+  if reaches > 0 {
+    lines.push(
+      "  Rows where one foot reaches across: {reaches} of {presses.size}. "
+        + "Put your left foot on the lower number."
+    )
+
+    // No other way to share out these pedals would need that less often.
+    for split in 0..1 << ties.size {
+      expect reaches <= reaches_in(presses, pedal => (split >> (pedal - 1)) & 1 == 0)
+    }
   }
 
   lines
