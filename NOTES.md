@@ -1,11 +1,10 @@
 # Notes
 
 ## Open questions
-- How should `--card` say where to wrap? The `row N:` lines that it replaces are the only ones that
-  say so, and a card of pedals alone would break rule 8. So I kept the card just as the ticket lays it
-  out, and where a turn has to be wrapped I added lines right below it, such as "Wrap the left edge
-  before rows 5 7 of the card." A cloth with nothing to wrap gets no such line. Would a mark on the
-  card itself be easier to weave from?
+- Where two different pairs of pedals would lift the same frames, should the choice go to a pair that
+  spares a reach? Each row's pedals are chosen first, and then shared between the feet, so rule 16
+  compares splits and not pairs. Choosing both at once could spare more reaches, but it would change
+  pages that she has approved, which have the pairs as they're chosen now.
 
 ## Rules that must always hold
 1. If I thread the loom and press the pedals as I'm told, my cloth matches my grid cell for cell,
@@ -30,6 +29,8 @@
     the same wraps.
 14. The card names the same pedals, in the same order, as the lines that it replaces.
 15. `--out` never replaces a file of mine, unless it's empty or a picture.
+16. I'm told whenever a foot has to reach across. Up to 16 pedals, no other split would need that less
+    often.
 
 ## Other rules
 - The grid is one repeat, even if it holds a smaller one several times. Loose stretches run across the
@@ -40,8 +41,8 @@
   grid that's larger already is woven at its own size, if that option is left out.
 - A loose stretch that's partly in the swatch is outlined as far as the swatch goes, however short
   that part is. Its tooltip gives the whole stretch.
-- Below a card, the wrap between rounds comes first, on a line of its own. Then come the left edge's
-  rows and the right edge's, up to twenty to a line.
+- The "Wrap" lines go below the card, which holds only pedals. The wrap between rounds comes first, on
+  a line of its own. Then come the left edge's rows and the right edge's, up to twenty to a line.
 - The list beside the pedals has each of the swatch's rows in turn, and says nothing of rounds.
 - A pattern that needs more pedals than the loom has, even two at a time, is refused with the number.
 - A cloth one thread wide has that thread at both edges.
@@ -57,9 +58,7 @@
 - When pedals are short, as few rows as possible take two. If the search runs out of effort, she gets
   the best tie-up that it found, with any pedals left over given to the commonest rows that take two.
   A refusal may then give a range for the pedals required.
-- The feet may have different numbers of pedals. Putting two pedals that are pressed together on
-  different sides counts twice as much as one change of feet, so such a pair may still share a side.
-  Up to 16 pedals, the best split is used. With more, it's one that moving a single pedal can't improve.
+- The feet may have different numbers of pedals.
 - A refused pattern writes no picture.
 - `--out` may name standard output or standard error, or a link straight to one, even if that stream
   is being added to a file. That file's own name is refused like any other.

@@ -43,6 +43,16 @@ can happen on a large loom with far fewer pedals than the pattern has kinds of r
 mean that the loom can't weave it. On a large loom the search may also settle for the best plan that
 it has found, without saying so, and a higher `--effort` may then leave fewer two-pedal rows.
 
+## When pedals are short
+
+If your pattern has more kinds of row than your loom has pedals, some rows take two, one under each
+foot. The pedals are shared between your feet so that as few rows as possible have both on one side,
+and after that so that your feet alternate as often as they can. With more than 16 pedals, the split
+is just one that moving a single pedal can't improve. If any such rows remain, the page counts them:
+
+    Rows that take both feet: 11 of 20.
+    Rows where one foot reaches across: 2 of 20. Put your left foot on the lower number.
+
 ## A whole towel from one repeat
 
 Write just one repeat of the pattern, and say how large the cloth is. The grid repeats rightward and
@@ -203,7 +213,8 @@ runs, and a slip there would stop it with exit code 101.
 - That it finds a tie-up for some sample cloths that were woven on looms of 8 to 16 frames. It gives
   up on a few others.
 - That a run with the number of pedals that a refusal calls enough then succeeds.
-- How well the feet alternate. Two pedals that are pressed together may both be on one foot's side.
+- That the split between the feet leaves the fewest rows that reach across, and then alternates best,
+  by trying every other split, and that the page counts those rows.
 - That no loose stretch is listed twice.
 - The picture, which is read back from the SVG: the cloth and its flags, the legend, the threads,
   frames and shuttle in both views, the cut through the cloth, the pedals, the feet and the sequence.

@@ -6,19 +6,16 @@ pub type Foot = left | right
 // Two pedals that would best be under different feet, and how much that matters.
 type Link { first: Size, second: Size, weight: Int }
 
-// Reaching across to the other foot's side is worse than using one foot twice in a row.
-const in_turn_weight = 1
-const together_weight = 2
-
 const most_pedals_to_try_all = 16
 
-fn links_in(presses: [Press]) -> List<Link> {
+// A step from one pedal to another weighs 1, and a row that takes both weighs `together_weight`.
+fn links_in(presses: [Press], together_weight: Int) -> List<Link> {
   var weights = Map<(Size, Size), Int>()
   for row, press in presses {
     if press is :two(left, right) {
       weights.get_or_insert((left, right), 0) += together_weight
     } else if press is :one(pedal) and presses.get(row + 1) is some(:one(next)) and next != pedal {
-      weights.get_or_insert((min(pedal, next), max(pedal, next)), 0) += in_turn_weight
+      weights.get_or_insert((min(pedal, next), max(pedal, next)), 0) += 1
     }
   }
 
@@ -43,17 +40,24 @@ fn best_split(pedal_count: Size, links: [Link]) -> List<Foot> {
   splits.max_by(feet => ease(feet, links)) else panic("there is always a split")
 }
 
-// Gives each pedal, when it's first pressed, the foot that's free. Then moves one pedal at a time
-// across for as long as that helps.
+// Gives each pedal, when it's first pressed, the foot that's free, and then improves on that.
 fn good_split(pedal_count: Size, presses: [Press], links: [Link]) -> List<Foot> {
   var chosen = Map<Size, Foot>(), free = Foot.left
   for press in presses {
     for pedal in press.pedals() { free = chosen.get_or_insert(pedal, free).other() }
   }
 
-  var feet = List.filled_by(pedal_count, pedal => chosen.get(pedal) else Foot.left)
+  // With light pairs, a pedal can cross a partner on its way to a better split. That pass is also
+  // what keeps a split that she was given before pairs came first, if it's already best.
+  guess = List.filled_by(pedal_count, pedal => chosen.get(pedal) else Foot.left)
+  improved(improved(guess, links_in(presses, together_weight: 2)), links)
+}
+
+// Moves one pedal at a time across for as long as that helps.
+fn improved(start: [Foot], links: [Link]) -> List<Foot> {
+  var feet = copy start
   loop {
-    var gains = List.filled(pedal_count, 0)
+    var gains = List.filled(feet.size, 0)
     for link in links {
       gain = if feet[link.first] == feet[link.second] { link.weight } else { -link.weight }
       gains[link.first] += gain
@@ -113,8 +117,9 @@ pub fn arrange(before: Treadling) -> Arrangement {
   claim result.treadling.is_consistent(before.presses)
   claim if before.presses_all(before.ties.size) { result.treadling.ties.size == before.ties.size }
 
+  // There are fewer steps than rows, so keeping one pair apart outweighs every change of feet.
+  links = links_in(before.presses, together_weight: before.presses.size)
   count = before.ties.size
-  links = links_in(before.presses)
   feet = if count <= most_pedals_to_try_all {
     best_split(count, links)
   } else {

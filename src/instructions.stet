@@ -108,6 +108,15 @@ fn footwork(plan: Plan) -> Text {
     text.add("  Rows that take both feet: {doubles} of {presses.size}.\n")
   }
 
+  reaches = presses.count(press => {
+    press is :two(left, right) and plan.foot_for(left) == plan.foot_for(right)
+  })
+
+  if reaches > 0 {
+    text.add("  Rows where one foot reaches across: {reaches} of {presses.size}. ")
+    text.add("Put your left foot on the lower number.\n")
+  }
+
   text
 }
 
