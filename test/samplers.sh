@@ -1,0 +1,26 @@
+#!/bin/sh
+set -e
+# Samplers of twills on eight frames, which are too hard for the search to get through at once.
+
+# Writes eight rows of each twill that's named by its first row, and then two of plain weave.
+sampler() {
+  for twill in "$@"; do
+    awk -v row="$twill" 'BEGIN { for (at = 1; at <= 8; at++) print substr(row row, at, 8) }'
+  done
+
+  printf '.#.#.#.#\n#.#.#.#.\n'
+}
+
+sampler '###..#..' '###.#...' > two_twills.txt
+{ printf '##..##..\n#..##..#\n..##..##\n.##..##.\n%.0s' 1 2; cat two_twills.txt; } > three_twills.txt
+
+for pattern in two_twills.txt three_twills.txt; do
+  "$PROGRAM" "$pattern" --frames 8 --pedals 12 -o cloth.svg > out
+  grep -q 'on 8 frames and 12 pedals' out
+
+  code=0
+  "$PROGRAM" "$pattern" --frames 8 -o refused.svg > out 2> err || code=$?
+  test "$code" = 1
+  test ! -s out
+  grep -q 'but the loom has 10$' err
+done
