@@ -24,3 +24,18 @@ for pattern in two_twills.txt three_twills.txt; do
   test ! -s out
   grep -q 'but the loom has 10$' err
 done
+
+# Twelve pedals weave all of these twills, and plain weave: eight that lift three frames in a row,
+# and four that lift two opposite frames. So she has to be told how, for any two of them.
+set -- '##..##..' '###..#..' '###.#...' '####....' '#####...' '###.###.' '###.....' '######..'
+for first in "$@"; do
+  shift
+  for second in "$@"; do
+    sampler "$first" "$second" | "$PROGRAM" - --frames 8 --pedals 12 -o cloth.svg > out
+  done
+done
+
+# Nor does it matter in what order she weaves the rows.
+for column in 2 4 6; do
+  sort -k "1.$column" three_twills.txt | "$PROGRAM" - --frames 8 --pedals 12 -o cloth.svg > out
+done
