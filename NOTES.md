@@ -57,7 +57,8 @@
   a gap or an empty cell.
 - When pedals are short, as few rows as possible take two. If the search runs out of effort, she gets
   the best tie-up that it found, with any pedals left over given to the commonest rows that take two.
-  A refusal may then give a range for the pedals required.
+- Before the search gives up on her loom, it tries again for eight times as long. It doesn't do that
+  for the number in a refusal, which may be a range.
 - The feet may have different numbers of pedals.
 - A refused pattern writes no picture.
 - `--out` may name standard output or standard error, or a link straight to one, even if that stream

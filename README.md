@@ -38,9 +38,8 @@ thread lies on top, and `.` (or `-` or `0`) where it's underneath. The bottom li
 read, is left untouched, and the run exits with 2. Pipes, terminals and `/dev/stdout` are written to.
 
 It exits with 1 if the loom has too few frames or pedals, 2 for a bad pattern or option, and 3 if the
-output can't be written. It exits with 4 if the search for a tie-up gave up without an answer. That
-can happen on a large loom with far fewer pedals than the pattern has kinds of row, and it doesn't
-mean that the loom can't weave it. On a large loom the search may also settle for the best plan that
+output can't be written. It exits with 4 if the search for a tie-up gave up without an answer, as
+"When pedals are short" explains. On a large loom the search may also settle for the best plan that
 it has found, without saying so, and a higher `--effort` may then leave fewer two-pedal rows.
 
 ## When pedals are short
@@ -52,6 +51,19 @@ is just one that moving a single pedal can't improve. If any such rows remain, t
 
     Rows that take both feet: 11 of 20.
     Rows where one foot reaches across: 2 of 20. Put your left foot on the lower number.
+
+**The search may give up,** after a few seconds, and that doesn't mean that your loom can't weave the
+pattern. It names a number of pedals that's enough, and a higher `--effort` may settle the question.
+Expect it from six frames up, when you have a dozen pedals or more and the pattern has about twice as
+many kinds of row, or more. That includes some ordinary samplers. In trials it gave up on:
+
+| Patterns | Gave up |
+|-|-|
+| Random rows on four or five frames | None of 160 |
+| Random rows on six frames | 4 of 60, all with 12 or 13 pedals |
+| Random rows on eight frames | 21 of 50, all with 14 pedals or more |
+| 30 samplers of two to four twills, on eight frames | None with 10 pedals, 1 with 12, 7 with 14 and none with 16 |
+| Cloths that a loom of 8 to 24 frames is known to weave | 2 of 70, on 16 and 24 frames |
 
 ## A whole towel from one repeat
 
@@ -210,8 +222,8 @@ runs, and a slip there would stop it with exit code 101.
   same wraps as those do, and the rest of the page, the picture and the refusals have to stay the same.
 - That the search settles small patterns without giving up, and leaves the fewest two-pedal rows. On
   four frames, and with a few pedals on five and six, it's compared with trying every tie-up.
-- That it finds a tie-up for some sample cloths that were woven on looms of 8 to 16 frames. It gives
-  up on a few others.
+- That it finds a tie-up for some sample cloths that were woven on looms of 8 to 16 frames, and for
+  twill samplers that twelve pedals can weave. It gives up on a few others.
 - That a run with the number of pedals that a refusal calls enough then succeeds.
 - That the split between the feet leaves the fewest rows that reach across, and then alternates best,
   by trying every other split, and that the page counts those rows.

@@ -365,10 +365,9 @@ fn split_between_feet(demands: [Demand], pedal_limit: Size) -> List<BitSet>? {
 }
 
 // Finds the tie-up that leaves the fewest rows needing two pedals, or the best that it has seen
-// when it runs out of steps. If it has seen none by then, any that works will do. The demands have
-// to be different from each other, and not empty.
-pub fn search(demands: [Demand], pedal_limit: Size, step_limit: Int) -> Outcome {
-  proved require none_is_empty(demands) and all_differ(demands)
+// when it runs out of steps.
+fn branch_and_bound(demands: [Demand], pedal_limit: Size, step_limit: Int) -> Outcome {
+  proved require all_differ(demands)
   claim if result is :found(ties) { ties.size <= pedal_limit and makes_all(ties, demands) }
   claim if result is :impossible { not can_be_met(demands, pedal_limit) }
 
@@ -390,8 +389,34 @@ pub fn search(demands: [Demand], pedal_limit: Size, step_limit: Int) -> Outcome 
     return :found(ties)
   }
 
-  if state.steps <= step_limit { return :impossible }
+  if state.steps <= step_limit { :impossible } else { :gave_up }
+}
+
+// If the branch-and-bound search has seen no tie-up when it runs out of steps, any that works will
+// do. The demands have to be different from each other, and not empty.
+pub fn search(demands: [Demand], pedal_limit: Size, step_limit: Int) -> Outcome {
+  proved require none_is_empty(demands) and all_differ(demands)
+  claim if result is :found(ties) { ties.size <= pedal_limit and makes_all(ties, demands) }
+  claim if result is :impossible { not can_be_met(demands, pedal_limit) }
+
+  outcome = branch_and_bound(demands, pedal_limit, step_limit)
+  if outcome is not :gave_up { return outcome }
   if split_between_feet(demands, pedal_limit) is some(ties) { return :found(ties) }
   if trial_and_error.find(demands, pedal_limit, step_limit) is some(ties) { return :found(ties) }
   :gave_up
+}
+
+const last_try_factor = 8
+
+// Searches much longer before it gives up. Trial and error is no good at a very regular tie-up,
+// such as a twill sampler's, which the branch-and-bound search often comes to soon after its usual
+// limit.
+pub fn search_hard(demands: [Demand], pedal_limit: Size, step_limit: Int) -> Outcome {
+  proved require none_is_empty(demands) and all_differ(demands)
+  claim if result is :found(ties) { ties.size <= pedal_limit and makes_all(ties, demands) }
+  claim if result is :impossible { not can_be_met(demands, pedal_limit) }
+
+  outcome = search(demands, pedal_limit, step_limit)
+  if outcome is not :gave_up { return outcome }
+  branch_and_bound(demands, pedal_limit, last_try_factor * step_limit)
 }

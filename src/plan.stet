@@ -55,7 +55,7 @@ fn treadle(ties: [Lift], lifts: [Lift]) -> Treadling {
   Treadling.of(ties, lifts) else never
 }
 
-// About half a second's work, which a search that runs out may spend again on trial and error.
+// About half a second's work, which a search that runs out may spend several times more.
 const steps_per_effort = 50_000_000
 
 // `effort` limits each search for a tie-up.

@@ -4,7 +4,7 @@ part proofs/tie_up
 import bitset { BitSet }
 import ./pedal_search {
   Demand, TieUp, add_up_to, all_differ, can_be_met, join_to, makes, makes_all, meets, meets_all,
-  none_is_empty, search,
+  none_is_empty, search, search_hard,
 }
 import ./threading { Lift, Threading }
 import ./treadling { can_make, can_make_all, has_pedal_for_each, is_union }
@@ -102,7 +102,8 @@ spec fn was_found(demands: [Demand], pedals: Int) -> Bool {
   any ties: List<BitSet> { ties.size == pedals and makes_all(ties, demands) }
 }
 
-// Bisects between a count that has been tried without success and a pedal for each lift.
+// Bisects between a count that has been tried without success and a pedal for each lift. It
+// doesn't search hard, since that would keep her waiting for a refusal.
 fn pedals_needed(demands: [Demand], tried: Size, at_least: Int, step_limit: Int) -> NoTieUp {
   proved require none_is_empty(demands) and all_differ(demands)
   proved require at_least >= 1 and not can_be_met(demands, at_least - 1)
@@ -145,7 +146,7 @@ pub fn choose(lifts: [Lift], pedals: Size, step_limit: Int) -> List<Lift> {
   prove are_demands_of(demands, lifts)
   proof one_each_is_enough(rows.keys(), lifts)
   proof demands_stand_for_lifts(demands, lifts)
-  match search(demands, pedals, step_limit) {
+  match search_hard(demands, pedals, step_limit) {
     :found(ties) => {
       cut = ties.map(tie => List.filled_by(lifts[0].size, frame => tie.has(frame)))
       proof still_make_all(cut, ties, demands, lifts)
