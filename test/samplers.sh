@@ -1,6 +1,6 @@
 #!/bin/sh
 set -e
-# Samplers of twills on eight frames, which are too hard for the search to get through at once.
+# Samplers of twills and of summer and winter, which are too hard for the search to get through at once.
 
 # Writes eight rows of each twill that's named by its first row, and then two of plain weave.
 sampler() {
@@ -38,4 +38,26 @@ done
 # Nor does it matter in what order she weaves the rows.
 for column in 2 4 6; do
   sort -k "1.$column" three_twills.txt | "$PROGRAM" - --frames 8 --pedals 12 -o cloth.svg > out
+done
+
+# Prints how many rows take both feet, and leaves the instructions in `out`.
+both_feet() {
+  "$PROGRAM" "$@" -o cloth.svg > out
+  sed -n 's/^  Rows that take both feet: \([0-9]*\) of .*/\1/p' out
+}
+
+cut_short='  The search was cut short. A higher --effort may find fewer rows that take both feet.'
+
+test "$(both_feet three_twills.txt --frames 8 --pedals 16)" -le 20
+grep -qx "$cut_short" out
+
+# Writes four rows of summer and winter for each block.
+summer_and_winter() {
+  for block in "$@"; do printf '..........##\n%s.#\n##########..\n%s#.\n' "$block" "$block"; done
+}
+
+summer_and_winter '##....#.##' '#.##.#....' '.#.#....##' '.##.#.####' '####..###.' '#.##...###' \
+  '.##.#.##.#' '.###.##...' '.....#..##' '..#####.##' '..###.....' '#...#..#.#' > blocks.txt
+for effort in 1 10; do
+  test "$(both_feet blocks.txt --frames 12 --pedals 16 --effort "$effort")" -le 24
 done
