@@ -1,3 +1,4 @@
+import random
 import ./grid { parse }
 import ./plan { Loom }
 import ./samples { Sample, Towel, noise, two_footed_plan }
@@ -155,6 +156,34 @@ test "they weave it on a loom with no pedal to spare" {
   plan = two_footed_plan(each(0..40))
   loom = Loom { frames: plan.threading.frame_count(), pedals: plan.treadling.ties.size }
   expect follow(write(plan, []), loom) == plan.grid.rows
+}
+
+// Tries every tie-up of four frames. A row, or a tie, is a number with a bit for each frame.
+fn fewest_doubles(rows: [Int], take ties: List<Int>, spare_pedals: Int) -> Int? {
+  if spare_pedals > 0 {
+    later = List.filled_by(16, tie => tie).filter(tie => tie > (ties.last() else 0))
+    return later.filter_map(tie => fewest_doubles(rows, ties + [tie], spare_pedals - 1)).min()
+  }
+
+  if not rows.all(row => ties.any(a => ties.any(b => a | b == row))) { return none }
+  rows.count(row => not ties.has(row))
+}
+
+const cut_short =
+  "  The search was cut short. A higher --effort may find fewer rows that take both feet."
+
+test "unless she's told that the search was cut short, no tie-up has fewer two-pedal rows" {
+  var rng = random.new(u64(each(0..20)))
+  rows = List.filled_by(20 + rng.below(20), _ => 1 + rng.below(15))
+  pattern = parse(rows.map(row => row.to_radix(2, 4)).join("\n"))
+  (effort, layout) = each((u32(0), Layout.card), (0, :sentences), (1, :sentences))
+  lines = write(Plan(pattern, Loom { frames: 4, pedals: 7 }, effort), [], layout).lines()
+  at = lines.find_where(line => line.contains("take both feet:")) else panic("no row takes two")
+  if numbers_in(lines[at])[0] != fewest_doubles(rows, [], 7) { expect lines.has(cut_short) }
+
+  // The usual effort is plenty for four frames, and none is never enough.
+  below = if lines[at + 1].contains("reaches across") { at + 2 } else { at + 1 }
+  expect lines.find(cut_short) == if effort == 0 { below } else { none }
 }
 
 test "every loose stretch is listed, on its face and by the numbers that she counts" {

@@ -61,3 +61,15 @@ summer_and_winter '##....#.##' '#.##.#....' '.#.#....##' '.##.#.####' '####..###
 for effort in 1 10; do
   test "$(both_feet blocks.txt --frames 12 --pedals 16 --effort "$effort")" -le 24
 done
+
+# On these looms, another pedal never leaves more such rows, and nor does a higher effort.
+for loom in 'three_twills.txt 8' 'blocks.txt 12'; do
+  set -- $loom
+  with_fewer=$(wc -l < "$1")
+  for pedals in 15 16 17 18; do
+    usual=$(both_feet "$1" --frames "$2" --pedals "$pedals")
+    test "$usual" -le "$with_fewer"
+    test "$(both_feet "$1" --frames "$2" --pedals "$pedals" --effort 2)" -le "$usual"
+    with_fewer=$usual
+  done
+done
