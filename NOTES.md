@@ -31,6 +31,7 @@
 15. `--out` never replaces a file of mine, unless it's empty or a picture.
 16. I'm told whenever a foot has to reach across. Up to 16 pedals, no other split would need that less
     often.
+17. Unless I'm told that the search was cut short, no tie-up for my loom has fewer two-pedal rows.
 
 ## Other rules
 - The grid is one repeat, even if it holds a smaller one several times. Loose stretches run across the
@@ -55,8 +56,7 @@
 - A row that lifts nothing takes no pedal. A thread that never rises still takes a frame.
 - Blank lines and spaces at a line's end are ignored. Any other space is refused, since it could mean
   a gap or an empty cell.
-- When pedals are short, as few rows as possible take two. If the search runs out of effort, she gets
-  the best tie-up that it found, with any pedals left over given to the commonest rows that take two.
+- If the search is cut short, any pedals left over go to the commonest rows that take two.
 - Before the search gives up on her loom, it tries again for eight times as long. It doesn't do that
   for the number in a refusal, which may be a range.
 - The feet may have different numbers of pedals.

@@ -39,8 +39,7 @@ read, is left untouched, and the run exits with 2. Pipes, terminals and `/dev/st
 
 It exits with 1 if the loom has too few frames or pedals, 2 for a bad pattern or option, and 3 if the
 output can't be written. It exits with 4 if the search for a tie-up gave up without an answer, as
-"When pedals are short" explains. On a large loom the search may also settle for the best plan that
-it has found, without saying so, and a higher `--effort` may then leave fewer two-pedal rows.
+"When pedals are short" explains.
 
 ## When pedals are short
 
@@ -51,6 +50,11 @@ is just one that moving a single pedal can't improve. If any such rows remain, t
 
     Rows that take both feet: 11 of 20.
     Rows where one foot reaches across: 2 of 20. Put your left foot on the lower number.
+
+The program searches for the tie-up that leaves the fewest rows taking both feet. If it stops before
+it's sure, you get the best that it found, and the page adds:
+
+    The search was cut short. A higher --effort may find fewer rows that take both feet.
 
 **The search may give up,** after a few seconds, and that doesn't mean that your loom can't weave the
 pattern. It names a number of pedals that's enough, and a higher `--effort` may settle the question.

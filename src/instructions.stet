@@ -117,6 +117,11 @@ fn footwork(plan: Plan) -> Text {
     text.add("Put your left foot on the lower number.\n")
   }
 
+  if doubles > 0 and plan.was_cut_short {
+    text.add("  The search was cut short. ")
+    text.add("A higher --effort may find fewer rows that take both feet.\n")
+  }
+
   text
 }
 

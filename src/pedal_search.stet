@@ -11,7 +11,8 @@ import ./trial_and_error
 // A set of frames, and how many rows lift just those.
 pub data Demand { frames: BitSet, rows: Int }
 
-pub type Outcome = found(List<BitSet>) | impossible | gave_up
+// If the search was cut short, another tie-up may leave fewer rows needing two pedals.
+pub type Outcome = found(ties: List<BitSet>, was_cut_short: Bool) | impossible | gave_up
 
 pub spec fn add_up_to(a: BitSet, b: BitSet, lift: BitSet) -> Bool {
   every frame: Int { lift.has(frame) == (a.has(frame) or b.has(frame)) }
@@ -368,7 +369,7 @@ fn split_between_feet(demands: [Demand], pedal_limit: Size) -> List<BitSet>? {
 // when it runs out of steps.
 fn branch_and_bound(demands: [Demand], pedal_limit: Size, step_limit: Int) -> Outcome {
   proved require all_differ(demands)
-  claim if result is :found(ties) { ties.size <= pedal_limit and makes_all(ties, demands) }
+  claim if result is :found(ties, _) { ties.size <= pedal_limit and makes_all(ties, demands) }
   claim if result is :impossible { not can_be_met(demands, pedal_limit) }
 
   // Each lift needs a pedal or a pair to itself.
@@ -386,7 +387,7 @@ fn branch_and_bound(demands: [Demand], pedal_limit: Size, step_limit: Int) -> Ou
 
     // A finished draft makes every lift, whatever their order.
     proof finished_makes_all(best, ties, demands, ordered)
-    return :found(ties)
+    return :found(ties, state.steps > step_limit)
   }
 
   if state.steps <= step_limit { :impossible } else { :gave_up }
@@ -396,13 +397,16 @@ fn branch_and_bound(demands: [Demand], pedal_limit: Size, step_limit: Int) -> Ou
 // do. The demands have to be different from each other, and not empty.
 pub fn search(demands: [Demand], pedal_limit: Size, step_limit: Int) -> Outcome {
   proved require none_is_empty(demands) and all_differ(demands)
-  claim if result is :found(ties) { ties.size <= pedal_limit and makes_all(ties, demands) }
+  claim if result is :found(ties, _) { ties.size <= pedal_limit and makes_all(ties, demands) }
   claim if result is :impossible { not can_be_met(demands, pedal_limit) }
 
   outcome = branch_and_bound(demands, pedal_limit, step_limit)
   if outcome is not :gave_up { return outcome }
-  if split_between_feet(demands, pedal_limit) is some(ties) { return :found(ties) }
-  if trial_and_error.find(demands, pedal_limit, step_limit) is some(ties) { return :found(ties) }
+  if split_between_feet(demands, pedal_limit) is some(ties) { return :found(ties, true) }
+  if trial_and_error.find(demands, pedal_limit, step_limit) is some(ties) {
+    return :found(ties, true)
+  }
+
   :gave_up
 }
 
@@ -413,7 +417,7 @@ const last_try_factor = 8
 // limit.
 pub fn search_hard(demands: [Demand], pedal_limit: Size, step_limit: Int) -> Outcome {
   proved require none_is_empty(demands) and all_differ(demands)
-  claim if result is :found(ties) { ties.size <= pedal_limit and makes_all(ties, demands) }
+  claim if result is :found(ties, _) { ties.size <= pedal_limit and makes_all(ties, demands) }
   claim if result is :impossible { not can_be_met(demands, pedal_limit) }
 
   outcome = search(demands, pedal_limit, step_limit)

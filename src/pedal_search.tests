@@ -33,8 +33,8 @@ fn fewest_by_trying_all(
 
 fn fewest_by_search(pedals: Size, rows: [Int]) -> Int? {
   match search(demands_of(rows), pedals, 50_000_000) {
-    :found(ties) => {
-      expect ties.size <= pedals
+    :found(ties, was_cut_short) => {
+      expect ties.size <= pedals and not was_cut_short
       score = two_pedal_rows(ties.map(tie => tie.list().sum(frame => 1 << frame)), rows)
       expect score is not none
       score
@@ -87,7 +87,7 @@ test "running out of steps isn't taken for impossibility" {
 test "when the search runs out of steps, the frames are split between her feet" {
   twill = [0b000111, 0b001110, 0b011100, 0b111000, 0b110001, 0b100011]
   rows = twill.flat_map(left => twill.map(right => left | (right << 6)))
-  :found(ties) = search(demands_of(rows), 12, 10) else panic("no tie-up was found")
+  :found(ties, true) = search(demands_of(rows), 12, 10) else panic("no tie-up was found")
   expect ties.size == 12
   expect two_pedal_rows(ties.map(tie => tie.list().sum(frame => 1 << frame)), rows) == 36
 }

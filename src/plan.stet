@@ -17,6 +17,7 @@ pub type Plan {
   pub readonly treadling: Treadling,
   pub readonly left_pedals: Size,
   pub readonly route: Route,
+  pub readonly was_cut_short: Bool,  // another tie-up may leave fewer rows that take both feet
 }
   claim @threading.suits(@grid)
   claim @treadling.presses.size == @grid.rows.size
@@ -46,13 +47,6 @@ pub spec fn Plan.can_be_told_briefly(self) -> Bool {
     and every row, wrap in @route.wraps {
       wrap == if row == 0 { none } else { @wrap_in_round(row % round) }
     }
-}
-
-fn treadle(ties: [Lift], lifts: [Lift]) -> Treadling {
-  proved require can_make_all(ties, lifts)
-  claim never panics
-
-  Treadling.of(ties, lifts) else never
 }
 
 // About half a second's work, which a search that runs out may spend several times more.
@@ -95,16 +89,15 @@ pub fn Plan.new(grid: Grid, loom: Loom, effort: u32 = 1) -> Plan {
     tie_up.as_many_pedals(frames, grid.rows, lifts, pedals)
   }
 
-  ties = tie_up.choose(lifts, loom.pedals, Int(effort) * steps_per_effort)
-  var pressed = treadle(ties, lifts)
-  pressed.use_idle_pedals(lifts, loom.pedals)
-  arranged = feet.arrange(pressed)
+  choice = tie_up.choose(lifts, loom.pedals, Int(effort) * steps_per_effort)
+  arranged = feet.arrange(choice.treadling)
   plan = Plan {
     grid,
     threading: frames,
     treadling: arranged.treadling,
     left_pedals: arranged.left_pedals,
     route: Route.of(grid),
+    was_cut_short: choice.was_cut_short,
   }
 
   proof everything_repeats(plan)
@@ -133,6 +126,7 @@ pub fn Plan.swatch(self) -> Plan {
     treadling: Treadling { ties: @treadling.ties, presses: @treadling.presses[..height] },
     left_pedals: @left_pedals,
     route: Route { start: @route.start, wraps: @route.wraps[..height] },
+    was_cut_short: @was_cut_short,
   }
 }
 

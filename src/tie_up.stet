@@ -7,7 +7,7 @@ import ./pedal_search {
   none_is_empty, search, search_hard,
 }
 import ./threading { Lift, Threading }
-import ./treadling { can_make, can_make_all, has_pedal_for_each, is_union }
+import ./treadling { Treadling, can_make, can_make_all, has_pedal_for_each, is_union }
 
 // The pattern needs from `at_least` to `enough` pedals. They differ only if a search gave up, and
 // then `at_least` may be no more than the loom has.
@@ -115,7 +115,7 @@ fn pedals_needed(demands: [Demand], tried: Size, at_least: Int, step_limit: Int)
   while untried < needed.enough {
     count = (untried + needed.enough) / 2
     match search(demands, count, step_limit) {
-      :found(ties) => needed.enough = ties.size
+      :found(ties, _) => needed.enough = ties.size
       :impossible => {
         needed.at_least = count + 1
         untried = count + 1
@@ -127,12 +127,33 @@ fn pedals_needed(demands: [Demand], tried: Size, at_least: Int, step_limit: Int)
   needed
 }
 
+// If the search was cut short, another tie-up may leave fewer rows needing two pedals.
+pub data Choice { treadling: Treadling, was_cut_short: Bool }
+
+// It makes the lifts with her pedals, and no row takes both feet while she has a pedal to spare.
+pub spec fn suits(treadling: Treadling, lifts: [Lift], pedals: Int) -> Bool {
+  treadling.gives_all(lifts)
+    and treadling.is_consistent(lifts)
+    and treadling.ties.size <= pedals
+    and (treadling.uses_one_at_a_time() or treadling.presses_all(pedals))
+}
+
+fn treadle(ties: [Lift], lifts: [Lift], pedals: Size) -> Treadling {
+  proved require ties.size <= pedals and can_make_all(ties, lifts)
+  claim suits(result, lifts, pedals)
+  claim if has_pedal_for_each(ties, lifts) { result.uses_one_at_a_time() }
+
+  var pressed = Treadling.of(ties, lifts) else never
+  pressed.use_idle_pedals(lifts, pedals)
+  pressed
+}
+
 // Gives each kind of row its own pedal if there are enough, and otherwise searches.
-pub fn choose(lifts: [Lift], pedals: Size, step_limit: Int) -> List<Lift> {
+pub fn choose(lifts: [Lift], pedals: Size, step_limit: Int) -> Choice {
   proved require have_one_size(lifts)
-  claim if succeeds { result.size <= pedals and can_make_all(result, lifts) }
+  claim if succeeds { suits(result.treadling, lifts, pedals) }
   claim if kinds_of_row(lifts, lifts.size) <= pedals {
-    succeeds and has_pedal_for_each(result, lifts)
+    succeeds and result.treadling.uses_one_at_a_time()
   }
 
   claim if fails NoTieUp(needed) {
@@ -140,17 +161,19 @@ pub fn choose(lifts: [Lift], pedals: Size, step_limit: Int) -> List<Lift> {
   }
 
   rows = count_rows(lifts)
-  if rows.size <= pedals { return rows.keys() }
+  if rows.size <= pedals {
+    return Choice { treadling: treadle(rows.keys(), lifts, pedals), was_cut_short: false }
+  }
 
   demands = demands_of(rows)
   prove are_demands_of(demands, lifts)
   proof one_each_is_enough(rows.keys(), lifts)
   proof demands_stand_for_lifts(demands, lifts)
   match search_hard(demands, pedals, step_limit) {
-    :found(ties) => {
+    :found(ties, was_cut_short) => {
       cut = ties.map(tie => List.filled_by(lifts[0].size, frame => tie.has(frame)))
       proof still_make_all(cut, ties, demands, lifts)
-      cut
+      Choice { treadling: treadle(cut, lifts, pedals), was_cut_short }
     }
     :impossible => fail pedals_needed(demands, pedals, pedals + 1, step_limit)
     :gave_up => fail pedals_needed(demands, pedals, 1, step_limit)
