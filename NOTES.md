@@ -56,7 +56,8 @@
 - A row that lifts nothing takes no pedal. A thread that never rises still takes a frame.
 - Blank lines and spaces at a line's end are ignored. Any other space is refused, since it could mean
   a gap or an empty cell.
-- If the search is cut short, any pedals left over go to the commonest rows that take two.
+- If the search is cut short, its best tie-up is improved by trial and error, and any pedals left over
+  go to the commonest rows that take two. Even so, more pedals may now and then leave more such rows.
 - Before the search gives up on her loom, it tries again for eight times as long. It doesn't do that
   for the number in a refusal, which may be a range.
 - The feet may have different numbers of pedals.

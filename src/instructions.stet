@@ -103,7 +103,7 @@ fn footwork(plan: Plan) -> Text {
     text.add("  Steps from one pedal to another that change feet: {changes} of {steps}.\n")
   }
 
-  doubles = presses.count(press => press is :two(_, _))
+  doubles = plan.treadling.two_pedal_rows()
   if doubles > 0 {
     text.add("  Rows that take both feet: {doubles} of {presses.size}.\n")
   }

@@ -7,6 +7,7 @@ import ./pedal_search {
   none_is_empty, search, search_hard,
 }
 import ./threading { Lift, Threading }
+import ./trial_and_error
 import ./treadling { Treadling, can_make, can_make_all, has_pedal_for_each, is_union }
 
 // The pattern needs from `at_least` to `enough` pedals. They differ only if a search gave up, and
@@ -148,6 +149,21 @@ fn treadle(ties: [Lift], lifts: [Lift], pedals: Size) -> Treadling {
   pressed
 }
 
+fn treadle_found(ties: [BitSet], demands: [Demand], lifts: [Lift], pedals: Size) -> Treadling {
+  proved require lifts.size > 0 and have_one_size(lifts) and are_demands_of(demands, lifts)
+  proved require ties.size <= pedals and makes_all(ties, demands)
+  claim suits(result, lifts, pedals)
+
+  cut = ties.map(tie => List.filled_by(lifts[0].size, frame => tie.has(frame)))
+  proof still_make_all(cut, ties, demands, lifts)
+  treadle(cut, lifts, pedals)
+}
+
+// Tie-ups are compared as she'd get them, since idle pedals may have spared some rows by then.
+fn better_of(take first: Treadling, take second: Treadling) -> Treadling {
+  if second.two_pedal_rows() < first.two_pedal_rows() { second } else { first }
+}
+
 // Gives each kind of row its own pedal if there are enough, and otherwise searches.
 pub fn choose(lifts: [Lift], pedals: Size, step_limit: Int) -> Choice {
   proved require have_one_size(lifts)
@@ -171,9 +187,13 @@ pub fn choose(lifts: [Lift], pedals: Size, step_limit: Int) -> Choice {
   proof demands_stand_for_lifts(demands, lifts)
   match search_hard(demands, pedals, step_limit) {
     :found(ties, was_cut_short) => {
-      cut = ties.map(tie => List.filled_by(lifts[0].size, frame => tie.has(frame)))
-      proof still_make_all(cut, ties, demands, lifts)
-      Choice { treadling: treadle(cut, lifts, pedals), was_cut_short }
+      var treadling = treadle_found(ties, demands, lifts, pedals)
+      if was_cut_short {
+        improved = trial_and_error.improve(ties, demands, pedals, step_limit)
+        treadling = better_of(treadling, treadle_found(improved, demands, lifts, pedals))
+      }
+
+      Choice { treadling, was_cut_short }
     }
     :impossible => fail pedals_needed(demands, pedals, pedals + 1, step_limit)
     :gave_up => fail pedals_needed(demands, pedals, 1, step_limit)

@@ -208,3 +208,5 @@ pub fn Treadling.is_up(self, row: Size, frame: Size) -> Bool {
     :two(left, right) => @ties[left][frame] or @ties[right][frame]
   }
 }
+
+pub fn Treadling.two_pedal_rows(self) -> Int { @presses.count(press => press is :two(_, _)) }

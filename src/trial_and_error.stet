@@ -1,7 +1,7 @@
-// Looks for any tie-up that works, by retying one pedal at a time and mostly keeping what helps.
+// Looks for a tie-up that works, or for a better one, by retying one pedal at a time.
 //
-// It can't show that there's none, and takes no care over how many rows need two pedals. But it
-// finds one for many patterns that are too large for `pedal_search` to get through.
+// It can't show that there's none, or that one is the best. But it does well on many patterns that
+// are too large for `pedal_search` to get through.
 import bitset { BitSet }
 import random
 import ./pedal_search { Demand, add_up_to, makes, makes_all }
@@ -120,4 +120,86 @@ pub fn find(demands: [Demand], pedals: Size, step_limit: Int) -> List<BitSet>? {
   }
 
   ties
+}
+
+// How a tie-up meets the demands, which are given by their positions.
+data Survey {
+  unmade: List<Size> = [],
+  doubled: List<Size> = [],  // these take two pedals
+  losses: List<Int>,         // what it would cost to do without each pedal
+}
+
+// Losing a pedal costs the rows that it makes alone, and the penalty of each lift that needs it.
+fn survey_of(ties: [BitSet], demands: [Demand], penalties: [Int], edit steps: Int) -> Survey {
+  sizes = ties.map(tie => tie.count())
+  var survey = Survey { losses: List.filled(ties.size, 0) }
+  var usable = List<Size>(), ways = List<(Size, Size)>()
+  for at, demand in demands {
+    pedals_within(ties, demand.frames, edit usable)
+    steps += ties.size + usable.size * usable.size
+
+    wanted = demand.frames.count()
+    ways.clear()
+    for place, a in usable {
+      for b in usable[place..] {
+        if sizes[a] + sizes[b] - ties[a].count_shared(ties[b]) == wanted { ways.push((a, b)) }
+      }
+    }
+
+    if ways.is_empty() {
+      survey.unmade.push(at)
+      continue
+    }
+
+    if not ways.any(((a, b)) => a == b) { survey.doubled.push(at) }
+    for pedal in usable {
+      if sizes[pedal] == wanted { survey.losses[pedal] += demand.rows }
+      if ways.all(((a, b)) => pedal == a or pedal == b) { survey.losses[pedal] += penalties[at] }
+    }
+  }
+
+  survey
+}
+
+// Looks for a tie-up that leaves fewer rows needing two pedals, and returns `start` if it finds
+// none. Each turn adds a pedal, and drops the old one that will be missed least. That may leave
+// some lifts unmade, and their penalties then grow until it's worth making them again.
+pub fn improve(start: [BitSet], demands: [Demand], pedals: Size, step_limit: Int) -> List<BitSet> {
+  proved require start.size <= pedals and makes_all(start, demands)
+  claim result.size <= pedals and makes_all(result, demands)
+
+  all_rows = demands.sum(demand => demand.rows)
+  unit = all_rows.ceil_div(demands.size)
+  var rng = random.new(1), steps = 0, penalties = List.filled(demands.size, unit)
+  var best = copy start, fewest = all_rows + 1, ties = copy start
+  ties.grow_to(pedals, BitSet.new())
+  while steps <= step_limit {
+    survey = survey_of(ties, demands, penalties, edit steps)
+    if rng.choice(survey.unmade) is some(unmade) {
+      for at in survey.unmade { penalties[at] += unit }
+      lift = demands[unmade].frames
+      ties.push(
+        if rng.below(4) == 0 {
+          lift
+        } else {
+          propose(ties, rng.below(pedals), lift, demands, edit rng)
+        }
+      )
+    } else {
+      rows = survey.doubled.sum(at => demands[at].rows)
+      if rows < fewest and makes_every_lift(ties, demands) { (best, fewest) = (ties, rows) }
+      for edit penalty in penalties { penalty = max(penalty - unit, unit) }
+      doubled = rng.choice(survey.doubled) else break
+      ties.push(demands[doubled].frames)
+    }
+
+    losses = survey_of(ties, demands, penalties, edit steps).losses
+    dropped = List
+        .filled_by(pedals, pedal => (losses[pedal], rng.below(pedals)))
+        .find_min_by(key => key)
+      else panic("a tie-up that's found has a pedal")
+    _ = ties.remove(dropped)
+  }
+
+  best
 }

@@ -32,3 +32,24 @@ test "finds nothing where there's nothing to find" {
   every_lift_of_four_frames = demands_of(List.filled_by(15, at => at + 1))
   expect find(every_lift_of_four_frames, each(0..6), 20_000) is none
 }
+
+test "with every lift of four frames, each pedal comes to make one alone" {
+  lifts = List.filled_by(15, at => at + 1)
+  start = [1, 2, 3, 4, 8, 12].map(tie => BitSet.of_words([u64(tie)]))
+  pedals = each(6..15)
+  improved = improve(start[..], demands_of(lifts), pedals, 100_000)
+  ties = improved.map(tie => tie.list().sum(frame => 1 << frame))
+  expect ties.size == pedals and can_weave(ties, lifts)
+  expect lifts.count(lift => ties.has(lift)) == pedals
+}
+
+test "does as well as the tie-up that a cloth was woven with, starting from any that works" {
+  var rng = random.new(u64(each(0..10)))
+  known = List.filled_by(8, _ => (rng.below(256) & rng.below(256)) | (1 << rng.below(8)))
+  lifts = Set.of(known + List.filled_by(20, _ => known[rng.below(8)] | known[rng.below(8)])).keys()
+  start = find(demands_of(lifts), 9, 1_000_000) else panic("no tie-up was found")
+  improved = improve(start, demands_of(lifts), 9, 300_000)
+  ties = improved.map(tie => tie.list().sum(frame => 1 << frame))
+  expect ties.size == 9 and can_weave(ties, lifts)
+  expect lifts.count(lift => ties.has(lift)) >= lifts.count(lift => known.has(lift))
+}
