@@ -56,6 +56,8 @@ it's sure, you get the best that it found, and the page adds:
 
     The search was cut short. A higher --effort may find fewer rows that take both feet.
 
+A higher `--effort` never does worse than the usual one, by giving up or by leaving more such rows.
+
 **The search may give up,** after a few seconds, and that doesn't mean that your loom can't weave the
 pattern. It names a number of pedals that's enough, and a higher `--effort` may settle the question.
 Expect it from six frames up, when you have a dozen pedals or more and the pattern has about twice as

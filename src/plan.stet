@@ -89,7 +89,7 @@ pub fn Plan.new(grid: Grid, loom: Loom, effort: u32 = 1) -> Plan {
     tie_up.as_many_pedals(frames, grid.rows, lifts, pedals)
   }
 
-  choice = tie_up.choose(lifts, loom.pedals, Int(effort) * steps_per_effort)
+  choice = tie_up.choose(lifts, loom.pedals, steps_per_effort, effort)
   arranged = feet.arrange(choice.treadling)
   plan = Plan {
     grid,

@@ -164,8 +164,31 @@ fn better_of(take first: Treadling, take second: Treadling) -> Treadling {
   if second.two_pedal_rows() < first.two_pedal_rows() { second } else { first }
 }
 
+type Attempt = chosen(Choice) | impossible | gave_up
+
+fn attempt(demands: [Demand], lifts: [Lift], pedals: Size, step_limit: Int) -> Attempt {
+  proved require lifts.size > 0 and have_one_size(lifts) and are_demands_of(demands, lifts)
+  proved require none_is_empty(demands) and all_differ(demands)
+  claim if result is :chosen(choice) { suits(choice.treadling, lifts, pedals) }
+  claim if result is :impossible { not can_be_met(demands, pedals) }
+
+  match search_hard(demands, pedals, step_limit) {
+    :found(ties, was_cut_short) => {
+      var treadling = treadle_found(ties, demands, lifts, pedals)
+      if was_cut_short {
+        improved = trial_and_error.improve(ties, demands, pedals, step_limit)
+        treadling = better_of(treadling, treadle_found(improved, demands, lifts, pedals))
+      }
+
+      :chosen(Choice { treadling, was_cut_short })
+    }
+    :impossible => :impossible
+    :gave_up => :gave_up
+  }
+}
+
 // Gives each kind of row its own pedal if there are enough, and otherwise searches.
-pub fn choose(lifts: [Lift], pedals: Size, step_limit: Int) -> Choice {
+pub fn choose(lifts: [Lift], pedals: Size, usual_steps: Int, effort: u32 = 1) -> Choice {
   proved require have_one_size(lifts)
   claim if succeeds { suits(result.treadling, lifts, pedals) }
   claim if kinds_of_row(lifts, lifts.size) <= pedals {
@@ -185,16 +208,25 @@ pub fn choose(lifts: [Lift], pedals: Size, step_limit: Int) -> Choice {
   prove are_demands_of(demands, lifts)
   proof one_each_is_enough(rows.keys(), lifts)
   proof demands_stand_for_lifts(demands, lifts)
-  match search_hard(demands, pedals, step_limit) {
-    :found(ties, was_cut_short) => {
-      var treadling = treadle_found(ties, demands, lifts, pedals)
-      if was_cut_short {
-        improved = trial_and_error.improve(ties, demands, pedals, step_limit)
-        treadling = better_of(treadling, treadle_found(improved, demands, lifts, pedals))
-      }
+  step_limit = Int(effort) * usual_steps
+  var outcome = attempt(demands, lifts, pedals, step_limit)
 
-      Choice { treadling, was_cut_short }
-    }
+  // A longer search may end on a worse tie-up than a shorter one, so she gets the better of the
+  // two.
+  if effort > 1
+      and outcome is :gave_up | :chosen(Choice { was_cut_short: true, .. })
+      and attempt(demands, lifts, pedals, usual_steps) is :chosen(usual) {
+    outcome = :chosen(
+      if outcome is :chosen(longer) {
+        Choice { ..usual, treadling: better_of(longer.treadling, usual.treadling) }
+      } else {
+        usual
+      }
+    )
+  }
+
+  match outcome {
+    :chosen(choice) => choice
     :impossible => fail pedals_needed(demands, pedals, pedals + 1, step_limit)
     :gave_up => fail pedals_needed(demands, pedals, 1, step_limit)
   }
