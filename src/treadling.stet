@@ -161,8 +161,17 @@ fn Treadling.idle_pedal(self, pedals: Size) -> Size? {
     @presses_all(pedals)
   }
 
+  var in_use = Set<Size>()
+  for row, press in @presses {
+    invariant every pedal: Size {
+      in_use.has(pedal) == any done in @presses[..row] { done.is_on(pedal) }
+    }
+
+    in_use.extend(press.pedals())
+  }
+
   for pedal in 0..pedals {
-    if not @presses.any(press => press.pedals().has(pedal)) { return pedal }
+    if not in_use.has(pedal) { return pedal }
   }
 
   none
