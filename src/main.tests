@@ -70,6 +70,7 @@ fn instructions_for(pattern: Str, options: Str = "") -> Text {
 
 test "a twill starts from the right, which catches both edges" with scenarios {
   with_tool(() => {
+    write_file("out.svg", "<svg xmlns='http://www.w3.org/2000/svg'></svg>\n")
     expect instructions_for("#..##..#\n..##..##\n.##..##.\n##..##..\n") == """
       8 lengthwise threads and 4 rows, on 4 frames and 4 pedals.
 
