@@ -3,13 +3,13 @@
 //
 // No quick way to do that is known, so this is a branch-and-bound search with a limit on its work.
 // It gives each lift a pedal or a pair in turn, and keeps a range of possible ties for each pedal.
-part proofs/search_is_sound, proofs/search_is_complete
+part proofs/search_is_sound, proofs/search_is_complete, proofs/search_is_best
 
 import bitset { BitSet }
 import ./trial_and_error
 
 // A set of frames, and how many rows lift just those.
-pub data Demand { frames: BitSet, rows: Int }
+pub data Demand { frames: BitSet, rows: Size }
 
 // If the search was cut short, another tie-up may leave fewer rows needing two pedals.
 pub type Outcome = found(ties: List<BitSet>, was_cut_short: Bool) | impossible | gave_up
@@ -68,6 +68,31 @@ pub spec fn can_be_met(demands: [Demand], pedals: Int) -> Bool {
   any rival: TieUp { rival.ties.size <= pedals and meets_all(rival.ties, demands) }
 }
 
+pub spec fn makes_alone(ties: [BitSet], lift: BitSet) -> Bool {
+  any tie in ties { add_up_to(tie, tie, lift) }
+}
+
+pub spec fn meets_alone(ties: [[Bool]], lift: BitSet) -> Bool {
+  any tie in ties { join_to(tie, tie, lift) }
+}
+
+pub spec fn rows_made_alone(ties: [BitSet], demands: [Demand]) -> Int {
+  demands.sum(demand => if makes_alone(ties, demand.frames) { demand.rows } else { 0 })
+}
+
+pub spec fn rows_met_alone(ties: [[Bool]], demands: [Demand]) -> Int {
+  demands.sum(demand => if meets_alone(ties, demand.frames) { demand.rows } else { 0 })
+}
+
+// No tie-up at all lets more than this many rows take just one pedal.
+pub spec fn is_unbeaten(rows: Int, demands: [Demand], pedals: Int) -> Bool {
+  every rival: TieUp {
+    if rival.ties.size <= pedals and meets_all(rival.ties, demands) {
+      rows_met_alone(rival.ties, demands) <= rows
+    }
+  }
+}
+
 // `most` is the frames that all of this pedal's lifts have. `least` is those that some lift can
 // only get from this pedal.
 type Pedal { least: BitSet, most: BitSet }
@@ -112,6 +137,10 @@ fn Draft.moves(self, lift: BitSet, pedal_limit: Size, edit steps: Int) -> List<M
 
   claim every move in result { @allows(move, lift) }
   claim steps >= old steps
+  claim if @pedals.size <= pedal_limit {
+    (result.first() is some(:alone(_))) == @can_be_alone(lift, pedal_limit)
+  }
+
   claim every move: Move {
     if @offers(move, lift, pedal_limit) { result.has(move) }
   }
@@ -129,6 +158,8 @@ fn Draft.moves(self, lift: BitSet, pedal_limit: Size, edit steps: Int) -> List<M
         and if @pedals[done].can_share(lift) { partners.has(done) }
     }
 
+    invariant every move in moves { move is :alone(_) }
+
     if not lift.has_all(pedal.least) { continue }
     if pedal.most.has_all(lift) { moves.push(:alone(at)) }
 
@@ -144,6 +175,7 @@ fn Draft.moves(self, lift: BitSet, pedal_limit: Size, edit steps: Int) -> List<M
   for at, first in partners {
     invariant every move in moves { @allows(move, lift) }
     invariant every move in singles { moves.has(move) }
+    invariant moves.size >= singles.size and moves[..singles.size] == singles
     invariant every a in 0..at {
       every b in a + 1..partners.size {
         if @allows(:together(partners[a], partners[b]), lift) {
@@ -201,6 +233,7 @@ fn Draft.make_up_for(edit self, pedal: Size, partner: Size, lift: BitSet) {
 // Has each pedal keep the frames that some pair relies on it for.
 fn Draft.tighten(edit self, demands: [Demand]) {
   proved require @pairs_add_up(demands)
+  claim @one_pedal_rows == old @one_pedal_rows
   claim @pairs == old @pairs and @unsettled == old @unsettled and @pedals.size == old @pedals.size
   claim every at, pedal in @pedals {
     identical(pedal.most, (old @pedals)[at].most) and every frame: Int {
@@ -235,6 +268,8 @@ fn Draft.settle(edit self, demands: [Demand], demand: Size, move: Move) {
     }
   }
 
+  claim @follows(old self, demands, demand, move)
+
   claim every limit: Int {
     if old @pedals.size <= limit and move.is_within(limit) { @pedals.size <= limit }
   }
@@ -266,27 +301,54 @@ type Search {
   best: Draft? = none,
 }
   claim if @best is some(best) {
-    best.pedals.size <= @pedal_limit and best.is_sound(@demands) and best.unsettled.size == 0
+    best.pedals.size <= @pedal_limit
+      and best.is_sound(@demands)
+      and best.unsettled.size == 0
+      and best.keeps_count(@demands)
   }
+
+spec fn Search.has_reached(self, rows: Int) -> Bool {
+  @best is some(best) and best.one_pedal_rows >= rows
+}
+
+fn sum_of_largest(take gains: List<Int>, count: Int) -> Int {
+  proved require every gain in gains { gain >= 0 }
+  claim if gains.size == 0 { result == 0 }
+  claim is_sum_of_largest(result, old gains, count)
+
+  spec unsorted = gains
+  gains.sort()
+  proof largest_come_last(gains, unsorted, count)
+  gains.last_items(count).sum()
+}
 
 // Settles the lift with the fewest moves first, so that a dead end shows early.
 fn Search.explore(edit self, draft: Draft) {
   proved require draft.pedals.size <= @pedal_limit and draft.is_sound(@demands)
-  proved require all_differ(@demands)
+  proved require all_differ(@demands) and draft.keeps_count(@demands)
   claim @pedal_limit == old @pedal_limit and identical(@demands, old @demands)
   claim @step_limit == old @step_limit and @steps >= old @steps
-  claim if old @best is not none { @best is not none }
+  claim if old @best is some(before) { @has_reached(before.one_pedal_rows) }
 
-  // If the draft can be finished, some tie-up is found unless the steps run out.
-  claim if draft.can_finish(@demands, @pedal_limit) { @best is not none or @steps > @step_limit }
+  // However well the draft can be finished, a tie-up as good is found unless the steps run out.
+  claim every goal: Goal {
+    if draft.can_finish(@demands, @pedal_limit, goal) {
+      @has_reached(goal.rows) or @steps > @step_limit
+    }
+  }
 
   var tightest: (Size, List<Move>)? = none
   var gains = List<Int>()
   for at, demand in draft.unsettled {
     invariant at == 0 or tightest is not none
-    invariant if tightest is some((chosen, fewest)) and draft.can_finish(@demands, @pedal_limit) {
-      any move in fewest {
-        draft.can_finish_by(move, @demands[chosen].frames, @demands, @pedal_limit)
+    invariant gains == draft.gains_among(draft.unsettled[..at], @demands, @pedal_limit)
+    invariant if tightest is some((chosen, fewest)) {
+      every goal: Goal {
+        if draft.can_finish(@demands, @pedal_limit, goal) {
+          any move in fewest {
+            draft.can_finish_by(move, @demands[chosen].frames, @demands, @pedal_limit, goal)
+          }
+        }
       }
     }
 
@@ -306,8 +368,8 @@ fn Search.explore(edit self, draft: Draft) {
 
   // At best, each pedal that makes no lift alone yet takes one of the commonest that still could.
   alone_count = @demands.size - draft.unsettled.size - draft.pairs.size
-  gains.sort()
-  hope = draft.one_pedal_rows + gains.last_items(@pedal_limit - alone_count).sum()
+  hope = draft.one_pedal_rows + sum_of_largest(gains, @pedal_limit - alone_count)
+  proof hope_is_high_enough(draft, @demands, @pedal_limit, hope)
   if @best is some(best) and hope <= best.one_pedal_rows { return }
 
   (demand, moves) = tightest else {
@@ -316,16 +378,20 @@ fn Search.explore(edit self, draft: Draft) {
   }
 
   for at, move in moves {
-    invariant if old @best is not none { @best is not none }
+    invariant if old @best is some(before) { @has_reached(before.one_pedal_rows) }
     invariant every done in moves[..at] {
-      if draft.can_finish_by(done, @demands[demand].frames, @demands, @pedal_limit) {
-        @best is not none or @steps > @step_limit
+      every goal: Goal {
+        if draft.can_finish_by(done, @demands[demand].frames, @demands, @pedal_limit, goal) {
+          @has_reached(goal.rows) or @steps > @step_limit
+        }
       }
     }
 
     if @steps > @step_limit { return }
     var next = copy draft
     next.settle(@demands, demand, move)
+    proof count_is_kept(draft, next, @demands, demand, move)
+    proof goal_is_kept(draft, next, @demands, demand, move, @pedal_limit)
     @explore(next)
   }
 }
@@ -371,6 +437,9 @@ fn branch_and_bound(demands: [Demand], pedal_limit: Size, step_limit: Int) -> Ou
   proved require all_differ(demands)
   claim if result is :found(ties, _) { ties.size <= pedal_limit and makes_all(ties, demands) }
   claim if result is :impossible { not can_be_met(demands, pedal_limit) }
+  claim if result is :found(ties, false) {
+    is_unbeaten(rows_made_alone(ties, demands), demands, pedal_limit)
+  }
 
   // Each lift needs a pedal or a pair to itself.
   proof too_few_choices(demands, pedal_limit)
@@ -380,13 +449,15 @@ fn branch_and_bound(demands: [Demand], pedal_limit: Size, step_limit: Int) -> Ou
   var state = Search { demands: ordered, pedal_limit, step_limit }
   blank = Draft { unsettled: List.filled_by(demands.size, at => Size(at)) }
   proof order_is_ignored(demands, ordered, pedal_limit)
-  prove if can_be_met(ordered, pedal_limit) { blank.can_finish(ordered, pedal_limit) }
+  proof blank_leads_anywhere(blank, demands, ordered, pedal_limit)
   state.explore(blank)
   if state.best is some(best) {
     ties = best.pedals.map(pedal => pedal.most)
 
     // A finished draft makes every lift, whatever their order.
     proof finished_makes_all(best, ties, demands, ordered)
+    proof finished_count_is_true(best, ties, demands, ordered)
+    proof no_goal_is_higher(blank, demands, ordered, pedal_limit, rows_made_alone(ties, demands))
     return :found(ties, state.steps > step_limit)
   }
 
@@ -399,6 +470,9 @@ pub fn search(demands: [Demand], pedal_limit: Size, step_limit: Int) -> Outcome 
   proved require none_is_empty(demands) and all_differ(demands)
   claim if result is :found(ties, _) { ties.size <= pedal_limit and makes_all(ties, demands) }
   claim if result is :impossible { not can_be_met(demands, pedal_limit) }
+  claim if result is :found(ties, false) {
+    is_unbeaten(rows_made_alone(ties, demands), demands, pedal_limit)
+  }
 
   outcome = branch_and_bound(demands, pedal_limit, step_limit)
   if outcome is not :gave_up { return outcome }
@@ -419,6 +493,9 @@ pub fn search_hard(demands: [Demand], pedal_limit: Size, step_limit: Int) -> Out
   proved require none_is_empty(demands) and all_differ(demands)
   claim if result is :found(ties, _) { ties.size <= pedal_limit and makes_all(ties, demands) }
   claim if result is :impossible { not can_be_met(demands, pedal_limit) }
+  claim if result is :found(ties, false) {
+    is_unbeaten(rows_made_alone(ties, demands), demands, pedal_limit)
+  }
 
   outcome = search(demands, pedal_limit, step_limit)
   if outcome is not :gave_up { return outcome }

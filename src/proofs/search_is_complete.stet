@@ -24,21 +24,38 @@ spec fn Pedal.admits(self, tie: [Bool]) -> Bool {
 spec fn Move.is_made_by(self, ties: [[Bool]], lift: BitSet) -> Bool {
   @is_within(ties.size) and match self {
     :alone(pedal) => join_to(ties[pedal], ties[pedal], lift)
-    :together(first, second) => join_to(ties[first], ties[second], lift)
+    :together(first, second) =>
+      join_to(ties[first], ties[second], lift) and not meets_alone(ties, lift)
   }
 }
 
-spec fn Draft.can_finish(self, demands: [Demand], limit: Int) -> Bool {
-  opaque
-  any rival: TieUp { rival.ties.size <= limit and @leads_to(rival.ties, demands) }
+// The draft leads to this rival, and would meet the goal once it got there.
+spec fn Draft.is_on_course(
+  self,
+  ties: [[Bool]],
+  demands: [Demand],
+  limit: Int,
+  goal: Goal,
+) -> Bool {
+  ties.size <= limit and @leads_to(ties, demands) and @promises(ties, demands, goal)
 }
 
-spec fn Draft.can_finish_by(self, move: Move, lift: BitSet, demands: [Demand], limit: Int) -> Bool {
+spec fn Draft.can_finish(self, demands: [Demand], limit: Int, goal: Goal) -> Bool {
+  opaque
+  any rival: TieUp { @is_on_course(rival.ties, demands, limit, goal) }
+}
+
+spec fn Draft.can_finish_by(
+  self,
+  move: Move,
+  lift: BitSet,
+  demands: [Demand],
+  limit: Int,
+  goal: Goal,
+) -> Bool {
   opaque
   any rival: TieUp {
-    rival.ties.size <= limit
-      and @leads_to(rival.ties, demands)
-      and move.is_made_by(rival.ties, lift)
+    @is_on_course(rival.ties, demands, limit, goal) and move.is_made_by(rival.ties, lift)
   }
 }
 
@@ -53,9 +70,9 @@ spec fn Draft.offers(self, move: Move, lift: BitSet, limit: Int) -> Bool {
   move.is_within(limit) and @allows(move, lift) and move.is_worthwhile(lift)
 }
 
-spec fn Draft.has_way_on(self, lift: BitSet, demands: [Demand], limit: Int) -> Bool {
+spec fn Draft.has_way_on(self, lift: BitSet, demands: [Demand], limit: Int, goal: Goal) -> Bool {
   any move: Move {
-    @offers(move, lift, limit) and @can_finish_by(move, lift, demands, limit)
+    @offers(move, lift, limit) and @can_finish_by(move, lift, demands, limit, goal)
   }
 }
 
@@ -68,6 +85,19 @@ spec fn swapped(ties: [[Bool]], a: Int, b: Int) -> [[Bool]] {
 proof fn unused_pedals_are_alike(draft: Draft, ties: [[Bool]], demands: [Demand], a: Int, b: Int) {
   require draft.leads_to(ties, demands), draft.pedals.size <= a <= b < ties.size
   claim draft.leads_to(swapped(ties, a, b), demands)
+  claim every lift: BitSet {
+    meets_alone(swapped(ties, a, b), lift) == meets_alone(ties, lift)
+  }
+
+  claim every goal: Goal {
+    if draft.promises(ties, demands, goal) { draft.promises(swapped(ties, a, b), demands, goal) }
+  }
+
+  prove every lift: BitSet {
+    meets_alone(swapped(ties, a, b), lift) == meets_alone(ties, lift)
+  }
+
+  alike_rivals_promise_alike(draft.unsettled, ties, swapped(ties, a, b), demands)
 }
 
 proof fn way_on_by(
@@ -76,11 +106,12 @@ proof fn way_on_by(
   demands: [Demand],
   lift: BitSet,
   limit: Int,
+  goal: Goal,
   move: Move,
 ) {
-  require ties.size <= limit, draft.leads_to(ties, demands), move.is_made_by(ties, lift)
+  require draft.is_on_course(ties, demands, limit, goal), move.is_made_by(ties, lift)
   require draft.offers(move, lift, limit)
-  claim draft.has_way_on(lift, demands, limit)
+  claim draft.has_way_on(lift, demands, limit, goal)
 }
 
 proof fn way_on_alone(
@@ -89,18 +120,19 @@ proof fn way_on_alone(
   demands: [Demand],
   lift: BitSet,
   limit: Size,
+  goal: Goal,
   pedal: Int,
 ) {
-  require ties.size <= limit, draft.leads_to(ties, demands)
+  require draft.is_on_course(ties, demands, limit, goal)
   require 0 <= pedal < ties.size, join_to(ties[pedal], ties[pedal], lift)
-  claim draft.has_way_on(lift, demands, limit)
+  claim draft.has_way_on(lift, demands, limit, goal)
 
   next = draft.pedals.size
   if pedal < next {
-    way_on_by(draft, ties, demands, lift, limit, :alone(pedal))
+    way_on_by(draft, ties, demands, lift, limit, goal, :alone(pedal))
   } else {
     unused_pedals_are_alike(draft, ties, demands, next, pedal)
-    way_on_by(draft, swapped(ties, next, pedal), demands, lift, limit, :alone(next))
+    way_on_by(draft, swapped(ties, next, pedal), demands, lift, limit, goal, :alone(next))
   }
 }
 
@@ -110,14 +142,15 @@ proof fn way_on_together(
   demands: [Demand],
   lift: BitSet,
   limit: Size,
+  goal: Goal,
   first: Int,
   second: Int,
 ) {
-  require ties.size <= limit, draft.leads_to(ties, demands)
+  require draft.is_on_course(ties, demands, limit, goal)
   require 0 <= first < second < ties.size, join_to(ties[first], ties[second], lift)
-  require not join_to(ties[first], ties[first], lift), not join_to(ties[second], ties[second], lift)
+  require not meets_alone(ties, lift)
   require not draft.is_paired(first, second)
-  claim draft.has_way_on(lift, demands, limit)
+  claim draft.has_way_on(lift, demands, limit, goal)
 
   next = draft.pedals.size
   prove any a: Int {
@@ -127,10 +160,18 @@ proof fn way_on_together(
   prove if first < next { draft.pedals[first].can_share(lift) }
   if second < next {
     prove draft.pedals[second].can_share(lift)
-    way_on_by(draft, ties, demands, lift, limit, :together(first, second))
+    way_on_by(draft, ties, demands, lift, limit, goal, :together(first, second))
   } else if first < next {
     unused_pedals_are_alike(draft, ties, demands, next, second)
-    way_on_by(draft, swapped(ties, next, second), demands, lift, limit, :together(first, next))
+    way_on_by(
+      draft,
+      swapped(ties, next, second),
+      demands,
+      lift,
+      limit,
+      goal,
+      :together(first, next),
+    )
   } else {
     once = swapped(ties, next, first)
     unused_pedals_are_alike(draft, ties, demands, next, first)
@@ -141,28 +182,34 @@ proof fn way_on_together(
       demands,
       lift,
       limit,
+      goal,
       :together(next, next + 1),
     )
   }
 }
 
-proof fn way_on_toward(draft: Draft, ties: [[Bool]], demands: [Demand], demand: Size, limit: Size) {
-  require ties.size <= limit, draft.leads_to(ties, demands), all_differ(demands)
+proof fn way_on_toward(
+  draft: Draft,
+  ties: [[Bool]],
+  demands: [Demand],
+  demand: Size,
+  limit: Size,
+  goal: Goal,
+) {
+  require draft.is_on_course(ties, demands, limit, goal), all_differ(demands)
   require demand < demands.size, every pair in draft.pairs { pair.demand != demand }
-  claim draft.has_way_on(demands[demand].frames, demands, limit)
+  claim draft.has_way_on(demands[demand].frames, demands, limit, goal)
 
   lift = demands[demand].frames
-  prove every second in 0..ties.size {
-    every first in 0..=second {
-      if join_to(ties[first], ties[second], lift) { draft.has_way_on(lift, demands, limit) }
-    }
-  } by {
-    if join_to(ties[first], ties[first], lift) {
-      way_on_alone(draft, ties, demands, lift, limit, first)
-    } else if join_to(ties[second], ties[second], lift) {
-      way_on_alone(draft, ties, demands, lift, limit, second)
-    } else {
-      way_on_together(draft, ties, demands, lift, limit, first, second)
+  if ties.find_where(tie => join_to(tie, tie, lift)) is some(pedal) {
+    way_on_alone(draft, ties, demands, lift, limit, goal, pedal)
+  } else {
+    prove every second in 0..ties.size {
+      every first in 0..second {
+        if join_to(ties[first], ties[second], lift) { draft.has_way_on(lift, demands, limit, goal) }
+      }
+    } by {
+      way_on_together(draft, ties, demands, lift, limit, goal, first, second)
     }
   }
 }
@@ -170,16 +217,20 @@ proof fn way_on_toward(draft: Draft, ties: [[Bool]], demands: [Demand], demand: 
 // Whichever demand is settled next, one of the moves that the search tries is a right one.
 proof fn some_move_is_right(draft: Draft, demands: [Demand], demand: Size, limit: Size) {
   require all_differ(demands), draft.accounts_for(demands), draft.unsettled.has(demand)
-  claim if draft.can_finish(demands, limit) {
-    draft.has_way_on(demands[demand].frames, demands, limit)
+  claim every goal: Goal {
+    if draft.can_finish(demands, limit, goal) {
+      draft.has_way_on(demands[demand].frames, demands, limit, goal)
+    }
   }
 
-  prove every rival: TieUp {
-    if rival.ties.size <= limit and draft.leads_to(rival.ties, demands) {
-      draft.has_way_on(demands[demand].frames, demands, limit)
+  prove every goal: Goal {
+    every rival: TieUp {
+      if draft.is_on_course(rival.ties, demands, limit, goal) {
+        draft.has_way_on(demands[demand].frames, demands, limit, goal)
+      }
     }
   } by {
-    way_on_toward(draft, rival.ties, demands, demand, limit)
+    way_on_toward(draft, rival.ties, demands, demand, limit, goal)
   }
 }
 
