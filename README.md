@@ -186,6 +186,8 @@ words, card and picture that you see, are only tested.
 - Each lengthwise thread is on exactly one frame. Identical columns share a frame, and no others do.
 - A plan uses no more frames or pedals than your loom has. If any row takes two pedals, the plan ties
   up all of your loom's pedals.
+- Unless the plan is marked as cut short, no plan for your loom has fewer rows that take two pedals,
+  however it's threaded and tied up.
 - With enough frames, and a pedal for each kind of row that lifts something, the pattern isn't
   refused and no row takes two pedals.
 - A pattern is refused for too few frames just when it has more different columns than your loom has
@@ -228,6 +230,8 @@ runs, and a slip there would stop it with exit code 101.
   same wraps as those do, and the rest of the page, the picture and the refusals have to stay the same.
 - That the search settles small patterns without giving up, and leaves the fewest two-pedal rows. On
   four frames, and with a few pedals on five and six, it's compared with trying every tie-up.
+- That the page says so when the plan is marked as cut short, and how good such a plan is.
+- That a higher `--effort` never does worse than the usual one.
 - That it finds a tie-up for some sample cloths that were woven on looms of 8 to 16 frames, and for
   twill samplers that twelve pedals can weave. It gives up on a few others.
 - That a run with the number of pedals that a refusal calls enough then succeeds.

@@ -83,6 +83,7 @@ fn reordered(before: Treadling, order: [Size]) -> Treadling {
   claim result.ties.size == order.size and result.lifts_as(before)
   claim if before.uses_one_at_a_time() { result.uses_one_at_a_time() }
   claim result.is_consistent(before.presses)
+  claim result.takes_two_as(before)
 
   ties = order.map(pedal => before.ties[pedal])
   var presses = List<Press>()
@@ -114,7 +115,7 @@ pub fn arrange(before: Treadling) -> Arrangement {
   proved require before.is_sound()
   claim result.treadling.ties.size <= before.ties.size and result.treadling.lifts_as(before)
   claim if before.uses_one_at_a_time() { result.treadling.uses_one_at_a_time() }
-  claim result.treadling.is_consistent(before.presses)
+  claim result.treadling.is_consistent(before.presses) and result.treadling.takes_two_as(before)
   claim if before.presses_all(before.ties.size) { result.treadling.ties.size == before.ties.size }
 
   // There are fewer steps than rows, so keeping one pair apart outweighs every change of feet.

@@ -5,8 +5,10 @@ import ./edges { Route, Side }
 import ./feet { Foot }
 import ./grid { Grid }
 import ./threading { Lift, Threading, different_columns, same_column }
-import ./tie_up { NoTieUp, is_enough, kinds_of_row }
-import ./treadling { Treadling, can_make, can_make_all, is_union, raises }
+import ./tie_up { NoTieUp, is_enough, is_fewest, kinds_of_row }
+import ./treadling {
+  Treadling, can_make, can_make_all, is_union, needs_two, raises, rows_needing_two,
+}
 
 pub data Loom { frames: Size, pedals: Size }
 pub data TooFewFrames { needed: Int }
@@ -35,6 +37,14 @@ pub type Plan {
 
 pub spec fn Plan.fits(self, loom: Loom) -> Bool {
   @threading.frame_count() <= loom.frames and @treadling.ties.size <= loom.pedals
+}
+
+pub spec fn Plan.has_fewest_two_pedal_rows(self, loom: Loom) -> Bool {
+  every other: Plan {
+    if other.grid == @grid and other.fits(loom) {
+      @treadling.two_pedal_rows() <= other.treadling.two_pedal_rows()
+    }
+  }
 }
 
 // Repeating the first repeat's threads and the first round's rows does just what the whole plan
@@ -75,6 +85,10 @@ pub fn Plan.new(grid: Grid, loom: Loom, effort: u32 = 1) -> Plan {
     result.treadling.uses_one_at_a_time() or result.treadling.ties.size == loom.pedals
   }
 
+  claim if succeeds {
+    result.was_cut_short or result.has_fewest_two_pedal_rows(loom)
+  }
+
   // A refusal for pedals gives true bounds. They're about the grid, so they hold for any threading.
   claim if fails NoTieUp(needed) {
     needed.is_true_of(grid.rows) and needed.enough <= kinds_of_row(grid.rows, grid.rows.size)
@@ -90,6 +104,13 @@ pub fn Plan.new(grid: Grid, loom: Loom, effort: u32 = 1) -> Plan {
   }
 
   choice = tie_up.choose(lifts, loom.pedals, steps_per_effort, effort)
+  proof tie_up.fewest_for_threads(
+    frames,
+    grid.rows,
+    lifts,
+    choice.treadling.two_pedal_rows(),
+    loom.pedals,
+  )
   arranged = feet.arrange(choice.treadling)
   plan = Plan {
     grid,
@@ -101,6 +122,7 @@ pub fn Plan.new(grid: Grid, loom: Loom, effort: u32 = 1) -> Plan {
   }
 
   proof everything_repeats(plan)
+  proof no_plan_takes_two_less_often(plan, choice.treadling, loom)
   plan
 }
 

@@ -1,14 +1,17 @@
 // Chooses which frames to tie to each pedal, or says how many pedals the pattern needs.
-part proofs/tie_up
+part proofs/tie_up, proofs/fewest
 
 import bitset { BitSet }
 import ./pedal_search {
   Demand, TieUp, add_up_to, all_differ, can_be_met, join_to, makes, makes_all, meets, meets_all,
-  none_is_empty, search, search_hard,
+  none_is_empty, is_unbeaten, makes_alone, meets_alone, rows_made_alone, rows_met_alone, search,
+  search_hard,
 }
 import ./threading { Lift, Threading }
 import ./trial_and_error
-import ./treadling { Treadling, can_make, can_make_all, has_pedal_for_each, is_union }
+import ./treadling {
+  Treadling, can_make, can_make_all, has_pedal_for_each, is_union, needs_two, rows_needing_two,
+}
 
 // The pattern needs from `at_least` to `enough` pedals. They differ only if a search gave up, and
 // then `at_least` may be no more than the loom has.
@@ -18,6 +21,15 @@ pub data NoTieUp { at_least: Int, enough: Int }
 pub spec fn is_enough(rows: [[Bool]], pedals: Int) -> Bool {
   any tie_up: TieUp {
     tie_up.ties.size <= pedals and can_make_all(tie_up.ties, rows)
+  }
+}
+
+// No tie-up with this many pedals leaves fewer of the rows needing two.
+pub spec fn is_fewest(count: Int, rows: [[Bool]], pedals: Int) -> Bool {
+  every rival: TieUp {
+    if rival.ties.size <= pedals and can_make_all(rival.ties, rows) {
+      count <= rows_needing_two(rival.ties, rows)
+    }
   }
 }
 
@@ -45,12 +57,15 @@ pub spec fn kinds_of_row(rows: [[Bool]], count: Int) -> Int {
 fn count_rows(lifts: [Lift]) -> Map<Lift, Int> {
   claim result.size == kinds_of_row(lifts, lifts.size)
   claim every lift: Lift { result.has(lift) == (lift.has(true) and lifts.has(lift)) }
+  claim every lift, count in result { count == lifts.count(other => other == lift) }
 
   var rows = Map<Lift, Int>()
   for row, lift in lifts {
     invariant every seen: Lift {
       rows.has(seen) == (seen.has(true) and lifts[..row].has(seen))
     }
+
+    invariant every seen, count in rows { count == lifts[..row].count(other => other == seen) }
 
     if lift.has(true) { rows.increment(lift) }
   }
@@ -95,6 +110,7 @@ fn demands_of(rows: Map<Lift, Int>) -> List<Demand> {
   claim all_differ(result)
   claim result.size == rows.size
     and every at, demand in result { stands_for(demand.frames, rows.keys()[at]) }
+  claim every at, demand in result { rows.get(rows.keys()[at]) == Int(demand.rows) }
 
   rows.map((lift, count) => Demand { frames: raised_frames(lift), rows: count })
 }
@@ -139,23 +155,40 @@ pub spec fn suits(treadling: Treadling, lifts: [Lift], pedals: Int) -> Bool {
     and (treadling.uses_one_at_a_time() or treadling.presses_all(pedals))
 }
 
+pub spec fn Choice.is_right(self, lifts: [Lift], pedals: Int) -> Bool {
+  suits(@treadling, lifts, pedals)
+    and (@was_cut_short or is_fewest(@treadling.two_pedal_rows(), lifts, pedals))
+}
+
 fn treadle(ties: [Lift], lifts: [Lift], pedals: Size) -> Treadling {
   proved require ties.size <= pedals and can_make_all(ties, lifts)
   claim suits(result, lifts, pedals)
+  claim result.two_pedal_rows() <= rows_needing_two(ties, lifts)
   claim if has_pedal_for_each(ties, lifts) { result.uses_one_at_a_time() }
 
   var pressed = Treadling.of(ties, lifts) else never
   pressed.use_idle_pedals(lifts, pedals)
+  proof counts_no_more(
+    pressed.presses,
+    lifts,
+    press => press is :two(_, _),
+    lift => needs_two(ties, lift),
+  )
   pressed
 }
 
 fn treadle_found(ties: [BitSet], demands: [Demand], lifts: [Lift], pedals: Size) -> Treadling {
   proved require lifts.size > 0 and have_one_size(lifts) and are_demands_of(demands, lifts)
+  proved require all_differ(demands) and count_their_rows(demands, lifts)
   proved require ties.size <= pedals and makes_all(ties, demands)
   claim suits(result, lifts, pedals)
+  claim if is_unbeaten(rows_made_alone(ties, demands), demands, pedals) {
+    is_fewest(result.two_pedal_rows(), lifts, pedals)
+  }
 
   cut = ties.map(tie => List.filled_by(lifts[0].size, frame => tie.has(frame)))
   proof still_make_all(cut, ties, demands, lifts)
+  proof unbeaten_is_fewest(cut, ties, demands, lifts, pedals)
   treadle(cut, lifts, pedals)
 }
 
@@ -168,8 +201,8 @@ type Attempt = chosen(Choice) | impossible | gave_up
 
 fn attempt(demands: [Demand], lifts: [Lift], pedals: Size, step_limit: Int) -> Attempt {
   proved require lifts.size > 0 and have_one_size(lifts) and are_demands_of(demands, lifts)
-  proved require none_is_empty(demands) and all_differ(demands)
-  claim if result is :chosen(choice) { suits(choice.treadling, lifts, pedals) }
+  proved require none_is_empty(demands) and all_differ(demands) and count_their_rows(demands, lifts)
+  claim if result is :chosen(choice) { choice.is_right(lifts, pedals) }
   claim if result is :impossible { not can_be_met(demands, pedals) }
 
   match search_hard(demands, pedals, step_limit) {
@@ -190,7 +223,7 @@ fn attempt(demands: [Demand], lifts: [Lift], pedals: Size, step_limit: Int) -> A
 // Gives each kind of row its own pedal if there are enough, and otherwise searches.
 pub fn choose(lifts: [Lift], pedals: Size, usual_steps: Int, effort: u32 = 1) -> Choice {
   proved require have_one_size(lifts)
-  claim if succeeds { suits(result.treadling, lifts, pedals) }
+  claim if succeeds { result.is_right(lifts, pedals) }
   claim if kinds_of_row(lifts, lifts.size) <= pedals {
     succeeds and result.treadling.uses_one_at_a_time()
   }
@@ -206,6 +239,7 @@ pub fn choose(lifts: [Lift], pedals: Size, usual_steps: Int, effort: u32 = 1) ->
 
   demands = demands_of(rows)
   prove are_demands_of(demands, lifts)
+  proof rows_are_counted(demands, rows.keys(), lifts)
   proof one_each_is_enough(rows.keys(), lifts)
   proof demands_stand_for_lifts(demands, lifts)
   step_limit = Int(effort) * usual_steps

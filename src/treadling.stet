@@ -81,6 +81,11 @@ pub spec fn Treadling.lifts_as(self, other: Treadling) -> Bool {
   }
 }
 
+pub spec fn Treadling.takes_two_as(self, other: Treadling) -> Bool {
+  @presses.size == other.presses.size
+    and every row, press in @presses { (press is :two(_, _)) == (other.presses[row] is :two(_, _)) }
+}
+
 pub spec fn is_union(a: [Bool], b: [Bool], lift: [Bool]) -> Bool {
   a.size == lift.size
     and b.size == lift.size
@@ -98,6 +103,14 @@ pub spec fn can_make_all(ties: [[Bool]], lifts: [[Bool]]) -> Bool {
   every lift in lifts { can_make(ties, lift) }
 }
 
+pub spec fn needs_two(ties: [[Bool]], lift: [Bool]) -> Bool {
+  lift.has(true) and not ties.has(lift)
+}
+
+pub spec fn rows_needing_two(ties: [[Bool]], lifts: [[Bool]]) -> Int {
+  lifts.count(lift => needs_two(ties, lift))
+}
+
 fn add_up_to(a: [Bool], b: [Bool], lift: [Bool]) -> Bool {
   a.size == lift.size
     and b.size == lift.size
@@ -107,7 +120,7 @@ fn add_up_to(a: [Bool], b: [Bool], lift: [Bool]) -> Bool {
 // Returns a way to make this lift with as few pedals as possible.
 fn find_press(ties: [Lift], lift: Lift) -> Press? {
   claim if result is some(press) { gives(ties, press, lift) }
-  claim if result is some(:two(_, _)) { lift.has(true) and not ties.has(lift) }
+  claim if result is some(:two(_, _)) { needs_two(ties, lift) }
   claim if can_make(ties, lift) { result is not none }
 
   if not lift.has(true) { return :rest }
@@ -133,6 +146,12 @@ pub spec fn has_pedal_for_each(ties: [[Bool]], lifts: [[Bool]]) -> Bool {
 pub fn Treadling.of(ties: [Lift], lifts: [Lift]) -> Treadling? {
   claim if result is some(treadling) { treadling.ties == ties and treadling.gives_all(lifts) }
   claim if result is some(treadling) { treadling.is_consistent(lifts) }
+  claim if result is some(treadling) {
+    every row, press in treadling.presses {
+      if press is :two(_, _) { needs_two(ties, lifts[row]) }
+    }
+  }
+
   claim if can_make_all(ties, lifts) { result is not none }
   claim if has_pedal_for_each(ties, lifts) {
     result is some(treadling) and treadling.uses_one_at_a_time()
@@ -197,6 +216,9 @@ pub fn Treadling.use_idle_pedals(edit self, lifts: [Lift], pedals: Size) {
   claim @uses_one_at_a_time() or @presses_all(pedals)
   claim if (old self).uses_one_at_a_time() { @uses_one_at_a_time() }
   claim if (old self).is_consistent(lifts) { @is_consistent(lifts) }
+  claim every row, press in @presses {
+    if press is :two(_, _) { (old @presses)[row] is :two(_, _) }
+  }
 
   while @busiest_pair() is some(busiest) and @idle_pedal(pedals) is some(idle) {
     lift = lifts[busiest]

@@ -1,4 +1,4 @@
-// Why no plan at all gets by with less than a refusal asks for.
+// Why no plan at all gets by with less than a refusal asks for, or with fewer two-pedal rows.
 part of plan
 
 // The threads that a pedal raises.
@@ -7,9 +7,8 @@ spec fn Plan.raised_by(self, tie: [Bool]) -> [Bool] {
 }
 
 proof fn its_pedals_are_enough(plan: Plan) {
-  claim is_enough(plan.grid.rows, plan.treadling.ties.size)
-
-  ties = plan.treadling.ties.map(tie => plan.raised_by(tie))
+  spec ties = plan.treadling.ties.map(tie => plan.raised_by(tie))
+  claim is_enough(plan.grid.rows, plan.treadling.ties.size) and can_make_all(ties, plan.grid.rows)
 
   // Whatever the plan presses for a row makes that row of the grid.
   prove every row, cells in plan.grid.rows { can_make(ties, cells) } by {
@@ -56,5 +55,47 @@ pub proof fn no_plan_needs_less(grid: Grid) {
   } by {
     its_frames_are_enough(plan)
     its_pedals_are_enough(plan)
+  }
+}
+
+proof fn it_takes_two_no_less_often(plan: Plan, count: Int, pedals: Int) {
+  require plan.treadling.ties.size <= pedals, is_fewest(count, plan.grid.rows, pedals)
+  claim count <= plan.treadling.two_pedal_rows()
+
+  ties = plan.treadling.ties.map(tie => plan.raised_by(tie))
+  its_pedals_are_enough(plan)
+  tie_up.no_fewer_by(ties, plan.grid.rows, count, pedals)
+  prove every row, cells in plan.grid.rows {
+    if plan.treadling.presses[row] is :one(pedal) { ties[pedal] == cells }
+  }
+
+  tie_up.counts_no_more(
+    plan.grid.rows,
+    plan.treadling.presses,
+    cells => needs_two(ties, cells),
+    press => press is :two(_, _),
+  )
+}
+
+proof fn no_plan_takes_two_less_often(plan: Plan, chosen: Treadling, loom: Loom) {
+  require plan.treadling.takes_two_as(chosen)
+  claim if is_fewest(chosen.two_pedal_rows(), plan.grid.rows, loom.pedals) {
+    plan.has_fewest_two_pedal_rows(loom)
+  }
+
+  tie_up.counts_no_more(
+    plan.treadling.presses,
+    chosen.presses,
+    press => press is :two(_, _),
+    press => press is :two(_, _),
+  )
+  prove every other: Plan {
+    if is_fewest(chosen.two_pedal_rows(), plan.grid.rows, loom.pedals)
+        and other.grid == plan.grid
+        and other.fits(loom) {
+      chosen.two_pedal_rows() <= other.treadling.two_pedal_rows()
+    }
+  } by {
+    it_takes_two_no_less_often(other, chosen.two_pedal_rows(), loom.pedals)
   }
 }
