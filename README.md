@@ -188,6 +188,8 @@ words, card and picture that you see, are only tested.
   up all of your loom's pedals.
 - Unless the plan is marked as cut short, no plan for your loom has fewer rows that take two pedals,
   however it's threaded and tied up.
+- With up to 16 pedals, no other way to share them between your feet leaves fewer rows with both
+  pedals on one side.
 - With enough frames, and a pedal for each kind of row that lifts something, the pattern isn't
   refused and no row takes two pedals.
 - A pattern is refused for too few frames just when it has more different columns than your loom has
@@ -235,8 +237,8 @@ runs, and a slip there would stop it with exit code 101.
 - That it finds a tie-up for some sample cloths that were woven on looms of 8 to 16 frames, and for
   twill samplers that twelve pedals can weave. It gives up on a few others.
 - That a run with the number of pedals that a refusal calls enough then succeeds.
-- That the split between the feet leaves the fewest rows that reach across, and then alternates best,
-  by trying every other split, and that the page counts those rows.
+- That the page counts the rows where a foot reaches across, how well the feet alternate, and that
+  with more than 16 pedals, moving one across doesn't help.
 - That no loose stretch is listed twice.
 - The picture, which is read back from the SVG: the cloth and its flags, the legend, the threads,
   frames and shuttle in both views, the cut through the cloth, the pedals, the feet and the sequence.

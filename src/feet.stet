@@ -1,4 +1,7 @@
 // Shares the pedals between her feet, and lays them out so that she can walk through the pattern.
+part proofs/feet
+
+import ./proofs/counting { counts_no_more }
 import ./treadling { Press, Treadling }
 
 pub type Foot = left | right
@@ -8,10 +11,34 @@ type Link { first: Size, second: Size, weight: Int }
 
 const most_pedals_to_try_all = 16
 
+// Counts the rows whose two pedals are on one side, if each pedal has this foot.
+pub spec fn reaches(presses: [Press], feet: [Foot]) -> Int {
+  presses.count(press => press is :two(a, b) and feet.get(a) == feet.get(b))
+}
+
+// No way to share out this many pedals has a foot reach across less often.
+pub spec fn is_fewest_reaches(count: Int, presses: [Press], pedals: Int) -> Bool {
+  every other: Split {
+    if other.feet.size == pedals { count <= reaches(presses, other.feet) }
+  }
+}
+
 // A step from one pedal to another weighs 1, and a row that takes both weighs `together_weight`.
 fn links_in(presses: [Press], together_weight: Int) -> List<Link> {
+  claim every split: Split {
+    weight_across(split.feet, result) == score(presses, presses.size, split.feet, together_weight)
+  }
+
   var weights = Map<(Size, Size), Int>()
   for row, press in presses {
+    invariant every split: Split {
+      weights.entry_list().sum(entry => if is_apart(split.feet, entry.key.0, entry.key.1) {
+        entry.value
+      } else {
+        0
+      }) == score(presses, row, split.feet, together_weight)
+    }
+
     if press is :two(left, right) {
       weights.get_or_insert((left, right), 0) += together_weight
     } else if press is :one(pedal) and presses.get(row + 1) is some(:one(next)) and next != pedal {
@@ -27,15 +54,28 @@ fn Foot.other(self) -> Foot {
 }
 
 fn ease(feet: [Foot], links: [Link]) -> Int {
+  claim result == weight_across(feet, links)
+
   links.sum(link => if feet[link.first] != feet[link.second] { link.weight } else { 0 })
 }
 
 fn best_split(pedal_count: Size, links: [Link]) -> List<Foot> {
   require pedal_count <= most_pedals_to_try_all
+  claim result.size == pedal_count and every other: Split {
+    if other.feet.size == pedal_count {
+      weight_across(other.feet, links) <= weight_across(result, links)
+    }
+  }
 
   splits = List.filled_by(1 << pedal_count, bits => {
     List.filled_by(pedal_count, pedal => if (bits >> pedal) & 1 == 0 { Foot.left } else { :right })
   })
+
+  prove every other: Split {
+    if other.feet.size == pedal_count {
+      bits_of(other.feet) < splits.size and splits[bits_of(other.feet)] == other.feet
+    }
+  }
 
   splits.max_by(feet => ease(feet, links)) else panic("there is always a split")
 }
@@ -83,7 +123,7 @@ fn reordered(before: Treadling, order: [Size]) -> Treadling {
   claim result.ties.size == order.size and result.lifts_as(before)
   claim if before.uses_one_at_a_time() { result.uses_one_at_a_time() }
   claim result.is_consistent(before.presses)
-  claim result.takes_two_as(before)
+  claim result.takes_two_as(before) and is_renumbered(result.presses, before.presses, order)
 
   ties = order.map(pedal => before.ties[pedal])
   var presses = List<Press>()
@@ -110,6 +150,11 @@ fn place_of(pedal: Size, order: [Size]) -> Size {
 // The left foot has the first `left_pedals` pedals, and the right foot has the rest.
 pub data Arrangement { treadling: Treadling, left_pedals: Size }
 
+// Counts the rows whose two pedals are on one side, if the left foot has the first `left_pedals`.
+pub fn reaches_across(presses: [Press], left_pedals: Size) -> Int {
+  presses.count(press => press is :two(a, b) and (a < left_pedals) == (b < left_pedals))
+}
+
 // She starts with her left foot, and each foot meets its pedals from the middle outward.
 pub fn arrange(before: Treadling) -> Arrangement {
   proved require before.is_sound()
@@ -117,6 +162,13 @@ pub fn arrange(before: Treadling) -> Arrangement {
   claim if before.uses_one_at_a_time() { result.treadling.uses_one_at_a_time() }
   claim result.treadling.is_consistent(before.presses) and result.treadling.takes_two_as(before)
   claim if before.presses_all(before.ties.size) { result.treadling.ties.size == before.ties.size }
+  claim if before.ties.size <= 16 {
+    is_fewest_reaches(
+      reaches_across(result.treadling.presses, result.left_pedals),
+      result.treadling.presses,
+      result.treadling.ties.size,
+    )
+  }
 
   // There are fewer steps than rows, so keeping one pair apart outweighs every change of feet.
   links = links_in(before.presses, together_weight: before.presses.size)
@@ -125,6 +177,12 @@ pub fn arrange(before: Treadling) -> Arrangement {
     best_split(count, links)
   } else {
     good_split(count, before.presses, links)
+  }
+
+  prove if count <= 16 {
+    is_fewest_reaches(reaches(before.presses, feet), before.presses, count)
+  } by {
+    pairs_come_first(before.presses, links, feet)
   }
 
   var first_rows = Map<Size, Size>()
@@ -144,9 +202,26 @@ pub fn arrange(before: Treadling) -> Arrangement {
   for at, pedal in by_first_use {
     invariant left.size + right.size == at
     invariant every done in by_first_use[..at] { left.has(done) or right.has(done) }
+    invariant every done in left { feet[done] == feet[by_first_use[0]] }
+    invariant every done in right { feet[done] != feet[by_first_use[0]] }
 
     if feet[pedal] == feet[by_first_use[0]] { left.push(pedal) } else { right.push(pedal) }
   }
 
-  Arrangement { treadling: reordered(before, left.reversed() + right), left_pedals: left.size }
+  order = left.reversed() + right
+  treadling = reordered(before, order)
+  prove if count <= 16 {
+    is_fewest_reaches(reaches_across(treadling.presses, left.size), treadling.presses, order.size)
+  } by {
+    sides_are_kept(treadling.presses, before.presses, order, feet, left.size)
+    numbers_are_ignored(
+      treadling.presses,
+      before.presses,
+      order,
+      reaches_across(treadling.presses, left.size),
+      count,
+    )
+  }
+
+  Arrangement { treadling, left_pedals: left.size }
 }

@@ -1,5 +1,6 @@
 // The plan in words. The code counts threads, frames, pedals and rows from 0, and these from 1.
 import ./edges { Side }
+import ./feet
 import ./floats { Float }
 import ./grid { Grid }
 import ./plan { Plan }
@@ -108,10 +109,7 @@ fn footwork(plan: Plan) -> Text {
     text.add("  Rows that take both feet: {doubles} of {presses.size}.\n")
   }
 
-  reaches = presses.count(press => {
-    press is :two(left, right) and plan.foot_for(left) == plan.foot_for(right)
-  })
-
+  reaches = feet.reaches_across(presses, plan.left_pedals)
   if reaches > 0 {
     text.add("  Rows where one foot reaches across: {reaches} of {presses.size}. ")
     text.add("Put your left foot on the lower number.\n")

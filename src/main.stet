@@ -133,6 +133,8 @@ fn make_plan(pattern: grid.Grid, loom: Loom, effort: Count) -> Plan {
     result.was_cut_short or result.has_fewest_two_pedal_rows(loom)
   }
 
+  claim if succeeds and result.treadling.ties.size <= 16 { result.has_fewest_reaches() }
+
   // She's never told that her loom is too small for a pattern that it can weave.
   claim if fails Failure(refusal) and refusal.trouble == :loom_too_small {
     every other: Plan { not (other.grid == pattern and other.fits(loom)) }
@@ -171,6 +173,7 @@ fn run(options: Options) {
       and weaving.fits(options.loom())
       and weaving.route.is_best(weaving.grid)
       and weaving.can_be_told_briefly()
+      and (weaving.treadling.ties.size > 16 or weaving.has_fewest_reaches())
       and (weaving.was_cut_short or weaving.has_fewest_two_pedal_rows(options.loom()))
       and every float: floats.Float {
         loose.has(float) == float.is_loose_in(weaving.grid, options.max_float)

@@ -4,6 +4,7 @@ part proofs/plan, proofs/repeats
 import ./edges { Route, Side }
 import ./feet { Foot }
 import ./grid { Grid }
+import ./proofs/counting { counts_no_more }
 import ./threading { Lift, Threading, different_columns, same_column }
 import ./tie_up { NoTieUp, is_enough, is_fewest, kinds_of_row }
 import ./treadling {
@@ -47,6 +48,14 @@ pub spec fn Plan.has_fewest_two_pedal_rows(self, loom: Loom) -> Bool {
   }
 }
 
+pub spec fn Plan.has_fewest_reaches(self) -> Bool {
+  feet.is_fewest_reaches(
+    feet.reaches_across(@treadling.presses, @left_pedals),
+    @treadling.presses,
+    @treadling.ties.size,
+  )
+}
+
 // Repeating the first repeat's threads and the first round's rows does just what the whole plan
 // says.
 pub spec fn Plan.can_be_told_briefly(self) -> Bool {
@@ -88,6 +97,8 @@ pub fn Plan.new(grid: Grid, loom: Loom, effort: u32 = 1) -> Plan {
   claim if succeeds {
     result.was_cut_short or result.has_fewest_two_pedal_rows(loom)
   }
+
+  claim if succeeds and result.treadling.ties.size <= 16 { result.has_fewest_reaches() }
 
   // A refusal for pedals gives true bounds. They're about the grid, so they hold for any threading.
   claim if fails NoTieUp(needed) {

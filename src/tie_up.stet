@@ -7,6 +7,7 @@ import ./pedal_search {
   none_is_empty, is_unbeaten, makes_alone, meets_alone, rows_made_alone, rows_met_alone, search,
   search_hard,
 }
+import ./proofs/counting { counts_no_more }
 import ./threading { Lift, Threading }
 import ./trial_and_error
 import ./treadling {

@@ -1,22 +1,6 @@
 // Carries the search's count of rows, which it keeps for each demand, over to the rows themselves.
 part of tie_up
 
-pub proof fn counts_no_more<A: Exact, B: Exact>(
-  a: [A],
-  b: [B],
-  in_a: fn(A) -> Bool,
-  in_b: fn(B) -> Bool,
-) {
-  require a.size == b.size,
-    every at, item in a {
-      if in_a(item) { in_b(b[at]) }
-    }
-
-  claim a.count(in_a) <= b.count(in_b)
-
-  if a.size > 0 { counts_no_more(a[..a.size - 1], b[..b.size - 1], in_a, in_b) }
-}
-
 spec fn count_their_rows(demands: [Demand], lifts: [[Bool]]) -> Bool {
   every demand in demands {
     demand.rows == lifts.count(lift => stands_for(demand.frames, lift))

@@ -69,7 +69,7 @@ proof fn it_takes_two_no_less_often(plan: Plan, count: Int, pedals: Int) {
     if plan.treadling.presses[row] is :one(pedal) { ties[pedal] == cells }
   }
 
-  tie_up.counts_no_more(
+  counts_no_more(
     plan.grid.rows,
     plan.treadling.presses,
     cells => needs_two(ties, cells),
@@ -83,7 +83,7 @@ proof fn no_plan_takes_two_less_often(plan: Plan, chosen: Treadling, loom: Loom)
     plan.has_fewest_two_pedal_rows(loom)
   }
 
-  tie_up.counts_no_more(
+  counts_no_more(
     plan.treadling.presses,
     chosen.presses,
     press => press is :two(_, _),
