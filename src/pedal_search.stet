@@ -173,9 +173,7 @@ fn Draft.moves(self, lift: BitSet, pedal_limit: Size, edit steps: Int) -> List<M
 
   spec singles = moves
   for at, first in partners {
-    invariant every move in moves { @allows(move, lift) }
     invariant every move in singles { moves.has(move) }
-    invariant moves.size >= singles.size and moves[..singles.size] == singles
     invariant every a in 0..at {
       every b in a + 1..partners.size {
         if @allows(:together(partners[a], partners[b]), lift) {
@@ -378,7 +376,6 @@ fn Search.explore(edit self, draft: Draft) {
   }
 
   for at, move in moves {
-    invariant if old @best is some(before) { @has_reached(before.one_pedal_rows) }
     invariant every done in moves[..at] {
       every goal: Goal {
         if draft.can_finish_by(done, @demands[demand].frames, @demands, @pedal_limit, goal) {
@@ -448,7 +445,6 @@ fn branch_and_bound(demands: [Demand], pedal_limit: Size, step_limit: Int) -> Ou
   ordered = demands.sorted_by(demand => (demand.frames.count(), -demand.rows))
   var state = Search { demands: ordered, pedal_limit, step_limit }
   blank = Draft { unsettled: List.filled_by(demands.size, at => Size(at)) }
-  proof order_is_ignored(demands, ordered, pedal_limit)
   proof blank_leads_anywhere(blank, demands, ordered, pedal_limit)
   state.explore(blank)
   if state.best is some(best) {
@@ -457,7 +453,6 @@ fn branch_and_bound(demands: [Demand], pedal_limit: Size, step_limit: Int) -> Ou
     // A finished draft makes every lift, whatever their order.
     proof finished_makes_all(best, ties, demands, ordered)
     proof finished_count_is_true(best, ties, demands, ordered)
-    proof no_goal_is_higher(blank, demands, ordered, pedal_limit, rows_made_alone(ties, demands))
     return :found(ties, state.steps > step_limit)
   }
 

@@ -4,7 +4,6 @@ part proofs/plan, proofs/repeats
 import ./edges { Route, Side }
 import ./feet { Foot }
 import ./grid { Grid }
-import ./proofs/counting { counts_no_more }
 import ./threading { Lift, Threading, different_columns, same_column }
 import ./tie_up { NoTieUp, is_enough, is_fewest, kinds_of_row }
 import ./treadling {

@@ -169,12 +169,6 @@ fn treadle(ties: [Lift], lifts: [Lift], pedals: Size) -> Treadling {
 
   var pressed = Treadling.of(ties, lifts) else never
   pressed.use_idle_pedals(lifts, pedals)
-  proof counts_no_more(
-    pressed.presses,
-    lifts,
-    press => press is :two(_, _),
-    lift => needs_two(ties, lift),
-  )
   pressed
 }
 

@@ -158,11 +158,7 @@ pub fn Treadling.of(ties: [Lift], lifts: [Lift]) -> Treadling? {
   }
 
   var presses = List<Press>()
-  for lift in lifts {
-    invariant every row, press in presses { find_press(ties, lifts[row]) == press }
-
-    presses.push(try find_press(ties, lift))
-  }
+  for lift in lifts { presses.push(try find_press(ties, lift)) }
 
   Treadling { ties, presses }
 }

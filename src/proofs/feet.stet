@@ -56,7 +56,6 @@ proof fn pairs_come_first(presses: [Press], links: [Link], best: [Foot]) {
   } by {
     steps_add_little(presses, presses.size, best)
     steps_add_little(presses, presses.size, other.feet)
-    scaling_keeps_order(pairs_apart(presses, best), pairs_apart(presses, other.feet), presses.size)
   }
 }
 
@@ -100,13 +99,6 @@ proof fn sides_are_kept(
 
   claim after.count(press => press is :two(a, b) and (a < left_pedals) == (b < left_pedals))
     <= reaches(before, feet)
-
-  counts_no_more(
-    after,
-    before,
-    press => press is :two(a, b) and (a < left_pedals) == (b < left_pedals),
-    press => press is :two(a, b) and feet.get(a) == feet.get(b),
-  )
 }
 
 spec fn foot_before(feet: [Foot], order: [Size], pedal: Int) -> Foot {

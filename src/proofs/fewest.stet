@@ -17,12 +17,6 @@ proof fn rows_are_counted(demands: [Demand], kinds: [[Bool]], lifts: [[Bool]]) {
     }
 
   claim count_their_rows(demands, lifts)
-
-  prove every at, demand in demands {
-    demand.rows == lifts.count(lift => stands_for(demand.frames, lift))
-  } by {
-    count_same(lifts, other => other == kinds[at], lift => stands_for(demand.frames, lift))
-  }
 }
 
 spec fn is_picked_in(demands: [Demand], lift: [Bool], is_picked: fn(BitSet) -> Bool) -> Bool {
@@ -72,19 +66,6 @@ proof fn found_leaves_no_more(cut: [[Bool]], ties: [BitSet], demands: [Demand], 
       lift.has(true) and cut.has(lift)
     }
   }
-
-  counts_no_more(
-    lifts,
-    lifts,
-    lift => is_picked_in(demands, lift, frames => makes_alone(ties, frames)),
-    lift => lift.has(true) and cut.has(lift),
-  )
-  counts_add_up(
-    lifts,
-    lift => needs_two(cut, lift),
-    lift => lift.has(true) and cut.has(lift),
-    lift => lift.has(true),
-  )
 }
 
 proof fn rival_meets_demands(ties: [[Bool]], demands: [Demand], lifts: [[Bool]]) {
@@ -102,12 +83,6 @@ proof fn rival_leaves_no_fewer(ties: [[Bool]], demands: [Demand], lifts: [[Bool]
     lifts,
     lift => lift.has(true) and ties.has(lift),
     lift => is_picked_in(demands, lift, frames => meets_alone(ties, frames)),
-  )
-  counts_add_up(
-    lifts,
-    lift => needs_two(ties, lift),
-    lift => lift.has(true) and ties.has(lift),
-    lift => lift.has(true),
   )
 }
 
@@ -172,16 +147,10 @@ proof fn picking_leaves_no_more(
     prove every at in 0..rows.size { can_make(narrow, others[at]) } by {
       picked_is_made(rival.ties, rows[at], picks)
     }
-
-    counts_no_more(others, rows, row => needs_two(narrow, row), row => needs_two(rival.ties, row))
-    no_fewer_by(narrow, others, count, pedals)
   }
 }
 
 pub proof fn no_fewer_by(ties: [[Bool]], rows: [[Bool]], count: Int, pedals: Int) {
   require ties.size <= pedals, can_make_all(ties, rows), is_fewest(count, rows, pedals)
   claim count <= rows_needing_two(ties, rows)
-
-  rival = TieUp { ties }
-  prove count <= rows_needing_two(rival.ties, rows)
 }

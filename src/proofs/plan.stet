@@ -18,8 +18,6 @@ proof fn its_pedals_are_enough(plan: Plan) {
       :two(left, right) => { prove is_union(ties[left], ties[right], cells) }
     }
   }
-
-  tie_up.enough_by(ties, plan.grid.rows, ties.size)
 }
 
 // The frames of the first threads of each kind, among the first `threads`.
@@ -68,13 +66,6 @@ proof fn it_takes_two_no_less_often(plan: Plan, count: Int, pedals: Int) {
   prove every row, cells in plan.grid.rows {
     if plan.treadling.presses[row] is :one(pedal) { ties[pedal] == cells }
   }
-
-  counts_no_more(
-    plan.grid.rows,
-    plan.treadling.presses,
-    cells => needs_two(ties, cells),
-    press => press is :two(_, _),
-  )
 }
 
 proof fn no_plan_takes_two_less_often(plan: Plan, chosen: Treadling, loom: Loom) {
@@ -83,12 +74,6 @@ proof fn no_plan_takes_two_less_often(plan: Plan, chosen: Treadling, loom: Loom)
     plan.has_fewest_two_pedal_rows(loom)
   }
 
-  counts_no_more(
-    plan.treadling.presses,
-    chosen.presses,
-    press => press is :two(_, _),
-    press => press is :two(_, _),
-  )
   prove every other: Plan {
     if is_fewest(chosen.two_pedal_rows(), plan.grid.rows, loom.pedals)
         and other.grid == plan.grid

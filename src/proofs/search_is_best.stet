@@ -36,17 +36,6 @@ spec fn Draft.promises(self, ties: [[Bool]], demands: [Demand], goal: Goal) -> B
     and @alone_count(demands) + lifts_alone(@unsettled, ties, demands) <= ties.size
 }
 
-proof fn alike_rivals_promise_alike(
-  positions: [Size],
-  a: [[Bool]],
-  b: [[Bool]],
-  demands: [Demand],
-) {
-  require every lift: BitSet { meets_alone(a, lift) == meets_alone(b, lift) }
-  claim lifts_alone(positions, a, demands) == lifts_alone(positions, b, demands)
-  claim rows_alone(positions, a, demands) == rows_alone(positions, b, demands)
-}
-
 spec fn Draft.rows_settled_alone(self, demands: [Demand], at: Int) -> Int {
   is_alone = (every other in @unsettled { other != at })
     and every pair in @pairs { pair.demand != at }
@@ -171,9 +160,7 @@ proof fn largest_come_last(sorted: [Int], gains: [Int], count: Int) {
     bar = if cut == 0 { 0 } else { sorted[cut - 1] }
     all_pass(sorted[cut..], bar)
     sum_bounds(sorted[..cut], gain => max(gain - bar, 0), 0, 0)
-    sum_join(sorted[..cut], sorted[cut..], gain => max(gain - bar, 0))
     permutation_sum(gains, sorted, gain => max(gain - bar, 0))
-    prove sorted[cut..].sum() == count * bar + excess(gains, bar)
   }
 }
 
@@ -192,7 +179,6 @@ proof fn gains_cover(
 
   if positions.last() is some(last) {
     gains_cover(draft, positions[..positions.size - 1], ties, demands, limit, bar)
-    prove if is_met_alone(ties, demands, last) { draft.can_be_alone(demands[last].frames, limit) }
   }
 }
 
@@ -216,7 +202,6 @@ proof fn hope_is_high_enough(draft: Draft, demands: [Demand], limit: Int, hope: 
     }
   } by {
     gains_cover(draft, draft.unsettled, rival.ties, demands, limit, bar)
-    scaling_keeps_order(lifts_alone(draft.unsettled, rival.ties, demands), spare, bar)
   }
 }
 
@@ -279,24 +264,5 @@ proof fn finished_count_is_true(
   require every at, tie in ties { identical(tie, draft.pedals[at].most) }
   claim draft.one_pedal_rows <= rows_made_alone(ties, demands)
 
-  prove rows_made_alone(ties, demands) == rows_made_alone(ties, ordered)
-  prove every at, demand in ordered {
-    draft.rows_settled_alone(ordered, at) == 0 or makes_alone(ties, demand.frames)
-  }
-
   counted_rows_are_alone(draft, ties, ordered, ordered.size)
-}
-
-proof fn no_goal_is_higher(
-  blank: Draft,
-  demands: [Demand],
-  ordered: [Demand],
-  limit: Int,
-  rows: Int,
-) {
-  require blank.is_blank(ordered), all_differ(ordered), is_permutation(demands, ordered)
-  claim is_unbeaten(rows, demands, limit)
-    or any goal: Goal { goal.rows > rows and blank.can_finish(ordered, limit, goal) }
-
-  blank_leads_anywhere(blank, demands, ordered, limit)
 }

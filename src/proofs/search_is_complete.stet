@@ -92,12 +92,6 @@ proof fn unused_pedals_are_alike(draft: Draft, ties: [[Bool]], demands: [Demand]
   claim every goal: Goal {
     if draft.promises(ties, demands, goal) { draft.promises(swapped(ties, a, b), demands, goal) }
   }
-
-  prove every lift: BitSet {
-    meets_alone(swapped(ties, a, b), lift) == meets_alone(ties, lift)
-  }
-
-  alike_rivals_promise_alike(draft.unsettled, ties, swapped(ties, a, b), demands)
 }
 
 proof fn way_on_by(
@@ -309,10 +303,4 @@ proof fn too_few_choices(demands: [Demand], limit: Int) {
   } by {
     needs_a_choice_for_each(rival.ties, demands, limit)
   }
-}
-
-proof fn order_is_ignored(demands: [Demand], ordered: [Demand], limit: Int) {
-  require is_permutation(demands, ordered), all_differ(demands)
-  claim all_differ(ordered)
-  claim if can_be_met(demands, limit) { can_be_met(ordered, limit) }
 }

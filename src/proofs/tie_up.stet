@@ -26,7 +26,7 @@ proof fn still_make_all(cut: [[Bool]], ties: [BitSet], demands: [Demand], lifts:
   }
 }
 
-pub proof fn enough_by(ties: [[Bool]], lifts: [[Bool]], pedals: Int) {
+proof fn enough_by(ties: [[Bool]], lifts: [[Bool]], pedals: Int) {
   require ties.size <= pedals, can_make_all(ties, lifts)
   claim is_enough(lifts, pedals)
 }
