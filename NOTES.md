@@ -4,7 +4,7 @@
 - Where two different pairs of pedals would lift the same frames, should the choice go to a pair that
   spares a reach? Each row's pedals are chosen first, and then shared between the feet, so rule 16
   compares splits and not pairs. Choosing both at once could spare more reaches, but it would change
-  pages that she has approved, which have the pairs as they're chosen now.
+  the pages that she gave as examples, which have the pairs as they're chosen now.
 
 ## Rules that must always hold
 1. If I thread the loom and press the pedals as I'm told, my cloth matches my grid cell for cell,

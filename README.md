@@ -117,6 +117,8 @@ towel's lines:
 - The picture weaves a swatch from the cloth's bottom left corner, 25 by 25 for this towel. It leaves
   out whole repeats and rounds for as long as two remain, and at least 24 threads or rows, so its
   edges are the cloth's. Its subtitle and its legend count the whole cloth.
+- Counting loose stretches takes memory. The largest cloth, 4,000 threads by 10,000 rows, takes about
+  1.3 GB for a twill with `--max-float 1`.
 
 ## Holding the edges
 
