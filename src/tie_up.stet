@@ -161,13 +161,20 @@ pub spec fn Choice.is_right(self, lifts: [Lift], pedals: Int) -> Bool {
     and (@was_cut_short or is_fewest(@treadling.two_pedal_rows(), lifts, pedals))
 }
 
+fn first_presses(ties: [Lift], lifts: [Lift]) -> Treadling {
+  proved require can_make_all(ties, lifts)
+  claim never panics
+
+  Treadling.of(ties, lifts) else never
+}
+
 fn treadle(ties: [Lift], lifts: [Lift], pedals: Size) -> Treadling {
   proved require ties.size <= pedals and can_make_all(ties, lifts)
   claim suits(result, lifts, pedals)
   claim result.two_pedal_rows() <= rows_needing_two(ties, lifts)
   claim if has_pedal_for_each(ties, lifts) { result.uses_one_at_a_time() }
 
-  var pressed = Treadling.of(ties, lifts) else never
+  var pressed = first_presses(ties, lifts)
   pressed.use_idle_pedals(lifts, pedals)
   pressed
 }
