@@ -37,6 +37,9 @@ test "a pattern that can't be read is refused" with scenarios {
       "line 3, column 2: write # (or X or 1) where the lengthwise thread is on top, "
         + "and . (or - or 0) where it's underneath",
     )
+
+    titled = run_command("- -o out.svg", input: "{twill}my twill\n")
+    expect titled.exit_code == 2 and titled.stdout == "" and titled.stderr.contains("line 5")
   })
 }
 

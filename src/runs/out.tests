@@ -18,24 +18,36 @@ test "the picture is printed or saved, and never mixed with the instructions" wi
   })
 }
 
-test "a run that fails leaves her files alone" with scenarios {
+test "a pattern that's refused writes no picture" with scenarios {
   with_tool(() => {
-    expect run_command("twill -o ./twill") == refusal(2, not_a_picture)
-    expect read_file("twill") == twill
     expect run_command("twill --frames 3 -o out.svg").exit_code == 1
     expect read_file("out.svg") is none
+  })
+}
+
+test "a picture that can't be saved is reported" with scenarios {
+  with_tool(() => {
     expect run_command("twill -o nowhere/out.svg").exit_code == 3
   })
 }
 
-test "a pattern that comes through a pipe isn't overwritten" with scenarios {
+test "--out replaces a file just if it's empty or a picture" (rest: List<u8>) with scenarios {
   with_tool(() => {
-    expect run_command("- -o twill", input: twill).exit_code == 2
-    expect read_file("twill") == twill
+    earlier = run_command("-", input: "#").stdout
+    titled = "{twill}my twill\n"
+    start = each("", "<", "<sv", "<svg", "<SVG", " <svg", "<?xml?><svg", earlier, twill, titled)
+    hers = concat([start, rest[..each(0, rest.size)]])
+    write_file("hers", hers)
+    result = run_command("twill -o hers")
+    if hers.is_empty() or hers.starts_with("<svg") {
+      expect result.exit_code == 0 and read_file("hers") == run_command("twill").stdout
+    } else {
+      expect result == refusal(2, not_a_picture) and read_file_bytes("hers") == hers
+    }
   })
 }
 
-test "--out never replaces a pattern, whichever one is woven" (sample: Sample) with scenarios {
+test "it makes no difference where the pattern comes from" (sample: Sample) with scenarios {
   (over, under, line_end) = each(("#", ".", "\n"), ("X", "-", " \r\n"), ("1", "0", "\n\n"))
   hers = sample.grid().rows
     .map(cells => cells.map(is_over => if is_over { over } else { under }).join(""))
@@ -43,31 +55,11 @@ test "--out never replaces a pattern, whichever one is woven" (sample: Sample) w
   with_tool(() => {
     write_file("hers", hers)
     for (source, input) in [("hers", ""), ("twill", ""), ("-", hers[..]), ("-", twill)] {
-      expect run_command("{source} --frames 6 --pedals 64 -o hers", input: input).exit_code == 2
-      expect read_file("hers") == hers
-    }
-  })
-}
-
-test "--out leaves a pattern with a title alone, though it can't be woven" with scenarios {
-  with_tool(() => {
-    write_file("mine.txt", "{twill}my twill\n")
-    expect run_command("twill -o mine.txt") == refusal(2, not_a_picture)
-
-    woven = run_command("mine.txt -o p.svg")
-    expect woven.exit_code == 2 and woven.stdout == "" and woven.stderr.contains("line 5")
-  })
-}
-
-test "--out replaces a file just if it's empty or a picture" (rest: List<u8>) with scenarios {
-  hers = concat([each("", "<", "<sv", "<svg", "<SVG", " <svg", "<?xml?><svg", twill), rest])
-  with_tool(() => {
-    write_file("hers", hers)
-    result = run_command("twill -o hers")
-    if hers.is_empty() or hers.starts_with("<svg") {
-      expect result.exit_code == 0 and read_file("hers") == run_command("twill").stdout
-    } else {
-      expect result == refusal(2, not_a_picture) and read_file_bytes("hers") == hers
+      for out in ["hers", "./hers"] {
+        expect run_command("{source} --frames 6 --pedals 64 -o {out}", input: input)
+          == refusal(2, not_a_picture)
+        expect read_file("hers") == hers
+      }
     }
   })
 }
@@ -88,13 +80,5 @@ test "--out leaves a file that can't be read, whatever it holds" with scenarios 
     expect run_command("twill -o hers") == refusal(2, not_a_picture)
     set_mode("hers", 0o600)
     expect read_file("hers") == hers
-  })
-}
-
-test "--out does replace an earlier picture, or an empty file" with scenarios {
-  with_tool(() => {
-    write_file("out.svg", each("", run_command("-", input: "#").stdout))
-    expect run_command("twill -o out.svg").exit_code == 0
-    expect read_file("out.svg") == run_command("twill").stdout
   })
 }
