@@ -1,8 +1,9 @@
 // Where the picture goes, and which of her files `--out` may replace. test/out.sh has links, pipes
 // and streams.
 import file_details
+import sim
 import server/scenarios {
-  CommandResult, main_host, read_file, read_file_bytes, run_command, write_file,
+  CommandResult, main_host, read_file, read_file_bytes, remove_file, run_command, write_file,
 }
 import ../main { refusal, with_tool }
 import ../samples { Sample, twill }
@@ -80,5 +81,38 @@ test "--out leaves a file that can't be read, whatever it holds" with scenarios 
     expect run_command("twill -o hers") == refusal(2, not_a_picture)
     set_mode("hers", 0o600)
     expect read_file("hers") == hers
+  })
+}
+
+test "--out is checked before the search for a plan" with scenarios {
+  with_tool(() => {
+    expect run_command("twill --pedals 2 -o twill") == refusal(2, not_a_picture)
+  })
+}
+
+// Saves her notes as out.svg just before a run's nth file operation, and returns how the run ended.
+// Returns none if it didn't make that many.
+fn run_as_she_saves(arguments: Str, operation: Int) -> CommandResult? {
+  (result, saved) = sim.pause_at_file_operation(
+    operation,
+    1m,
+    () => run_command(arguments),
+    _ => write_file("out.svg", "my notes"),
+  )
+
+  if saved is none { none } else { result }
+}
+
+test "--out is checked again, in case she saved a file there during the search" with scenarios {
+  with_tool(() => {
+    // A run that the search refuses makes just the file operations that come before the search.
+    var operation = 1
+    while run_as_she_saves("twill --pedals 2 -o out.svg", operation) is not none {
+      remove_file("out.svg")
+      operation += 1
+    }
+
+    expect run_as_she_saves("twill -o out.svg", operation) == refusal(2, not_a_picture)
+    expect read_file("out.svg") == "my notes"
   })
 }
