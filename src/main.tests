@@ -26,6 +26,39 @@ test "a pattern comes from a file or from standard input" with scenarios {
   })
 }
 
+test "cells have other spellings, and blank lines and spaces at a line's end are ignored"
+    with scenarios {
+  with_tool(() => {
+    expect instructions_for("X0x  \r\n\r\n-1.\r\n") == """
+      3 lengthwise threads and 2 rows, on 2 frames and 2 pedals.
+
+      Threading: each lengthwise thread's frame, from the left. Frame 1 is nearest you.
+        1 2 1
+
+      Tie-up: the frames that each pedal lifts. Pedal 1 is on your left.
+        pedal 1 (left foot): frame 2
+        pedal 2 (right foot): frame 1
+
+      Pedal sequence: row 1 is the bottom line of your grid, as cloth grows away from you.
+        Start the shuttle from the left.
+        row 1: left foot on 1, lifting frame 2
+        row 2: right foot on 2, lifting frame 1
+        Steps from one pedal to another that change feet: 1 of 1.
+
+      Loose stretches: none.
+
+      """
+  })
+}
+
+test "any other space is refused" with scenarios {
+  with_tool(() => {
+    result = run_command("- -o out.svg", input: "#.#\n. #\n")
+    expect result.exit_code == 2 and result.stdout == ""
+    expect result.stderr.starts_with("loom: line 2, column 2: ")
+  })
+}
+
 test "a pattern that can't be read is refused" with scenarios {
   with_tool(() => {
     expect run_command("satin") == refusal(2, "\"satin\": no such file or folder")
@@ -152,8 +185,10 @@ test "a loom with too few frames is told how many it needs" with scenarios {
 
 test "a loom with too few pedals is told how many it needs" with scenarios {
   with_tool(() => {
-    expect run_command("twill --pedals 2")
-      == refusal(1, "this pattern needs 4 pedals, but the loom has 2")
+    for pedals in [2, 3] {
+      expect run_command("twill --pedals {pedals}")
+        == refusal(1, "this pattern needs 4 pedals, but the loom has {pedals}")
+    }
   })
 }
 

@@ -36,3 +36,16 @@ expect_refusal() {
 
 expect_refusal 14 4 '\([0-9]*\) pedals can weave this pattern, but the search for a way with 14 gave up\. A higher --effort searches longer'
 expect_refusal 5 1 'this pattern needs from 6 to \([0-9]*\) pedals, but the loom has 5'
+
+# It can give up on the usual loom too, which has two more pedals than frames.
+printf '%s\n' \
+  '##..##....##' '.#.###.#....' '##...##..#..' '#####.##.#.#' '#.....###..#' '.#.#.#...#.#' \
+  '#.#.##.#.#..' '..##.#####..' '##.###.##...' '###..#.##...' '.#.#..#.##.#' '####.##.####' \
+  '#.#.#..#.#..' '#.#.##.#.###' '.###....#.#.' '#.#...#.###.' '..#.#.#....#' '##..........' \
+  '######.#.##.' '.#.#..###.##' '.....#.....#' '.##.###.###.' '....#..###..' '##..###..##.' \
+  '##...#......' '..#####.....' '....#..#..##' '#.#####.#.##' > uneven.txt
+code=0
+"$PROGRAM" uneven.txt -o refused.svg --frames 12 > out 2> err || code=$?
+test "$code" = 4
+test ! -s out
+grep -q 'the search for a way with 14 gave up' err

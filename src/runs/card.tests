@@ -260,3 +260,49 @@ test "she's told how many of the cloth's rows have a foot reach across" with sce
       """
   })
 }
+
+test "seventeen pedals are shared between her feet, though not every split is tried"
+    with scenarios {
+  rows = ".#... .##.# ##.## ..### .#.## #.##. ..#.. .#### ####. ...## ..#.# ####. ##..# ...#. "
+    + "...#. ...## .##.. ..### ###.. ##.## ..#.. #.### ##... #..#. ...## #..#. #...."
+  with_tool(() => {
+    expect instructions_for(rows.replace(" ", "\n"), "-f 5 -p 17 --max-float 9 --card") == """
+      5 lengthwise threads and 27 rows, on 5 frames and 17 pedals.
+
+      Threading: each lengthwise thread's frame, from the left. Frame 1 is nearest you.
+        1 2 3 4 5
+
+      Tie-up: the frames that each pedal lifts. Pedal 1 is on your left.
+        pedal 1 (left foot): frames 2 3 5
+        pedal 2 (left foot): frames 2 4 5
+        pedal 3 (left foot): frames 1 2 5
+        pedal 4 (left foot): frames 1 2 3
+        pedal 5 (left foot): frame 3
+        pedal 6 (left foot): frames 3 5
+        pedal 7 (left foot): frames 1 2
+        pedal 8 (left foot): frames 4 5
+        pedal 9 (left foot): frame 1
+        pedal 10 (right foot): frames 1 4
+        pedal 11 (right foot): frames 1 2 4 5
+        pedal 12 (right foot): frames 3 4 5
+        pedal 13 (right foot): frames 2 3
+        pedal 14 (right foot): frame 4
+        pedal 15 (right foot): frames 1 2 3 4
+        pedal 16 (right foot): frames 1 3 4
+        pedal 17 (right foot): frame 2
+
+      Pedal sequence: row 1 is the bottom line of your grid, as cloth grows away from you.
+        Start the shuttle from the right.
+        9 10 8 10 7   6+10 5 11 4 12   13 8 14 14 3   15 6 8 15 8+13
+        5 16 2 12 11   1 17
+        Wrap the left edge before rows 2 6 12 14 16 18 24 of the card.
+        Wrap the right edge before rows 5 25 of the card.
+        Steps from one pedal to another that change feet: 18 of 21.
+        Rows that take both feet: 2 of 27.
+        Turns to wrap: 9 of 26. Pass the shuttle around the edge thread by hand.
+
+      Loose stretches: none.
+
+      """
+  })
+}

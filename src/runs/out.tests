@@ -32,6 +32,15 @@ test "a picture that can't be saved is reported" with scenarios {
   })
 }
 
+test "a folder isn't replaced" with scenarios {
+  with_tool(() => {
+    write_file("pictures/old.svg", "<svg/>\n")
+    result = run_command("twill -o pictures")
+    expect result.exit_code == 3 and result.stdout == "" and result.stderr.contains("folder")
+    expect read_file("pictures/old.svg") == "<svg/>\n"
+  })
+}
+
 test "--out replaces a file just if it's empty or a picture" (rest: List<u8>) with scenarios {
   with_tool(() => {
     earlier = run_command("-", input: "#").stdout
