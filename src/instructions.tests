@@ -3,6 +3,7 @@ import ./grid { parse }
 import ./plan { Loom }
 import ./samples { Sample, Towel, noise, two_footed_plan }
 import ./tie_up { NoTieUp }
+import ./tie_up_model { fewest_by_trying_all }
 
 fn numbers_in(text: Str) -> List<Int> { text.words().filter_map(word => word.to_int()) }
 
@@ -158,17 +159,6 @@ test "they weave it on a loom with no pedal to spare" {
   expect follow(write(plan, []), loom) == plan.grid.rows
 }
 
-// Tries every tie-up of four frames. A row, or a tie, is a number with a bit for each frame.
-fn fewest_doubles(rows: [Int], take ties: List<Int>, spare_pedals: Int) -> Int? {
-  if spare_pedals > 0 {
-    later = List.filled_by(16, tie => tie).filter(tie => tie > (ties.last() else 0))
-    return later.filter_map(tie => fewest_doubles(rows, ties + [tie], spare_pedals - 1)).min()
-  }
-
-  if not rows.all(row => ties.any(a => ties.any(b => a | b == row))) { return none }
-  rows.count(row => not ties.has(row))
-}
-
 const cut_short =
   "  The search was cut short. A higher --effort may find fewer rows that take both feet."
 
@@ -179,7 +169,7 @@ test "unless she's told that the search was cut short, no tie-up has fewer two-p
   (effort, layout) = each((u32(0), Layout.card), (0, :sentences), (1, :sentences))
   lines = write(Plan(pattern, Loom { frames: 4, pedals: 7 }, effort), [], layout).lines()
   at = lines.find_where(line => line.contains("take both feet:")) else panic("no row takes two")
-  if numbers_in(lines[at])[0] != fewest_doubles(rows, [], 7) { expect lines.has(cut_short) }
+  if numbers_in(lines[at])[0] != fewest_by_trying_all(rows, 4, 7) { expect lines.has(cut_short) }
 
   // The usual effort is plenty for four frames, and none is never enough.
   below = if lines[at + 1].contains("reaches across") { at + 2 } else { at + 1 }
