@@ -1,7 +1,7 @@
 import random
 import ./grid { parse }
 import ./plan { Loom }
-import ./samples { Sample, Towel, noise, two_footed_plan }
+import ./samples { Sample, Towel, noise, roomy_loom, two_footed_plan }
 import ./tie_up { NoTieUp }
 import ./tie_up_model { fewest_by_trying_all }
 
@@ -141,8 +141,7 @@ fn follow(page: Str, loom: Loom) -> List<List<Bool>> {
 }
 
 test "following the printed instructions weaves the grid, and holds its edges" (sample: Sample) {
-  loom = Loom { frames: 6, pedals: 63 }
-  expect follow(write(Plan(sample.grid(), loom), []), loom) == sample.grid().rows
+  expect follow(write(Plan(sample.grid(), roomy_loom), []), roomy_loom) == sample.grid().rows
 }
 
 test "they weave it when rows take both feet" {
@@ -213,8 +212,8 @@ fn listed_frames(threading: Str) -> List<Int> {
 }
 
 test "the short threading is that of the cloth written out, and counts its heddles" (towel: Towel) {
-  loom = Loom { frames: 6, pedals: 63 }
-  (short, full) = (sections_for(towel.cloth(), loom), sections_for(towel.written_out(), loom))
+  (short, full) =
+    (sections_for(towel.cloth(), roomy_loom), sections_for(towel.written_out(), roomy_loom))
   expect short[0] == full[0] and short[2] == full[2]
 
   frames = listed_frames(full[1])
@@ -261,7 +260,7 @@ fn follow_rounds(towel: Towel, loom: Loom) {
 }
 
 test "repeating the round does just what she'd be told for the cloth written out" (towel: Towel) {
-  follow_rounds(towel, Loom { frames: 6, pedals: 63 })
+  follow_rounds(towel, roomy_loom)
 }
 
 test "it does so with as few pedals as the refusal asks for" (towel: Towel) {
@@ -285,7 +284,7 @@ fn read_kind(line: Str, pattern: grid.Grid) -> (Bool, Int, Int, Int) {
 }
 
 fn stretches_for(cloth: grid.Grid, longest: Size) -> List<Text> {
-  page = write(Plan(cloth, Loom { frames: 6, pedals: 63 }), floats.find(cloth, longest))
+  page = write(Plan(cloth, roomy_loom), floats.find(cloth, longest))
   page.split_text("\n\n").list()[4].lines().map(line => copy line)
 }
 
@@ -350,14 +349,14 @@ fn check_card(plan: Plan) {
 }
 
 test "the card says just what the lines that it replaces do" (towel: Towel) {
-  check_card(Plan(towel.cloth(), Loom { frames: 6, pedals: 63 }))
+  check_card(Plan(towel.cloth(), roomy_loom))
 }
 
 test "it does so for rows of no pedal, one and two" { check_card(two_footed_plan(each(0..40))) }
 
 test "it does so wherever its last line ends, and with pedals of two digits" {
-  (frames, pedals) = each((4, 6), (6, 63))
-  check_card(Plan(parse(noise(frames, each(1..=81))), Loom { frames, pedals }))
+  loom = each(Loom { frames: 4, pedals: 6 }, roomy_loom)
+  check_card(Plan(parse(noise(loom.frames, each(1..=81))), loom))
 }
 
 test "the rows to wrap come twenty to a line, the left edge's first" {

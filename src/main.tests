@@ -1,7 +1,7 @@
 // Runs the real main on a simulated machine, to try how it reads her pattern and options, and what
 // it refuses. The tests in runs/ use the same helpers for `--out` and for whole pages.
 import server/scenarios { CommandResult, read_file, run_command }
-import ./samples { noise, twill }
+import ./samples { noise, twill, waffle }
 
 pub fn with_tool(scene: fn()) {
   scenarios.run(main, autostart: false, files: [("twill", twill)], scene)
@@ -155,7 +155,6 @@ test "--card takes no value" with scenarios {
 }
 
 test "--card changes neither the picture nor a refusal" with scenarios {
-  waffle = ".#.....#\n#.#...#.\n##.#.#.#\n###.#.##\n##.#.#.#\n#.#...#.\n.#.....#\n#.......\n"
   with_tool(() => {
     printed = run_command("--card - -f 5", input: waffle)
     expect printed.exit_code == 0 and printed.stdout == run_command("- -f 5", input: waffle).stdout

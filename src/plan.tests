@@ -1,6 +1,6 @@
 import random
 import ./grid { parse }
-import ./samples { Sample, Towel, twill }
+import ./samples { Sample, Towel, roomy_loom, twill }
 
 // Works the loom by the plan, without looking at its grid.
 fn Plan.weave(self) -> List<List<Bool>> {
@@ -64,7 +64,7 @@ test "two twills side by side take twelve pedals, and her other two spare a row 
 }
 
 test "a swatch weaves the cloth's bottom left corner, and has the cloth's edges" (towel: Towel) {
-  swatch = Plan(towel.cloth(), Loom { frames: 6, pedals: 63 }).swatch()
+  swatch = Plan(towel.cloth(), roomy_loom).swatch()
   (cloth, width) = (towel.written_out(), swatch.grid.width)
   corner = cloth.rows[..swatch.grid.height()]
   expect swatch.grid.rows == corner.map(cells => copy cells[..width])

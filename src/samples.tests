@@ -5,11 +5,16 @@ import ./plan { Loom, Plan }
 import ./tie_up { NoTieUp }
 
 pub const twill = "#..#\n..##\n.##.\n##..\n"
+pub const waffle: Str = embed "../patterns/waffle-repeat.txt"
 
 type Width = Int where 1 <= it <= 6
 
 // A generated grid, which is narrow so that rows and columns often repeat.
 pub data Sample { width: Width, first: [Bool; 6], rest: List<[Bool; 6]> }
+
+// It weaves any sample with one pedal at a time, and no search. Six threads need at most six
+// frames, and six frames have 2^6 - 1 ways to lift something.
+pub const roomy_loom = Loom { frames: 6, pedals: 63 }
 
 pub fn Sample.grid(self) -> Grid {
   rows = [copy @first[..@width]] + @rest.map(row => copy row[..@width])

@@ -2,7 +2,7 @@
 set -e
 # Weaves the largest cloth that can be asked for with the built program, $PROGRAM.
 
-printf '.#.....#\n#.#...#.\n##.#.#.#\n###.#.##\n##.#.#.#\n#.#...#.\n.#.....#\n#.......\n' > waffle.txt
+cp "$(dirname "$0")/../patterns/waffle-repeat.txt" waffle.txt
 "$PROGRAM" waffle.txt --frames 5 --threads 4000 --rows 10000 -o waffle.svg > out
 grep -q '^4,000 lengthwise threads and 10,000 rows, on 5 frames and 5 pedals' out
 grep -q 'until you have 4000 threads. Whole repeats: 500. Extra threads: 0.$' out

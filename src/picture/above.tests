@@ -1,6 +1,6 @@
 import ../grid { parse }
 import ../plan { Loom }
-import ../samples { Sample, two_footed_plan }
+import ../samples { Sample, roomy_loom, two_footed_plan }
 import ./reading {
   after, animations_of, attribute, elements, is_shown, motion_at, number, told_from_left, value_at,
 }
@@ -55,9 +55,7 @@ fn watch(plan: Plan) {
   }
 }
 
-test "the animation weaves the grid" (sample: Sample) {
-  watch(Plan(sample.grid(), Loom { frames: 6, pedals: 63 }))
-}
+test "the animation weaves the grid" (sample: Sample) { watch(Plan(sample.grid(), roomy_loom)) }
 
 test "it does so with two pedals at once, and with none" {
   watch(Plan(parse("#.#\n...\n###\n.#."), Loom { frames: 2, pedals: 2 }))

@@ -1,7 +1,7 @@
 import ../floats
 import ../grid { parse }
 import ../plan { Loom }
-import ../samples { Sample, two_footed_plan }
+import ../samples { Sample, roomy_loom, two_footed_plan }
 import ./reading { after, attribute, number, told_from_left }
 
 // Returns the cells that a path's strokes pass through, as a column and a line from the top.
@@ -55,7 +55,7 @@ fn inspect(plan: Plan) {
 }
 
 test "the drawn cloth matches the grid cell for cell" (sample: Sample) {
-  inspect(Plan(sample.grid(), Loom { frames: 6, pedals: 63 }))
+  inspect(Plan(sample.grid(), roomy_loom))
 }
 
 test "it does so when rows take both feet" { inspect(two_footed_plan(each(0..20))) }

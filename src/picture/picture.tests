@@ -1,12 +1,12 @@
 import ../floats { Stretch }
 import ../grid { parse }
 import ../plan { Loom }
-import ../samples { Sample, Towel, two_footed_plan }
+import ../samples { Sample, Towel, roomy_loom, two_footed_plan, waffle }
 import ./reading { after, attribute, elements, number, told_to_wrap }
 
 test "every tag is closed in order" (sample: Sample) {
   pattern = sample.grid()
-  svg = draw(Plan(pattern, Loom { frames: 6, pedals: 63 }), floats.find(pattern, 2), 1s)
+  svg = draw(Plan(pattern, roomy_loom), floats.find(pattern, 2), 1s)
   var open = List<Text>()
   for piece in svg.split('<').list()[1..] {
     tag = piece.cut('>').0
@@ -49,7 +49,7 @@ fn read_flag(rect: Str, rows: Int) -> Float {
 test "the cloth's flags are just the loose stretches, and the legend counts them" (sample: Sample) {
   pattern = sample.grid()
   loose = floats.find(pattern, each(1, 3))
-  svg = draw(Plan(pattern, Loom { frames: 6, pedals: 63 }), loose, 1s)
+  svg = draw(Plan(pattern, roomy_loom), loose, 1s)
   flags = elements(
     after(svg, "clip-path='url(#woven)'").cut_text("From the side").0,
     "rect class='float'",
@@ -62,7 +62,7 @@ test "the cloth's flags are just the loose stretches, and the legend counts them
 test "the rings are on just the turns that she's told to wrap, and the legend counts them" (
   sample: Sample,
 ) {
-  plan = Plan(sample.grid(), Loom { frames: 6, pedals: 63 })
+  plan = Plan(sample.grid(), roomy_loom)
   (width, height) = (plan.grid.width * 10, plan.grid.height() * 10)
   var turns = List<(Int, Int)>()
   for row, wrap in told_to_wrap(plan) {
@@ -92,8 +92,7 @@ fn listed_rows(svg: Str) -> List<Text> {
 test "the views weave the swatch, with the pedals and wraps of the cloth written out" (
   towel: Towel,
 ) {
-  loom = Loom { frames: 6, pedals: 63 }
-  (plan, full) = (Plan(towel.cloth(), loom), Plan(towel.written_out(), loom))
+  (plan, full) = (Plan(towel.cloth(), roomy_loom), Plan(towel.written_out(), roomy_loom))
   (swatch, svg) = (plan.swatch(), draw(plan, [], 1s))
   clock = Timeline { rows: swatch.grid.height(), pace: 1s }
   for view in [
@@ -132,7 +131,7 @@ fn cells_under(float: Float) -> List<(Int, Int)> {
 test "the flags cover just the parts of the cloth's loose stretches that are in the swatch" (
   towel: Towel,
 ) {
-  plan = Plan(towel.cloth(), Loom { frames: 6, pedals: 63 })
+  plan = Plan(towel.cloth(), roomy_loom)
   (loose, swatch) = (floats.find(plan.grid, 3), plan.swatch().grid)
   var expected = List<(Text, List<(Int, Int)>)>()
   for float in loose {
@@ -149,8 +148,7 @@ test "the flags cover just the parts of the cloth's loose stretches that are in 
 }
 
 test "the subtitle and the legend tell of the whole towel, and the note of its swatch" {
-  waffle = parse(".#.....#\n#.#...#.\n##.#.#.#\n###.#.##\n##.#.#.#\n#.#...#.\n.#.....#\n#.......")
-  towel = waffle.resized(433, 721)
+  towel = parse(waffle).resized(433, 721)
   svg = draw(Plan(towel, Loom { frames: 5, pedals: 7 }), floats.find(towel, 4), 1s)
   expect svg.contains(">433 lengthwise threads and 721 rows, on 5 frames and 5 pedals<")
   expect svg.contains(">This is a swatch of 25 threads by 25 rows, ")

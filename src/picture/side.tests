@@ -1,6 +1,6 @@
 import ../grid { parse }
 import ../plan { Loom }
-import ../samples { Sample, noise, twill, two_footed_plan }
+import ../samples { Sample, noise, roomy_loom, twill, two_footed_plan }
 import ./timeline { Phase }
 import ./reading {
   after, animations_of, attribute, elements, motion_at, number, points_at, told_from_left, value_at,
@@ -89,7 +89,7 @@ fn watch(plan: Plan) {
 
 test "the side view weaves the grid" (sample: Sample) {
   set_time_limit(120s)
-  watch(Plan(sample.grid(), Loom { frames: 6, pedals: 63 }))
+  watch(Plan(sample.grid(), roomy_loom))
 }
 
 test "it does so with two pedals at once, and with none" { watch(two_footed_plan(each(0..20))) }

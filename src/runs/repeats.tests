@@ -1,6 +1,7 @@
 // Pages for a cloth that's made by repeating the grid.
 import server/scenarios
 import ../main { instructions_for, with_tool }
+import ../samples { waffle }
 
 test "a loose stretch runs across the join between two repeats" with scenarios {
   with_tool(() => {
@@ -108,9 +109,8 @@ test "the turn between rounds is wrapped, except the first time" with scenarios 
 }
 
 test "a waffle towel is told from one repeat" with scenarios {
-  pattern = ".#.....#\n#.#...#.\n##.#.#.#\n###.#.##\n##.#.#.#\n#.#...#.\n.#.....#\n#.......\n"
   with_tool(() => {
-    expect instructions_for(pattern, "-f 5 --threads 433 --rows 721") == """
+    expect instructions_for(waffle, "-f 5 --threads 433 --rows 721") == """
       433 lengthwise threads and 721 rows, on 5 frames and 5 pedals.
 
       Threading: each lengthwise thread's frame, from the left. Frame 1 is nearest you.
