@@ -2,11 +2,11 @@
 part proofs/tie_up, proofs/fewest
 
 import bitset { BitSet }
-import ./pedal_search {
-  Demand, TieUp, add_up_to, all_differ, can_be_met, join_to, makes, makes_all, meets, meets_all,
-  none_is_empty, is_unbeaten, makes_alone, meets_alone, rows_made_alone, rows_met_alone, search,
-  search_hard,
+import ./demand {
+  Demand, TieUp, all_differ, can_be_met, is_unbeaten, makes, makes_all, makes_alone, meets_all,
+  meets_alone, none_is_empty, rows_made_alone, rows_met_alone,
 }
+import ./pedal_search { search, search_hard }
 import ./proofs/counting { counts_no_more }
 import ./threading { Lift, Threading }
 import ./trial_and_error

@@ -1,7 +1,7 @@
 // A slow, plain model of tie-ups, which the tests of the searches and of the page share. In it a
 // row or a tie is a number, with a bit for each frame.
 import bitset { BitSet }
-import ./pedal_search { Demand }
+import ./demand { Demand }
 
 pub fn can_weave(ties: [Int], rows: [Int]) -> Bool {
   rows.all(row => ties.any(a => ties.any(b => a | b == row)))

@@ -4,7 +4,7 @@
 // are too large for `pedal_search` to get through.
 import bitset { BitSet }
 import random
-import ./pedal_search { Demand, add_up_to, makes, makes_all }
+import ./demand { Demand, makes, makes_all }
 
 // The lifts that a tie-up can't make yet, and how many of their frames it leaves down in all.
 data Shortfall { demands: List<Size> = [], frames: Int = 0 }
