@@ -7,8 +7,9 @@ part proofs/search_is_sound, proofs/search_is_complete, proofs/search_is_best
 
 import bitset { BitSet }
 import ./demand {
-  Demand, TieUp, add_up_to, all_differ, can_be_met, is_unbeaten, is_up, join_to, makes, makes_all,
-  makes_alone, meets, meets_all, meets_alone, none_is_empty, rows_made_alone, rows_met_alone,
+  Demand, TieUp, all_differ, can_be_made, is_rival_union, is_set_union, is_unbeaten, is_up,
+  none_is_empty, rival_can_make, rival_can_make_all, rival_can_make_alone, rows_alone_in_rival,
+  rows_alone_in_sets, sets_can_make, sets_can_make_all, sets_can_make_alone,
 }
 import ./trial_and_error
 
@@ -320,7 +321,9 @@ fn Search.explore(edit self, draft: Draft) {
 // takes the fewest pedals, since any that are left over can make lifts alone.
 fn split_between_feet(demands: [Demand], pedal_limit: Size) -> List<BitSet>? {
   proved require none_is_empty(demands)
-  claim if result is some(ties) { ties.size <= pedal_limit and makes_all(ties, demands) }
+  claim if result is some(ties) {
+    ties.size <= pedal_limit and sets_can_make_all(ties, demands)
+  }
 
   var all_frames = BitSet.new(), best: List<BitSet>? = none
   for demand in demands { all_frames.add_all(demand.frames) }
@@ -354,10 +357,13 @@ fn split_between_feet(demands: [Demand], pedal_limit: Size) -> List<BitSet>? {
 // when it runs out of steps.
 fn branch_and_bound(demands: [Demand], pedal_limit: Size, step_limit: Int) -> Outcome {
   proved require all_differ(demands)
-  claim if result is :found(ties, _) { ties.size <= pedal_limit and makes_all(ties, demands) }
-  claim if result is :impossible { not can_be_met(demands, pedal_limit) }
+  claim if result is :found(ties, _) {
+    ties.size <= pedal_limit and sets_can_make_all(ties, demands)
+  }
+
+  claim if result is :impossible { not can_be_made(demands, pedal_limit) }
   claim if result is :found(ties, false) {
-    is_unbeaten(rows_made_alone(ties, demands), demands, pedal_limit)
+    is_unbeaten(rows_alone_in_sets(ties, demands), demands, pedal_limit)
   }
 
   // Each lift needs a pedal or a pair to itself.
@@ -385,10 +391,13 @@ fn branch_and_bound(demands: [Demand], pedal_limit: Size, step_limit: Int) -> Ou
 // do. The demands have to be different from each other, and not empty.
 pub fn search(demands: [Demand], pedal_limit: Size, step_limit: Int) -> Outcome {
   proved require none_is_empty(demands) and all_differ(demands)
-  claim if result is :found(ties, _) { ties.size <= pedal_limit and makes_all(ties, demands) }
-  claim if result is :impossible { not can_be_met(demands, pedal_limit) }
+  claim if result is :found(ties, _) {
+    ties.size <= pedal_limit and sets_can_make_all(ties, demands)
+  }
+
+  claim if result is :impossible { not can_be_made(demands, pedal_limit) }
   claim if result is :found(ties, false) {
-    is_unbeaten(rows_made_alone(ties, demands), demands, pedal_limit)
+    is_unbeaten(rows_alone_in_sets(ties, demands), demands, pedal_limit)
   }
 
   outcome = branch_and_bound(demands, pedal_limit, step_limit)
@@ -408,10 +417,13 @@ const last_try_factor = 8
 // limit.
 pub fn search_hard(demands: [Demand], pedal_limit: Size, step_limit: Int) -> Outcome {
   proved require none_is_empty(demands) and all_differ(demands)
-  claim if result is :found(ties, _) { ties.size <= pedal_limit and makes_all(ties, demands) }
-  claim if result is :impossible { not can_be_met(demands, pedal_limit) }
+  claim if result is :found(ties, _) {
+    ties.size <= pedal_limit and sets_can_make_all(ties, demands)
+  }
+
+  claim if result is :impossible { not can_be_made(demands, pedal_limit) }
   claim if result is :found(ties, false) {
-    is_unbeaten(rows_made_alone(ties, demands), demands, pedal_limit)
+    is_unbeaten(rows_alone_in_sets(ties, demands), demands, pedal_limit)
   }
 
   outcome = search(demands, pedal_limit, step_limit)

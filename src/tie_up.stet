@@ -3,8 +3,9 @@ part proofs/tie_up, proofs/fewest
 
 import bitset { BitSet }
 import ./demand {
-  Demand, TieUp, all_differ, can_be_met, is_unbeaten, makes, makes_all, makes_alone, meets_all,
-  meets_alone, none_is_empty, rows_made_alone, rows_met_alone,
+  Demand, TieUp, all_differ, can_be_made, is_unbeaten, none_is_empty, rival_can_make_all,
+  rival_can_make_alone, rows_alone_in_rival, rows_alone_in_sets, sets_can_make, sets_can_make_all,
+  sets_can_make_alone,
 }
 import ./pedal_search { search, search_hard }
 import ./proofs/counting { counts_no_more }
@@ -117,15 +118,15 @@ fn demands_of(rows: Map<Lift, Int>) -> List<Demand> {
 }
 
 spec fn was_found(demands: [Demand], pedals: Int) -> Bool {
-  any ties: List<BitSet> { ties.size == pedals and makes_all(ties, demands) }
+  any ties: List<BitSet> { ties.size == pedals and sets_can_make_all(ties, demands) }
 }
 
 // Bisects between a count that has been tried without success and a pedal for each lift. It
 // doesn't search hard, since that would keep her waiting for a refusal.
 fn pedals_needed(demands: [Demand], tried: Size, at_least: Int, step_limit: Int) -> NoTieUp {
   proved require none_is_empty(demands) and all_differ(demands)
-  proved require at_least >= 1 and not can_be_met(demands, at_least - 1)
-  claim result.at_least >= 1 and not can_be_met(demands, result.at_least - 1)
+  proved require at_least >= 1 and not can_be_made(demands, at_least - 1)
+  claim result.at_least >= 1 and not can_be_made(demands, result.at_least - 1)
   claim result.enough == demands.size
     or (result.enough < demands.size and was_found(demands, result.enough))
 
@@ -182,9 +183,9 @@ fn treadle(ties: [Lift], lifts: [Lift], pedals: Size) -> Treadling {
 fn treadle_found(ties: [BitSet], demands: [Demand], lifts: [Lift], pedals: Size) -> Treadling {
   proved require lifts.size > 0 and have_one_size(lifts) and are_demands_of(demands, lifts)
   proved require all_differ(demands) and count_their_rows(demands, lifts)
-  proved require ties.size <= pedals and makes_all(ties, demands)
+  proved require ties.size <= pedals and sets_can_make_all(ties, demands)
   claim suits(result, lifts, pedals)
-  claim if is_unbeaten(rows_made_alone(ties, demands), demands, pedals) {
+  claim if is_unbeaten(rows_alone_in_sets(ties, demands), demands, pedals) {
     is_fewest(result.two_pedal_rows(), lifts, pedals)
   }
 
@@ -205,7 +206,7 @@ fn attempt(demands: [Demand], lifts: [Lift], pedals: Size, step_limit: Int) -> A
   proved require lifts.size > 0 and have_one_size(lifts) and are_demands_of(demands, lifts)
   proved require none_is_empty(demands) and all_differ(demands) and count_their_rows(demands, lifts)
   claim if result is :chosen(choice) { choice.is_right(lifts, pedals) }
-  claim if result is :impossible { not can_be_met(demands, pedals) }
+  claim if result is :impossible { not can_be_made(demands, pedals) }
 
   match search_hard(demands, pedals, step_limit) {
     :found(ties, was_cut_short) => {

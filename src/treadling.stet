@@ -92,7 +92,7 @@ pub spec fn is_union(a: [Bool], b: [Bool], lift: [Bool]) -> Bool {
     and every frame, is_up in lift { is_up == (a[frame] or b[frame]) }
 }
 
-// The lift takes no pedal, or one or two of these.
+// The lift takes no pedal, or one or two of these. demand.stet has this for sets of frames.
 pub spec fn can_make(ties: [[Bool]], lift: [Bool]) -> Bool {
   not lift.has(true) or any a in ties {
     any b in ties { is_union(a, b, lift) }
@@ -111,7 +111,8 @@ pub spec fn rows_needing_two(ties: [[Bool]], lifts: [[Bool]]) -> Int {
   lifts.count(lift => needs_two(ties, lift))
 }
 
-fn add_up_to(a: [Bool], b: [Bool], lift: [Bool]) -> Bool {
+// The claims use `is_union`, which is written separately so that it can catch a slip here.
+fn pair_makes(a: [Bool], b: [Bool], lift: [Bool]) -> Bool {
   a.size == lift.size
     and b.size == lift.size
     and every frame in 0..lift.size { lift[frame] == (a[frame] or b[frame]) }
@@ -129,7 +130,7 @@ fn find_press(ties: [Lift], lift: Lift) -> Press? {
     for left in 0..right {
       invariant every a in 0..left { not is_union(ties[a], ties[right], lift) }
 
-      if add_up_to(ties[left], ties[right], lift) { return :two(left, right) }
+      if pair_makes(ties[left], ties[right], lift) { return :two(left, right) }
     }
   }
 

@@ -4,7 +4,7 @@
 // are too large for `pedal_search` to get through.
 import bitset { BitSet }
 import random
-import ./demand { Demand, makes, makes_all }
+import ./demand { Demand, sets_can_make, sets_can_make_all }
 
 // The lifts that a tie-up can't make yet, and how many of their frames it leaves down in all.
 data Shortfall { demands: List<Size> = [], frames: Int = 0 }
@@ -71,7 +71,7 @@ fn propose(
 const leniency = 1.0 / 3.0
 
 fn is_made(ties: [BitSet], lift: BitSet) -> Bool {
-  claim if result { makes(ties, lift) }
+  claim if result { sets_can_make(ties, lift) }
 
   for a in ties {
     if not lift.has_all(a) { continue }
@@ -86,14 +86,14 @@ fn is_made(ties: [BitSet], lift: BitSet) -> Bool {
 }
 
 fn makes_every_lift(ties: [BitSet], demands: [Demand]) -> Bool {
-  claim if result { makes_all(ties, demands) }
+  claim if result { sets_can_make_all(ties, demands) }
 
   demands.all(demand => is_made(ties, demand.frames))
 }
 
 // The seed is fixed, so a number of pedals that a refusal calls enough works on her next run too.
 pub fn find(demands: [Demand], pedals: Size, step_limit: Int) -> List<BitSet>? {
-  claim if result is some(ties) { ties.size == pedals and makes_all(ties, demands) }
+  claim if result is some(ties) { ties.size == pedals and sets_can_make_all(ties, demands) }
 
   var rng = random.new(1), steps = 0, ties = List.filled(pedals, BitSet.new())
   var shortfall = shortfall_of(ties, demands, edit steps)
@@ -165,8 +165,8 @@ fn survey_of(ties: [BitSet], demands: [Demand], penalties: [Int], edit steps: In
 // none. Each turn adds a pedal, and drops the old one that will be missed least. That may leave
 // some lifts unmade, and their penalties then grow until it's worth making them again.
 pub fn improve(start: [BitSet], demands: [Demand], pedals: Size, step_limit: Int) -> List<BitSet> {
-  proved require start.size <= pedals and makes_all(start, demands)
-  claim result.size <= pedals and makes_all(result, demands)
+  proved require start.size <= pedals and sets_can_make_all(start, demands)
+  claim result.size <= pedals and sets_can_make_all(result, demands)
 
   all_rows = demands.sum(demand => demand.rows)
   unit = all_rows.ceil_div(demands.size)

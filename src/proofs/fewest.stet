@@ -58,31 +58,31 @@ spec fn lifting_rows(lifts: [[Bool]]) -> Int { lifts.count(lift => lift.has(true
 proof fn found_leaves_no_more(cut: [[Bool]], ties: [BitSet], demands: [Demand], lifts: [[Bool]]) {
   require lifts.size > 0, have_one_size(lifts), are_cut_from(cut, ties, lifts[0].size)
   require all_differ(demands), count_their_rows(demands, lifts), are_demands_of(demands, lifts)
-  claim rows_needing_two(cut, lifts) + rows_made_alone(ties, demands) <= lifting_rows(lifts)
+  claim rows_needing_two(cut, lifts) + rows_alone_in_sets(ties, demands) <= lifting_rows(lifts)
 
-  rows_add_up(demands, lifts, frames => makes_alone(ties, frames))
+  rows_add_up(demands, lifts, frames => sets_can_make_alone(ties, frames))
   prove every lift in lifts {
-    if is_picked_in(demands, lift, frames => makes_alone(ties, frames)) {
+    if is_picked_in(demands, lift, frames => sets_can_make_alone(ties, frames)) {
       lift.has(true) and cut.has(lift)
     }
   }
 }
 
-proof fn rival_meets_demands(ties: [[Bool]], demands: [Demand], lifts: [[Bool]]) {
+proof fn rival_makes_demands(ties: [[Bool]], demands: [Demand], lifts: [[Bool]]) {
   require are_demands_of(demands, lifts), can_make_all(ties, lifts)
-  claim meets_all(ties, demands)
+  claim rival_can_make_all(ties, demands)
 }
 
 proof fn rival_leaves_no_fewer(ties: [[Bool]], demands: [Demand], lifts: [[Bool]]) {
   require all_differ(demands), count_their_rows(demands, lifts), are_demands_of(demands, lifts)
-  claim rows_needing_two(ties, lifts) + rows_met_alone(ties, demands) >= lifting_rows(lifts)
+  claim rows_needing_two(ties, lifts) + rows_alone_in_rival(ties, demands) >= lifting_rows(lifts)
 
-  rows_add_up(demands, lifts, frames => meets_alone(ties, frames))
+  rows_add_up(demands, lifts, frames => rival_can_make_alone(ties, frames))
   counts_no_more(
     lifts,
     lifts,
     lift => lift.has(true) and ties.has(lift),
-    lift => is_picked_in(demands, lift, frames => meets_alone(ties, frames)),
+    lift => is_picked_in(demands, lift, frames => rival_can_make_alone(ties, frames)),
   )
 }
 
@@ -95,19 +95,19 @@ proof fn unbeaten_is_fewest(
 ) {
   require lifts.size > 0, have_one_size(lifts), are_cut_from(cut, ties, lifts[0].size)
   require all_differ(demands), count_their_rows(demands, lifts), are_demands_of(demands, lifts)
-  claim if is_unbeaten(rows_made_alone(ties, demands), demands, pedals) {
+  claim if is_unbeaten(rows_alone_in_sets(ties, demands), demands, pedals) {
     is_fewest(rows_needing_two(cut, lifts), lifts, pedals)
   }
 
   found_leaves_no_more(cut, ties, demands, lifts)
   prove every rival: TieUp {
     if can_make_all(rival.ties, lifts) {
-      meets_all(rival.ties, demands)
-        and rows_needing_two(rival.ties, lifts) + rows_met_alone(rival.ties, demands)
+      rival_can_make_all(rival.ties, demands)
+        and rows_needing_two(rival.ties, lifts) + rows_alone_in_rival(rival.ties, demands)
           >= lifting_rows(lifts)
     }
   } by {
-    rival_meets_demands(rival.ties, demands, lifts)
+    rival_makes_demands(rival.ties, demands, lifts)
     rival_leaves_no_fewer(rival.ties, demands, lifts)
   }
 }

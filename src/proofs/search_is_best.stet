@@ -12,17 +12,17 @@ spec fn rows_at(demands: [Demand], at: Int) -> Int {
   if 0 <= at < demands.size { demands[at].rows } else { 0 }
 }
 
-spec fn is_met_alone(ties: [[Bool]], demands: [Demand], at: Int) -> Bool {
-  0 <= at < demands.size and meets_alone(ties, demands[at].frames)
+spec fn is_made_alone(ties: [[Bool]], demands: [Demand], at: Int) -> Bool {
+  0 <= at < demands.size and rival_can_make_alone(ties, demands[at].frames)
 }
 
-// Of the demands at these positions, how many the rival meets with one pedal, and their rows.
+// Of the demands at these positions, how many the rival makes with one pedal, and their rows.
 spec fn lifts_alone(positions: [Size], ties: [[Bool]], demands: [Demand]) -> Int {
-  positions.count(at => is_met_alone(ties, demands, at))
+  positions.count(at => is_made_alone(ties, demands, at))
 }
 
 spec fn rows_alone(positions: [Size], ties: [[Bool]], demands: [Demand]) -> Int {
-  positions.sum(at => if is_met_alone(ties, demands, at) { rows_at(demands, at) } else { 0 })
+  positions.sum(at => if is_made_alone(ties, demands, at) { rows_at(demands, at) } else { 0 })
 }
 
 spec fn Draft.alone_count(self, demands: [Demand]) -> Int {
@@ -76,10 +76,10 @@ proof fn one_fewer(positions: [Size], gone: Size, ties: [[Bool]], demands: [Dema
   spec rest = positions.filter(other => other != gone)
   claim rest.size == positions.size - 1
   claim lifts_alone(rest, ties, demands)
-    == lifts_alone(positions, ties, demands) - Int(is_met_alone(ties, demands, gone))
+    == lifts_alone(positions, ties, demands) - Int(is_made_alone(ties, demands, gone))
   claim rows_alone(rest, ties, demands)
     == rows_alone(positions, ties, demands)
-      - if is_met_alone(ties, demands, gone) { rows_at(demands, gone) } else { 0 }
+      - if is_made_alone(ties, demands, gone) { rows_at(demands, gone) } else { 0 }
 
   if positions[positions.size - 1] != gone {
     one_fewer(positions[..positions.size - 1], gone, ties, demands)
@@ -207,16 +207,16 @@ proof fn hope_is_high_enough(draft: Draft, demands: [Demand], limit: Int, hope: 
 
 spec fn pedal_for(ties: [[Bool]], demands: [Demand], at: Int) -> Int {
   if not 0 <= at < demands.size { return -1 }
-  ties.find_where(tie => join_to(tie, tie, demands[at].frames)) else -1
+  ties.find_where(tie => is_rival_union(tie, tie, demands[at].frames)) else -1
 }
 
 proof fn blank_leads_to(blank: Draft, ties: [[Bool]], demands: [Demand]) {
-  require blank.is_blank(demands), all_differ(demands), meets_all(ties, demands)
+  require blank.is_blank(demands), all_differ(demands), rival_can_make_all(ties, demands)
   claim blank.leads_to(ties, demands)
-    and blank.promises(ties, demands, Goal { rows: rows_met_alone(ties, demands) })
+    and blank.promises(ties, demands, Goal { rows: rows_alone_in_rival(ties, demands) })
 
   // Different lifts can't have the same pedal to themselves.
-  alone = blank.unsettled.filter(at => is_met_alone(ties, demands, at))
+  alone = blank.unsettled.filter(at => is_made_alone(ties, demands, at))
   pigeonhole_in_range(alone, at => pedal_for(ties, demands, at), 0, ties.size)
 }
 
@@ -232,11 +232,11 @@ proof fn blank_leads_anywhere(blank: Draft, demands: [Demand], ordered: [Demand]
   require blank.is_blank(ordered), all_differ(ordered), is_permutation(demands, ordered)
   claim blank.keeps_count(ordered)
   claim every rival: TieUp {
-    if rival.ties.size <= limit and meets_all(rival.ties, demands) {
-      blank.can_finish(ordered, limit, Goal { rows: rows_met_alone(rival.ties, demands) })
+    if rival.ties.size <= limit and rival_can_make_all(rival.ties, demands) {
+      blank.can_finish(ordered, limit, Goal { rows: rows_alone_in_rival(rival.ties, demands) })
     }
   } by {
-    prove rows_met_alone(rival.ties, demands) == rows_met_alone(rival.ties, ordered)
+    prove rows_alone_in_rival(rival.ties, demands) == rows_alone_in_rival(rival.ties, ordered)
     blank_leads_to(blank, rival.ties, ordered)
   }
 }
@@ -244,11 +244,11 @@ proof fn blank_leads_anywhere(blank: Draft, demands: [Demand], ordered: [Demand]
 proof fn counted_rows_are_alone(draft: Draft, ties: [BitSet], demands: [Demand], count: Int) {
   require 0 <= count <= demands.size,
     every at, demand in demands {
-      draft.rows_settled_alone(demands, at) == 0 or makes_alone(ties, demand.frames)
+      draft.rows_settled_alone(demands, at) == 0 or sets_can_make_alone(ties, demand.frames)
     }
 
   claim range_list(0, count).sum(at => draft.rows_settled_alone(demands, at))
-    <= rows_made_alone(ties, demands[..count])
+    <= rows_alone_in_sets(ties, demands[..count])
 
   if count > 0 { counted_rows_are_alone(draft, ties, demands, count - 1) }
 }
@@ -262,7 +262,7 @@ proof fn finished_count_is_true(
   require draft.is_sound(ordered), draft.unsettled.size == 0, is_permutation(demands, ordered)
   require draft.keeps_count(ordered), ties.size == draft.pedals.size
   require every at, tie in ties { identical(tie, draft.pedals[at].most) }
-  claim draft.one_pedal_rows <= rows_made_alone(ties, demands)
+  claim draft.one_pedal_rows <= rows_alone_in_sets(ties, demands)
 
   counted_rows_are_alone(draft, ties, ordered, ordered.size)
 }

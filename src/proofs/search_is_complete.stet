@@ -1,17 +1,17 @@
 // Why the search never calls a tie-up impossible when there is one. Suppose that a rival tie-up
-// meets the demands. Then some move keeps the draft on course for it, once the rival's unused
+// makes every lift. Then some move keeps the draft on course for it, once the rival's unused
 // pedals have been renumbered, so the search reaches a finished draft unless it runs out of steps.
 part of pedal_search
 
-// The rival meets the demands, and its first pedals lie within the draft's ranges.
+// The rival makes every lift, and its first pedals lie within the draft's ranges.
 spec fn Draft.leads_to(self, ties: [[Bool]], demands: [Demand]) -> Bool {
   @pedals.size <= ties.size
-    and meets_all(ties, demands)
+    and rival_can_make_all(ties, demands)
     and (every at, pedal in @pedals { pedal.admits(ties[at]) })
     and every pair in @pairs {
       pair.first < pair.second < @pedals.size
         and pair.demand < demands.size
-        and join_to(ties[pair.first], ties[pair.second], demands[pair.demand].frames)
+        and is_rival_union(ties[pair.first], ties[pair.second], demands[pair.demand].frames)
     }
 }
 
@@ -23,9 +23,9 @@ spec fn Pedal.admits(self, tie: [Bool]) -> Bool {
 
 spec fn Move.is_made_by(self, ties: [[Bool]], lift: BitSet) -> Bool {
   @is_within(ties.size) and match self {
-    :alone(pedal) => join_to(ties[pedal], ties[pedal], lift)
+    :alone(pedal) => is_rival_union(ties[pedal], ties[pedal], lift)
     :together(first, second) =>
-      join_to(ties[first], ties[second], lift) and not meets_alone(ties, lift)
+      is_rival_union(ties[first], ties[second], lift) and not rival_can_make_alone(ties, lift)
   }
 }
 
@@ -86,7 +86,7 @@ proof fn unused_pedals_are_alike(draft: Draft, ties: [[Bool]], demands: [Demand]
   require draft.leads_to(ties, demands), draft.pedals.size <= a <= b < ties.size
   claim draft.leads_to(swapped(ties, a, b), demands)
   claim every lift: BitSet {
-    meets_alone(swapped(ties, a, b), lift) == meets_alone(ties, lift)
+    rival_can_make_alone(swapped(ties, a, b), lift) == rival_can_make_alone(ties, lift)
   }
 
   claim every goal: Goal {
@@ -118,7 +118,7 @@ proof fn way_on_alone(
   pedal: Int,
 ) {
   require draft.is_on_course(ties, demands, limit, goal)
-  require 0 <= pedal < ties.size, join_to(ties[pedal], ties[pedal], lift)
+  require 0 <= pedal < ties.size, is_rival_union(ties[pedal], ties[pedal], lift)
   claim draft.has_way_on(lift, demands, limit, goal)
 
   next = draft.pedals.size
@@ -141,8 +141,8 @@ proof fn way_on_together(
   second: Int,
 ) {
   require draft.is_on_course(ties, demands, limit, goal)
-  require 0 <= first < second < ties.size, join_to(ties[first], ties[second], lift)
-  require not meets_alone(ties, lift)
+  require 0 <= first < second < ties.size, is_rival_union(ties[first], ties[second], lift)
+  require not rival_can_make_alone(ties, lift)
   require not draft.is_paired(first, second)
   claim draft.has_way_on(lift, demands, limit, goal)
 
@@ -195,12 +195,14 @@ proof fn way_on_toward(
   claim draft.has_way_on(demands[demand].frames, demands, limit, goal)
 
   lift = demands[demand].frames
-  if ties.find_where(tie => join_to(tie, tie, lift)) is some(pedal) {
+  if ties.find_where(tie => is_rival_union(tie, tie, lift)) is some(pedal) {
     way_on_alone(draft, ties, demands, lift, limit, goal, pedal)
   } else {
     prove every second in 0..ties.size {
       every first in 0..second {
-        if join_to(ties[first], ties[second], lift) { draft.has_way_on(lift, demands, limit, goal) }
+        if is_rival_union(ties[first], ties[second], lift) {
+          draft.has_way_on(lift, demands, limit, goal)
+        }
       }
     } by {
       way_on_together(draft, ties, demands, lift, limit, goal, first, second)
@@ -256,11 +258,11 @@ spec fn choice_for(ties: [[Bool]], lift: BitSet) -> Int {
 
 spec fn is_made_with(ties: [[Bool]], choice: Choice, lift: BitSet) -> Bool {
   0 <= choice.first <= choice.second < ties.size
-    and join_to(ties[choice.first], ties[choice.second], lift)
+    and is_rival_union(ties[choice.first], ties[choice.second], lift)
 }
 
 proof fn has_a_choice(ties: [[Bool]], lift: BitSet) {
-  require meets(ties, lift)
+  require rival_can_make(ties, lift)
   claim 0 <= choice_for(ties, lift) < choices(ties.size).size
     and is_made_with(ties, choices(ties.size)[choice_for(ties, lift)], lift)
 
@@ -274,7 +276,7 @@ proof fn has_a_choice(ties: [[Bool]], lift: BitSet) {
 }
 
 proof fn needs_a_choice_for_each(ties: [[Bool]], demands: [Demand], limit: Int) {
-  require meets_all(ties, demands), all_differ(demands), ties.size <= limit
+  require rival_can_make_all(ties, demands), all_differ(demands), ties.size <= limit
   claim 2 * demands.size <= limit * (limit + 1)
 
   prove every demand in demands {
@@ -294,10 +296,10 @@ proof fn needs_a_choice_for_each(ties: [[Bool]], demands: [Demand], limit: Int) 
 
 proof fn too_few_choices(demands: [Demand], limit: Int) {
   require all_differ(demands)
-  claim if can_be_met(demands, limit) { 2 * demands.size <= limit * (limit + 1) }
+  claim if can_be_made(demands, limit) { 2 * demands.size <= limit * (limit + 1) }
 
   prove every rival: TieUp {
-    if rival.ties.size <= limit and meets_all(rival.ties, demands) {
+    if rival.ties.size <= limit and rival_can_make_all(rival.ties, demands) {
       2 * demands.size <= limit * (limit + 1)
     }
   } by {

@@ -46,7 +46,7 @@ spec fn Draft.pairs_add_up(self, demands: [Demand]) -> Bool {
   every pair in @pairs {
     pair.first < pair.second < @pedals.size
       and pair.demand < demands.size
-      and add_up_to(
+      and is_set_union(
         @pedals[pair.first].most,
         @pedals[pair.second].most,
         demands[pair.demand].frames,
@@ -99,14 +99,14 @@ proof fn finished_makes_all(draft: Draft, ties: [BitSet], demands: [Demand], ord
   require draft.is_sound(ordered), draft.unsettled.size == 0, is_permutation(demands, ordered)
   require ties.size == draft.pedals.size,
     every at, tie in ties { identical(tie, draft.pedals[at].most) }
-  claim makes_all(ties, demands)
+  claim sets_can_make_all(ties, demands)
 
   // A demand that's settled has a pair, or else a pedal of its own.
-  prove every at, demand in ordered { makes(ties, demand.frames) } by {
+  prove every at, demand in ordered { sets_can_make(ties, demand.frames) } by {
     if draft.pairs.first_where(pair => pair.demand == at) is some(pair) {
-      prove add_up_to(ties[pair.first], ties[pair.second], demand.frames)
+      prove is_set_union(ties[pair.first], ties[pair.second], demand.frames)
     } else {
-      prove any pedal in 0..ties.size { add_up_to(ties[pedal], ties[pedal], demand.frames) }
+      prove any pedal in 0..ties.size { is_set_union(ties[pedal], ties[pedal], demand.frames) }
     }
   }
 

@@ -8,7 +8,7 @@ spec fn are_cut_from(lifts: [[Bool]], ties: [BitSet], frame_count: Int) -> Bool 
 }
 
 proof fn still_makes(cut: [[Bool]], ties: [BitSet], frames: BitSet, lift: [Bool]) {
-  require are_cut_from(cut, ties, lift.size), stands_for(frames, lift), makes(ties, frames)
+  require are_cut_from(cut, ties, lift.size), stands_for(frames, lift), sets_can_make(ties, frames)
   claim can_make(cut, lift)
 }
 
@@ -16,7 +16,7 @@ proof fn still_make_all(cut: [[Bool]], ties: [BitSet], demands: [Demand], lifts:
   require lifts.size > 0, every lift in lifts { lift.size == lifts[0].size }
   require are_cut_from(cut, ties, lifts[0].size),
     are_demands_of(demands, lifts),
-    makes_all(ties, demands)
+    sets_can_make_all(ties, demands)
   claim can_make_all(cut, lifts)
 
   prove every lift in lifts { can_make(cut, lift) } by {
@@ -35,7 +35,7 @@ proof fn found_is_enough(ties: [BitSet], demands: [Demand], lifts: [[Bool]]) {
   require lifts.size > 0,
     have_one_size(lifts),
     are_demands_of(demands, lifts),
-    makes_all(ties, demands)
+    sets_can_make_all(ties, demands)
   require lifts[0].size <= Size.max_items()
   claim is_enough(lifts, ties.size)
 
@@ -50,16 +50,16 @@ proof fn one_each_is_enough(ties: [[Bool]], lifts: [[Bool]]) {
   enough_by(ties, lifts, ties.size)
 }
 
-proof fn enough_meets_demands(demands: [Demand], lifts: [[Bool]], pedals: Int) {
+proof fn enough_makes_demands(demands: [Demand], lifts: [[Bool]], pedals: Int) {
   require are_demands_of(demands, lifts)
-  claim if is_enough(lifts, pedals) { can_be_met(demands, pedals) }
+  claim if is_enough(lifts, pedals) { can_be_made(demands, pedals) }
 }
 
 proof fn demands_stand_for_lifts(demands: [Demand], lifts: [[Bool]]) {
   require lifts.size > 0, have_one_size(lifts), are_demands_of(demands, lifts)
   require lifts[0].size <= Size.max_items()
   claim every pedals: Int {
-    if is_enough(lifts, pedals) { can_be_met(demands, pedals) }
+    if is_enough(lifts, pedals) { can_be_made(demands, pedals) }
   }
 
   claim every pedals: Int {
@@ -67,13 +67,13 @@ proof fn demands_stand_for_lifts(demands: [Demand], lifts: [[Bool]]) {
   }
 
   prove every pedals: Int {
-    if is_enough(lifts, pedals) { can_be_met(demands, pedals) }
+    if is_enough(lifts, pedals) { can_be_made(demands, pedals) }
   } by {
-    enough_meets_demands(demands, lifts, pedals)
+    enough_makes_demands(demands, lifts, pedals)
   }
 
   prove every ties: List<BitSet> {
-    if makes_all(ties, demands) { is_enough(lifts, ties.size) }
+    if sets_can_make_all(ties, demands) { is_enough(lifts, ties.size) }
   } by {
     found_is_enough(ties, demands, lifts)
   }
