@@ -162,25 +162,33 @@ pub spec fn Choice.is_right(self, lifts: [Lift], pedals: Int) -> Bool {
     and (@was_cut_short or is_fewest(@treadling.two_pedal_rows(), lifts, pedals))
 }
 
-fn first_presses(ties: [Lift], lifts: [Lift]) -> Treadling {
+// Finds each row's pedals, and leaves the ties as they are.
+fn treadling_as_tied(ties: [Lift], lifts: [Lift]) -> Treadling {
   proved require can_make_all(ties, lifts)
   claim never panics
 
   Treadling.of(ties, lifts) else never
 }
 
-fn treadle(ties: [Lift], lifts: [Lift], pedals: Size) -> Treadling {
+// Finds each row's pedals, and then gives any spare pedals to lifts that take two.
+fn treadling_with_spares(ties: [Lift], lifts: [Lift], pedals: Size) -> Treadling {
   proved require ties.size <= pedals and can_make_all(ties, lifts)
   claim suits(result, lifts, pedals)
   claim result.two_pedal_rows() <= rows_needing_two(ties, lifts)
   claim if has_pedal_for_each(ties, lifts) { result.uses_one_at_a_time() }
 
-  var pressed = first_presses(ties, lifts)
+  var pressed = treadling_as_tied(ties, lifts)
   pressed.use_idle_pedals(lifts, pedals)
   pressed
 }
 
-fn treadle_found(ties: [BitSet], demands: [Demand], lifts: [Lift], pedals: Size) -> Treadling {
+// The same, for a tie-up that a search has found, whose ties are sets of frames.
+fn treadling_from_sets(
+  ties: [BitSet],
+  demands: [Demand],
+  lifts: [Lift],
+  pedals: Size,
+) -> Treadling {
   proved require lifts.size > 0 and have_one_size(lifts) and are_demands_of(demands, lifts)
   proved require all_differ(demands) and count_their_rows(demands, lifts)
   proved require ties.size <= pedals and sets_can_make_all(ties, demands)
@@ -192,7 +200,7 @@ fn treadle_found(ties: [BitSet], demands: [Demand], lifts: [Lift], pedals: Size)
   cut = ties.map(tie => List.filled_by(lifts[0].size, frame => tie.has(frame)))
   proof still_make_all(cut, ties, demands, lifts)
   proof unbeaten_is_fewest(cut, ties, demands, lifts, pedals)
-  treadle(cut, lifts, pedals)
+  treadling_with_spares(cut, lifts, pedals)
 }
 
 // Tie-ups are compared as she'd get them, since idle pedals may have spared some rows by then.
@@ -210,10 +218,10 @@ fn attempt(demands: [Demand], lifts: [Lift], pedals: Size, step_limit: Int) -> A
 
   match search_hard(demands, pedals, step_limit) {
     :found(ties, was_cut_short) => {
-      var treadling = treadle_found(ties, demands, lifts, pedals)
+      var treadling = treadling_from_sets(ties, demands, lifts, pedals)
       if was_cut_short {
         improved = trial_and_error.improve(ties, demands, pedals, step_limit)
-        treadling = better_of(treadling, treadle_found(improved, demands, lifts, pedals))
+        treadling = better_of(treadling, treadling_from_sets(improved, demands, lifts, pedals))
       }
 
       :chosen(Choice { treadling, was_cut_short })
@@ -237,7 +245,10 @@ pub fn choose(lifts: [Lift], pedals: Size, usual_steps: Int, effort: u32 = 1) ->
 
   rows = count_rows(lifts)
   if rows.size <= pedals {
-    return Choice { treadling: treadle(rows.keys(), lifts, pedals), was_cut_short: false }
+    return Choice {
+      treadling: treadling_with_spares(rows.keys(), lifts, pedals),
+      was_cut_short: false,
+    }
   }
 
   demands = demands_of(rows)
