@@ -3,6 +3,7 @@
 //
 // No quick way to do that is known, so this is a branch-and-bound search with a limit on its work.
 // It gives each lift a pedal or a pair in turn, and keeps a range of possible ties for each pedal.
+// There's also a shortcut, `split_between_feet`. tie_up.stet decides when each is tried.
 part proofs/search_is_sound, proofs/search_is_complete, proofs/search_is_best
 
 import bitset { BitSet }
@@ -11,7 +12,6 @@ import ./demand {
   none_is_empty, rival_can_make, rival_can_make_all, rival_can_make_alone, rows_alone_in_rival,
   rows_alone_in_sets, sets_can_make, sets_can_make_all, sets_can_make_alone,
 }
-import ./trial_and_error
 
 // If the search was cut short, another tie-up may leave fewer rows needing two pedals.
 pub type Outcome = found(ties: List<BitSet>, was_cut_short: Bool) | impossible | gave_up
@@ -319,7 +319,7 @@ fn Search.explore(edit self, draft: Draft) {
 // The weavers' own shortcut: one foot works the frames before some point, and the other the rest.
 // It suits patterns that lie side by side, which can be too large to search. Returns the split that
 // takes the fewest pedals, since any that are left over can make lifts alone.
-fn split_between_feet(demands: [Demand], pedal_limit: Size) -> List<BitSet>? {
+pub fn split_between_feet(demands: [Demand], pedal_limit: Size) -> List<BitSet>? {
   proved require none_is_empty(demands)
   claim if result is some(ties) {
     ties.size <= pedal_limit and sets_can_make_all(ties, demands)
@@ -355,7 +355,7 @@ fn split_between_feet(demands: [Demand], pedal_limit: Size) -> List<BitSet>? {
 
 // Finds the tie-up that leaves the fewest rows needing two pedals, or the best that it has seen
 // when it runs out of steps.
-fn branch_and_bound(demands: [Demand], pedal_limit: Size, step_limit: Int) -> Outcome {
+pub fn branch_and_bound(demands: [Demand], pedal_limit: Size, step_limit: Int) -> Outcome {
   proved require all_differ(demands)
   claim if result is :found(ties, _) {
     ties.size <= pedal_limit and sets_can_make_all(ties, demands)
@@ -385,48 +385,4 @@ fn branch_and_bound(demands: [Demand], pedal_limit: Size, step_limit: Int) -> Ou
   }
 
   if state.steps <= step_limit { :impossible } else { :gave_up }
-}
-
-// If the branch-and-bound search has seen no tie-up when it runs out of steps, any that works will
-// do. The demands have to be different from each other, and not empty.
-pub fn search(demands: [Demand], pedal_limit: Size, step_limit: Int) -> Outcome {
-  proved require none_is_empty(demands) and all_differ(demands)
-  claim if result is :found(ties, _) {
-    ties.size <= pedal_limit and sets_can_make_all(ties, demands)
-  }
-
-  claim if result is :impossible { not can_be_made(demands, pedal_limit) }
-  claim if result is :found(ties, false) {
-    is_unbeaten(rows_alone_in_sets(ties, demands), demands, pedal_limit)
-  }
-
-  outcome = branch_and_bound(demands, pedal_limit, step_limit)
-  if outcome is not :gave_up { return outcome }
-  if split_between_feet(demands, pedal_limit) is some(ties) { return :found(ties, true) }
-  if trial_and_error.find(demands, pedal_limit, step_limit) is some(ties) {
-    return :found(ties, true)
-  }
-
-  :gave_up
-}
-
-const last_try_factor = 8
-
-// Searches much longer before it gives up. Trial and error is no good at a very regular tie-up,
-// such as a twill sampler's, which the branch-and-bound search often comes to soon after its usual
-// limit.
-pub fn search_hard(demands: [Demand], pedal_limit: Size, step_limit: Int) -> Outcome {
-  proved require none_is_empty(demands) and all_differ(demands)
-  claim if result is :found(ties, _) {
-    ties.size <= pedal_limit and sets_can_make_all(ties, demands)
-  }
-
-  claim if result is :impossible { not can_be_made(demands, pedal_limit) }
-  claim if result is :found(ties, false) {
-    is_unbeaten(rows_alone_in_sets(ties, demands), demands, pedal_limit)
-  }
-
-  outcome = search(demands, pedal_limit, step_limit)
-  if outcome is not :gave_up { return outcome }
-  branch_and_bound(demands, pedal_limit, last_try_factor * step_limit)
 }

@@ -5,7 +5,7 @@ import ./tie_up_model {
 }
 
 fn fewest_by_search(pedals: Size, rows: [Int]) -> Int? {
-  match search(as_demands(rows), pedals, 50_000_000) {
+  match branch_and_bound(as_demands(rows), pedals, 50_000_000) {
     :found(ties, was_cut_short) => {
       expect ties.size <= pedals and not was_cut_short
       score = two_pedal_rows(as_bits(ties), rows)
@@ -51,17 +51,6 @@ test "does as well as the tie-up that a pattern on eight frames was woven with" 
   expect fewest_by_search(7, rows) is some(found)
     and two_pedal_rows(ties, rows) is some(known)
     and found <= known
-}
-
-test "running out of steps isn't taken for impossibility" {
-  expect search(as_demands(every_lift_of_four_frames()), 5, 10) is :gave_up
-}
-
-test "when the search runs out of steps, the frames are split between her feet" {
-  rows = twills_side_by_side()
-  :found(ties, true) = search(as_demands(rows), 12, 10) else panic("no tie-up was found")
-  expect ties.size == 12
-  expect two_pedal_rows(as_bits(ties), rows) == 36
 }
 
 test "the split between her feet spends no more pedals because the loom has more" {

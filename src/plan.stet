@@ -67,9 +67,6 @@ pub spec fn Plan.can_be_told_briefly(self) -> Bool {
     }
 }
 
-// About half a second's work, which a search that runs out may spend several times more.
-const steps_per_effort = 50_000_000
-
 // `effort` limits each search for a tie-up.
 pub fn Plan.new(grid: Grid, loom: Loom, effort: u32 = 1) -> Plan {
   claim if succeeds { result.grid == grid and result.fits(loom) }
@@ -113,7 +110,7 @@ pub fn Plan.new(grid: Grid, loom: Loom, effort: u32 = 1) -> Plan {
     tie_up.as_many_pedals(frames, grid.rows, lifts, pedals)
   }
 
-  choice = tie_up.choose(lifts, loom.pedals, steps_per_effort, effort)
+  choice = tie_up.choose(lifts, loom.pedals, effort)
   proof tie_up.fewest_for_threads(
     frames,
     grid.rows,

@@ -1,4 +1,16 @@
 // Chooses which frames to tie to each pedal, or says how many pedals the pattern needs.
+//
+// If she has a pedal for each kind of row, there's nothing to search for. Otherwise these are tried
+// in order until one has an answer, with a step limit that's her effort times `steps_per_effort`:
+//
+//   1. Branch and bound. Only this can show that a tie-up is the best, or that there's none.
+//   2. Splitting the frames between her feet, which needs no limit.
+//   3. Trial and error.
+//   4. Branch and bound again, for `last_try_factor` times as long.
+//
+// A tie-up that isn't known to be the best is then improved by trial and error, for one more limit.
+// If her effort is above 1 and the answer still isn't sure, all that is done again at an effort
+// of 1.
 part proofs/tie_up, proofs/fewest
 
 import bitset { BitSet }
@@ -7,13 +19,17 @@ import ./demand {
   rival_can_make_alone, rows_alone_in_rival, rows_alone_in_sets, sets_can_make, sets_can_make_all,
   sets_can_make_alone,
 }
-import ./pedal_search { search, search_hard }
+import ./pedal_search { Outcome, branch_and_bound, split_between_feet }
 import ./proofs/counting { counts_no_more }
 import ./threading { Lift, Threading }
 import ./trial_and_error
 import ./treadling {
   Treadling, can_make, can_make_all, has_pedal_for_each, is_union, needs_two, rows_needing_two,
 }
+
+// About half a second's work.
+const steps_per_effort = 50_000_000
+const last_try_factor = 8
 
 // The pattern needs from `at_least` to `enough` pedals. They differ only if a search gave up, and
 // then `at_least` may be no more than the loom has.
@@ -117,18 +133,39 @@ fn demands_of(rows: Map<Lift, Int>) -> List<Demand> {
   rows.map((lift, count) => Demand { frames: raised_frames(lift), rows: count })
 }
 
+// Tries the first three ways to find a tie-up.
+fn search(demands: [Demand], pedals: Size, step_limit: Int) -> Outcome {
+  proved require none_is_empty(demands) and all_differ(demands)
+  claim if result is :found(ties, _) { ties.size <= pedals and sets_can_make_all(ties, demands) }
+  claim if result is :impossible { not can_be_made(demands, pedals) }
+  claim if result is :found(ties, false) {
+    is_unbeaten(rows_alone_in_sets(ties, demands), demands, pedals)
+  }
+
+  outcome = branch_and_bound(demands, pedals, step_limit)
+  if outcome is not :gave_up { return outcome }
+  if split_between_feet(demands, pedals) is some(ties) { return :found(ties, true) }
+  if trial_and_error.find(demands, pedals, step_limit) is some(ties) { return :found(ties, true) }
+
+  :gave_up
+}
+
 spec fn was_found(demands: [Demand], pedals: Int) -> Bool {
   any ties: List<BitSet> { ties.size == pedals and sets_can_make_all(ties, demands) }
 }
 
+spec fn NoTieUp.is_true_of_demands(self, demands: [Demand]) -> Bool {
+  @at_least >= 1
+    and not can_be_made(demands, @at_least - 1)
+    and (@enough == demands.size or (@enough < demands.size and was_found(demands, @enough)))
+}
+
 // Bisects between a count that has been tried without success and a pedal for each lift. It
-// doesn't search hard, since that would keep her waiting for a refusal.
+// makes no last try, since that would keep her waiting for a refusal.
 fn pedals_needed(demands: [Demand], tried: Size, at_least: Int, step_limit: Int) -> NoTieUp {
   proved require none_is_empty(demands) and all_differ(demands)
   proved require at_least >= 1 and not can_be_made(demands, at_least - 1)
-  claim result.at_least >= 1 and not can_be_made(demands, result.at_least - 1)
-  claim result.enough == demands.size
-    or (result.enough < demands.size and was_found(demands, result.enough))
+  claim result.is_true_of_demands(demands)
 
   var needed = NoTieUp { at_least, enough: demands.size }, untried = tried + 1
   while untried < needed.enough {
@@ -203,36 +240,69 @@ fn treadling_from_sets(
   treadling_with_spares(cut, lifts, pedals)
 }
 
-// Tie-ups are compared as she'd get them, since idle pedals may have spared some rows by then.
-fn better_of(take first: Treadling, take second: Treadling) -> Treadling {
-  if second.two_pedal_rows() < first.two_pedal_rows() { second } else { first }
+// Tie-ups are compared as she'd get them, since spare pedals may have saved some rows by then. The
+// earlier one stays unless it's beaten.
+fn better_of(take earlier: Treadling?, take later: Treadling) -> Treadling {
+  kept = take earlier else return later
+  if later.two_pedal_rows() < kept.two_pedal_rows() { later } else { kept }
 }
 
-type Attempt = chosen(Choice) | impossible | gave_up
-
-fn attempt(demands: [Demand], lifts: [Lift], pedals: Size, step_limit: Int) -> Attempt {
+// Goes through the list at the top of this file, and keeps the best tie-up that it comes to.
+fn choose_by_search(
+  demands: [Demand],
+  lifts: [Lift],
+  pedals: Size,
+  effort: u32,
+  usual_steps: Int,
+) -> Choice {
   proved require lifts.size > 0 and have_one_size(lifts) and are_demands_of(demands, lifts)
   proved require none_is_empty(demands) and all_differ(demands) and count_their_rows(demands, lifts)
-  claim if result is :chosen(choice) { choice.is_right(lifts, pedals) }
-  claim if result is :impossible { not can_be_made(demands, pedals) }
+  proved require demands.size > pedals
+  claim if succeeds { result.is_right(lifts, pedals) }
+  claim if fails NoTieUp(needed) { needed.is_true_of_demands(demands) }
 
-  match search_hard(demands, pedals, step_limit) {
-    :found(ties, was_cut_short) => {
-      var treadling = treadling_from_sets(ties, demands, lifts, pedals)
-      if was_cut_short {
-        improved = trial_and_error.improve(ties, demands, pedals, step_limit)
-        treadling = better_of(treadling, treadling_from_sets(improved, demands, lifts, pedals))
-      }
+  // A longer search may end on a worse tie-up than a shorter one, so the usual one is run as well.
+  her_steps = Int(effort) * usual_steps
+  step_limits: List<Int> = if effort > 1 { [her_steps, usual_steps] } else { [her_steps] }
+  var best: Treadling? = none
+  for step_limit in step_limits {
+    invariant if best is some(treadling) { suits(treadling, lifts, pedals) }
 
-      :chosen(Choice { treadling, was_cut_short })
+    // Trial and error is no good at a very regular tie-up, such as a twill sampler's, which branch
+    // and bound often comes to soon after its limit.
+    var outcome = search(demands, pedals, step_limit)
+    if outcome is :gave_up {
+      outcome = branch_and_bound(demands, pedals, last_try_factor * step_limit)
     }
-    :impossible => :impossible
-    :gave_up => :gave_up
+
+    match outcome {
+      :found(ties, was_cut_short) => {
+        treadling = better_of(best, treadling_from_sets(ties, demands, lifts, pedals))
+
+        // Nothing beats a search that finished. If an earlier tie-up was kept, it's just as good,
+        // so she needs no warning even though its own search was cut short.
+        if not was_cut_short { return Choice { treadling, was_cut_short: false } }
+
+        improved = trial_and_error.improve(ties, demands, pedals, step_limit)
+        best = better_of(treadling, treadling_from_sets(improved, demands, lifts, pedals))
+      }
+      :impossible => fail pedals_needed(demands, pedals, pedals + 1, her_steps)
+      :gave_up => {}
+    }
   }
+
+  treadling = best else fail pedals_needed(demands, pedals, 1, her_steps)
+  Choice { treadling, was_cut_short: true }
 }
 
-// Gives each kind of row its own pedal if there are enough, and otherwise searches.
-pub fn choose(lifts: [Lift], pedals: Size, usual_steps: Int, effort: u32 = 1) -> Choice {
+// Gives each kind of row its own pedal if there are enough, and otherwise searches. Tests pass a
+// small `usual_steps`, to cut the search short.
+pub fn choose(
+  lifts: [Lift],
+  pedals: Size,
+  effort: u32 = 1,
+  usual_steps: Int = steps_per_effort,
+) -> Choice {
   proved require have_one_size(lifts)
   claim if succeeds { result.is_right(lifts, pedals) }
   claim if kinds_of_row(lifts, lifts.size) <= pedals {
@@ -256,26 +326,5 @@ pub fn choose(lifts: [Lift], pedals: Size, usual_steps: Int, effort: u32 = 1) ->
   proof rows_are_counted(demands, rows.keys(), lifts)
   proof one_each_is_enough(rows.keys(), lifts)
   proof demands_stand_for_lifts(demands, lifts)
-  step_limit = Int(effort) * usual_steps
-  var outcome = attempt(demands, lifts, pedals, step_limit)
-
-  // A longer search may end on a worse tie-up than a shorter one, so she gets the better of the
-  // two.
-  if effort > 1
-      and outcome is :gave_up | :chosen(Choice { was_cut_short: true, .. })
-      and attempt(demands, lifts, pedals, usual_steps) is :chosen(usual) {
-    outcome = :chosen(
-      if outcome is :chosen(longer) {
-        Choice { ..usual, treadling: better_of(longer.treadling, usual.treadling) }
-      } else {
-        usual
-      }
-    )
-  }
-
-  match outcome {
-    :chosen(choice) => choice
-    :impossible => fail pedals_needed(demands, pedals, pedals + 1, step_limit)
-    :gave_up => fail pedals_needed(demands, pedals, 1, step_limit)
-  }
+  choose_by_search(demands, lifts, pedals, effort, usual_steps)
 }
