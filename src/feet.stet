@@ -11,15 +11,15 @@ type Link { first: Size, second: Size, weight: Int }
 
 const most_pedals_to_try_all = 16
 
-// Counts the rows whose two pedals are on one side, if each pedal has this foot.
-pub spec fn reaches(presses: [Press], feet: [Foot]) -> Int {
+// For claims that compare splits: how often a foot would reach across, if each pedal had this foot.
+pub spec fn reaches_if_split(presses: [Press], feet: [Foot]) -> Int {
   presses.count(press => press is :two(a, b) and feet.get(a) == feet.get(b))
 }
 
 // No way to share out this many pedals has a foot reach across less often.
 pub spec fn is_fewest_reaches(count: Int, presses: [Press], pedals: Int) -> Bool {
   every other: Split {
-    if other.feet.size == pedals { count <= reaches(presses, other.feet) }
+    if other.feet.size == pedals { count <= reaches_if_split(presses, other.feet) }
   }
 }
 
@@ -150,8 +150,8 @@ fn place_of(pedal: Size, order: [Size]) -> Size {
 // The left foot has the first `left_pedals` pedals, and the right foot has the rest.
 pub data Arrangement { treadling: Treadling, left_pedals: Size }
 
-// Counts the rows whose two pedals are on one side, if the left foot has the first `left_pedals`.
-pub fn reaches_across(presses: [Press], left_pedals: Size) -> Int {
+// The count that she's told, once the pedals are arranged: the rows that have both on one side.
+pub fn rows_that_reach(presses: [Press], left_pedals: Size) -> Int {
   presses.count(press => press is :two(a, b) and (a < left_pedals) == (b < left_pedals))
 }
 
@@ -164,7 +164,7 @@ pub fn arrange(before: Treadling) -> Arrangement {
   claim if before.presses_all(before.ties.size) { result.treadling.ties.size == before.ties.size }
   claim if before.ties.size <= 16 {
     is_fewest_reaches(
-      reaches_across(result.treadling.presses, result.left_pedals),
+      rows_that_reach(result.treadling.presses, result.left_pedals),
       result.treadling.presses,
       result.treadling.ties.size,
     )
@@ -180,7 +180,7 @@ pub fn arrange(before: Treadling) -> Arrangement {
   }
 
   prove if count <= 16 {
-    is_fewest_reaches(reaches(before.presses, feet), before.presses, count)
+    is_fewest_reaches(reaches_if_split(before.presses, feet), before.presses, count)
   } by {
     pairs_come_first(before.presses, links, feet)
   }
@@ -211,14 +211,14 @@ pub fn arrange(before: Treadling) -> Arrangement {
   order = left.reversed() + right
   treadling = reordered(before, order)
   prove if count <= 16 {
-    is_fewest_reaches(reaches_across(treadling.presses, left.size), treadling.presses, order.size)
+    is_fewest_reaches(rows_that_reach(treadling.presses, left.size), treadling.presses, order.size)
   } by {
     sides_are_kept(treadling.presses, before.presses, order, feet, left.size)
     numbers_are_ignored(
       treadling.presses,
       before.presses,
       order,
-      reaches_across(treadling.presses, left.size),
+      rows_that_reach(treadling.presses, left.size),
       count,
     )
   }

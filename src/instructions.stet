@@ -7,7 +7,7 @@ import ./plan { Plan }
 import ./treadling { Press }
 
 // How the pedal sequence is told: in a sentence for each row, or by the pedals' numbers alone.
-pub type Layout = sentences | card
+pub type Notation = sentences | card
 
 fn numbered(indexes: [Int]) -> Text { indexes.map(index => "{index + 1}").join(" ") }
 
@@ -109,7 +109,7 @@ fn footwork(plan: Plan) -> Text {
     text.add("  Rows that take both feet: {doubles} of {presses.size}.\n")
   }
 
-  reaches = feet.reaches_across(presses, plan.left_pedals)
+  reaches = feet.rows_that_reach(presses, plan.left_pedals)
   if reaches > 0 {
     text.add("  Rows where one foot reaches across: {reaches} of {presses.size}. ")
     text.add("Put your left foot on the lower number.\n")
@@ -202,12 +202,12 @@ fn card(plan: Plan, listed: Size) -> Text {
   in_fives(plan.treadling.presses[..listed].map(card_entry)) + card_wraps(plan, listed)
 }
 
-fn sequence_section(plan: Plan, layout: Layout) -> Text {
+fn sequence_section(plan: Plan, notation: Notation) -> Text {
   var text =
     "Pedal sequence: row 1 is the bottom line of your grid, as cloth grows away from you.\n"
   text.add("  Start the shuttle from the {plan.route.start.name}.\n")
   listed = min(plan.grid.repeat.round(), plan.grid.height())
-  text.add(match layout {
+  text.add(match notation {
     :sentences => sentences(plan, listed)
     :card => card(plan, listed)
   })
@@ -242,12 +242,12 @@ fn floats_section(loose: [Float], cloth: Grid) -> Text {
   text
 }
 
-pub fn write(plan: Plan, loose: [Float], layout: Layout = :sentences) -> Text {
+pub fn write(plan: Plan, loose: [Float], notation: Notation = :sentences) -> Text {
   [
     "{summary(plan)}.\n",
     threading_section(plan),
     tie_up_section(plan),
-    sequence_section(plan, layout),
+    sequence_section(plan, notation),
     floats_section(loose, plan.grid),
   ].join("\n")
 }

@@ -165,8 +165,8 @@ test "unless she's told that the search was cut short, no tie-up has fewer two-p
   var rng = random.new(u64(each(0..20)))
   rows = List.filled_by(20 + rng.below(20), _ => 1 + rng.below(15))
   pattern = parse(rows.map(row => row.to_radix(2, 4)).join("\n"))
-  (effort, layout) = each((u32(0), Layout.card), (0, :sentences), (1, :sentences))
-  lines = write(Plan(pattern, Loom { frames: 4, pedals: 7 }, effort), [], layout).lines()
+  (effort, notation) = each((u32(0), Notation.card), (0, :sentences), (1, :sentences))
+  lines = write(Plan(pattern, Loom { frames: 4, pedals: 7 }, effort), [], notation).lines()
   at = lines.find_where(line => line.contains("take both feet:")) else panic("no row takes two")
   if numbers_in(lines[at])[0] != fewest_by_trying_all(rows, 4, 7) { expect lines.has(cut_short) }
 

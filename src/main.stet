@@ -181,7 +181,7 @@ fn run(options: Options) {
   }
 
   claim before instructions.write(weaving, loose, _) { picture.draw(weaving, loose, _) returned _ }
-  claim before instructions.write(_, _, layout) { (layout == :card) == options.card }
+  claim before instructions.write(_, _, notation) { (notation == :card) == options.card }
   claim before deliver(svg, words, _) {
     picture.draw returned svg and instructions.write returned words
   }

@@ -367,7 +367,7 @@ pub fn branch_and_bound(demands: [Demand], pedal_limit: Size, step_limit: Int) -
   }
 
   // Each lift needs a pedal or a pair to itself.
-  proof too_few_choices(demands, pedal_limit)
+  proof too_few_combinations(demands, pedal_limit)
   if pedal_limit * (pedal_limit + 1) / 2 < demands.size { return :impossible }
 
   ordered = demands.sorted_by(demand => (demand.frames.count(), -demand.rows))

@@ -49,7 +49,7 @@ pub spec fn Plan.has_fewest_two_pedal_rows(self, loom: Loom) -> Bool {
 
 pub spec fn Plan.has_fewest_reaches(self) -> Bool {
   feet.is_fewest_reaches(
-    feet.reaches_across(@treadling.presses, @left_pedals),
+    feet.rows_that_reach(@treadling.presses, @left_pedals),
     @treadling.presses,
     @treadling.ties.size,
   )

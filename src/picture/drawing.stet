@@ -2,7 +2,7 @@
 import markup
 
 pub const paper = "#f3ecdd"
-pub const card = "#fffdf7"
+pub const off_white = "#fffdf7"
 pub const ink = "#3a3128"
 pub const faint_ink = "#7d7161"
 pub const wood = "#c79a66"

@@ -3,7 +3,7 @@ import markup
 import ../feet { Foot }
 import ../instructions
 import ../plan { Plan }
-import ./drawing { Panel, bar, card, frame_badge, label, pale_wood, paper, shoe_leather, wood }
+import ./drawing { Panel, bar, frame_badge, label, off_white, pale_wood, paper, shoe_leather, wood }
 import ./timeline { Timeline }
 
 const top = 58
@@ -64,7 +64,7 @@ fn shoe(plan: Plan, clock: Timeline, foot: Foot) -> Html {
   sole: Html = """
     <path d='M0 0C14 0 14 22 10 34C7 42 13 58 0 58C-13 58 -7 42 -10 34C-14 22 -14 0 0 0Z'
      fill='{shoe_leather}'/>
-    <text y='25' text-anchor='middle' fill='{card}'>{foot.name[..1].upper_ascii()}</text>
+    <text y='25' text-anchor='middle' fill='{off_white}'>{foot.name[..1].upper_ascii()}</text>
     """
   "<g id='{foot.name}-foot'>{position.transform(:translate, sole)}</g>"
 }
@@ -94,7 +94,7 @@ fn sequence(rows: [Text], clock: Timeline, x: Int, width: Int) -> Html {
 
   """
     {bar(x, top + line_spacing, width, line_spacing, paper)}
-    <clipPath id='sequence'>{bar(x, top, width, lines_shown * line_spacing, card)}</clipPath>
+    <clipPath id='sequence'>{bar(x, top, width, lines_shown * line_spacing, off_white)}</clipPath>
     <g clip-path='url(#sequence)'>{position.transform(:translate, Html.join(lines))}</g>
     """
 }

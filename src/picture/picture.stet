@@ -6,7 +6,7 @@ import ../instructions
 import ../plan { Plan }
 import ./above
 import ./cloth
-import ./drawing { Panel, bar, card, ink, label, pale_wood, paper, warp, weft }
+import ./drawing { Panel, bar, ink, label, off_white, pale_wood, paper, warp, weft }
 import ./pedals
 import ./side
 import ./timeline { Timeline }
@@ -17,11 +17,11 @@ const note_height = 20
 const legend_height = 44
 const legend_line_spacing = 24
 
-// The panel's card may be larger than it needs, so that the cards line up.
+// A panel's background may be larger than it needs, so that the panels line up.
 fn place(panel: Panel, x: Int, y: Int, width: Int, height: Int) -> Html {
   """
     <g transform='translate({x} {y})'>
-    <rect width='{width}' height='{height}' rx='10' fill='{card}' stroke='{pale_wood}'/>
+    <rect width='{width}' height='{height}' rx='10' fill='{off_white}' stroke='{pale_wood}'/>
     <text x='16' y='26' font-size='15' font-weight='bold'>{panel.title}</text>
     <g transform='translate({(width - panel.width) / 2} 0)'>{panel.content}</g>
     </g>
@@ -52,12 +52,15 @@ fn legend(loose: [Float], wraps: Int, y: Int) -> Html {
     """
 }
 
-fn counted(count: Size, noun: Str) -> Text {
+// `with_noun` would write "1,600 threads", and the note's numbers have no commas.
+fn with_noun_no_commas(count: Size, noun: Str) -> Text {
   if count == 1 { "1 {noun}" } else { "{count} {noun}s" }
 }
 
 fn swatch_note(swatch: Grid) -> Html {
-  size = "{counted(swatch.width, "thread")} by {counted(swatch.height(), "row")}"
+  threads = with_noun_no_commas(swatch.width, "thread")
+  rows = with_noun_no_commas(swatch.height(), "row")
+  size = "{threads} by {rows}"
   label(gap, 60 + note_height, "This is a swatch of {size}, from the cloth's bottom left corner.")
 }
 

@@ -2,7 +2,7 @@
 import markup
 import ../plan { Plan }
 import ./drawing {
-  Panel, bar, card, dark_wood, dot, faint_ink, frame_badge, frame_color, label, pale_warp,
+  Panel, bar, dark_wood, dot, faint_ink, frame_badge, frame_color, label, off_white, pale_warp,
   pale_wood, shoe_leather, stroke, warp, weft, wood,
 }
 import ./timeline { Timeline, Track }
@@ -159,7 +159,7 @@ fn cloth_section(plan: Plan, clock: Timeline) -> Html {
   ends = List.filled_by(clock.rows, row => "M{row * pitch} 0h0").join("")
   nearest = plan.threading.frame_of.last_items(2)
   section: Html = """
-    {bar(-pitch / 2, -2, (clock.rows + 1) * pitch, 4, card)}
+    {bar(-pitch / 2, -2, (clock.rows + 1) * pitch, 4, off_white)}
     {stroke(winding_path(plan, nearest[0]), pale_warp, 2.5)}
     {stroke(ends, weft, 9.0)}
     {stroke(winding_path(plan, nearest[nearest.size - 1]), warp, 2.5)}

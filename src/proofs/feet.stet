@@ -22,7 +22,7 @@ spec fn score(presses: [Press], rows: Int, feet: [Foot], together_weight: Int) -
 }
 
 spec fn pairs_apart(presses: [Press], feet: [Foot]) -> Int {
-  presses.count(press => press is :two(_, _)) - reaches(presses, feet)
+  presses.count(press => press is :two(_, _)) - reaches_if_split(presses, feet)
 }
 
 proof fn steps_add_little(presses: [Press], rows: Int, feet: [Foot]) {
@@ -45,13 +45,13 @@ proof fn pairs_come_first(presses: [Press], links: [Link], best: [Foot]) {
     }
   }
 
-  claim is_fewest_reaches(reaches(presses, best), presses, best.size)
+  claim is_fewest_reaches(reaches_if_split(presses, best), presses, best.size)
 
   chosen = Split { feet: best }
   prove weight_across(chosen.feet, links) == score(presses, presses.size, best, presses.size)
   prove every other: Split {
     if other.feet.size == best.size and presses.size > 0 {
-      reaches(presses, best) <= reaches(presses, other.feet)
+      reaches_if_split(presses, best) <= reaches_if_split(presses, other.feet)
     }
   } by {
     steps_add_little(presses, presses.size, best)
@@ -98,7 +98,7 @@ proof fn sides_are_kept(
   }
 
   claim after.count(press => press is :two(a, b) and (a < left_pedals) == (b < left_pedals))
-    <= reaches(before, feet)
+    <= reaches_if_split(before, feet)
 }
 
 spec fn foot_before(feet: [Foot], order: [Size], pedal: Int) -> Foot {
@@ -118,10 +118,10 @@ proof fn numbers_are_ignored(
   claim is_fewest_reaches(count, after, order.size)
 
   prove every other: Split {
-    if other.feet.size == order.size { count <= reaches(after, other.feet) }
+    if other.feet.size == order.size { count <= reaches_if_split(after, other.feet) }
   } by {
     same = Split { feet: range_list(0, pedals).map(pedal => foot_before(other.feet, order, pedal)) }
-    prove count <= reaches(before, same.feet)
+    prove count <= reaches_if_split(before, same.feet)
     counts_no_more(
       before,
       after,

@@ -230,71 +230,76 @@ proof fn some_move_is_right(draft: Draft, demands: [Demand], demand: Size, limit
   }
 }
 
-spec data Choice { first: Int, second: Int }
+spec data Combination { first: Int, second: Int }
 
 // Every way to press one or two of `count` pedals. A pedal that's alone is given twice.
-spec fn choices(count: Int) -> [Choice] {
+spec fn combinations(count: Int) -> [Combination] {
   claim if count >= 0 { 2 * result.size == count * (count + 1) }
-  claim every choice in result { 0 <= choice.first <= choice.second < count }
+  claim every combination in result { 0 <= combination.first <= combination.second < count }
 
   if count <= 0 { return [] }
-  choices(count - 1) + range_list(0, count).map(first => Choice { first, second: count - 1 })
+  combinations(count - 1)
+    + range_list(0, count).map(first => Combination { first, second: count - 1 })
 }
 
-proof fn is_a_choice(count: Int, first: Int, second: Int) {
+proof fn is_a_combination(count: Int, first: Int, second: Int) {
   require 0 <= first <= second < count
-  claim choices(count).has(Choice { first, second })
+  claim combinations(count).has(Combination { first, second })
 
   if second < count - 1 {
-    is_a_choice(count - 1, first, second)
+    is_a_combination(count - 1, first, second)
   } else {
-    prove choices(count)[choices(count - 1).size + first] == Choice { first, second }
+    prove combinations(count)[combinations(count - 1).size + first] == Combination { first, second }
   }
 }
 
-spec fn choice_for(ties: [[Bool]], lift: BitSet) -> Int {
-  choices(ties.size).find_where(choice => is_made_with(ties, choice, lift)) else -1
+spec fn combination_for(ties: [[Bool]], lift: BitSet) -> Int {
+  combinations(ties.size).find_where(combination => is_made_with(ties, combination, lift)) else -1
 }
 
-spec fn is_made_with(ties: [[Bool]], choice: Choice, lift: BitSet) -> Bool {
-  0 <= choice.first <= choice.second < ties.size
-    and is_rival_union(ties[choice.first], ties[choice.second], lift)
+spec fn is_made_with(ties: [[Bool]], combination: Combination, lift: BitSet) -> Bool {
+  0 <= combination.first <= combination.second < ties.size
+    and is_rival_union(ties[combination.first], ties[combination.second], lift)
 }
 
-proof fn has_a_choice(ties: [[Bool]], lift: BitSet) {
+proof fn has_a_combination(ties: [[Bool]], lift: BitSet) {
   require rival_can_make(ties, lift)
-  claim 0 <= choice_for(ties, lift) < choices(ties.size).size
-    and is_made_with(ties, choices(ties.size)[choice_for(ties, lift)], lift)
+  claim 0 <= combination_for(ties, lift) < combinations(ties.size).size
+    and is_made_with(ties, combinations(ties.size)[combination_for(ties, lift)], lift)
 
   prove every second in 0..ties.size {
-    every first in 0..=second { choices(ties.size).has(Choice { first, second }) }
+    every first in 0..=second { combinations(ties.size).has(Combination { first, second }) }
   } by {
-    is_a_choice(ties.size, first, second)
+    is_a_combination(ties.size, first, second)
   }
 
-  prove any choice in choices(ties.size) { is_made_with(ties, choice, lift) }
+  prove any combination in combinations(ties.size) { is_made_with(ties, combination, lift) }
 }
 
-proof fn needs_a_choice_for_each(ties: [[Bool]], demands: [Demand], limit: Int) {
+proof fn needs_a_combination_for_each(ties: [[Bool]], demands: [Demand], limit: Int) {
   require rival_can_make_all(ties, demands), all_differ(demands), ties.size <= limit
   claim 2 * demands.size <= limit * (limit + 1)
 
   prove every demand in demands {
-    0 <= choice_for(ties, demand.frames) < choices(ties.size).size
-      and is_made_with(ties, choices(ties.size)[choice_for(ties, demand.frames)], demand.frames)
+    0 <= combination_for(ties, demand.frames) < combinations(ties.size).size
+      and is_made_with(
+        ties,
+        combinations(ties.size)[combination_for(ties, demand.frames)],
+        demand.frames,
+      )
   } by {
-    has_a_choice(ties, demand.frames)
+    has_a_combination(ties, demand.frames)
   }
 
   pigeonhole_in_range(
     demands,
-    demand => choice_for(ties, demand.frames),
+    demand => combination_for(ties, demand.frames),
     0,
-    choices(ties.size).size,
+    combinations(ties.size).size,
   )
 }
 
-proof fn too_few_choices(demands: [Demand], limit: Int) {
+proof fn too_few_combinations(demands: [Demand], limit: Int) {
   require all_differ(demands)
   claim if can_be_made(demands, limit) { 2 * demands.size <= limit * (limit + 1) }
 
@@ -303,6 +308,6 @@ proof fn too_few_choices(demands: [Demand], limit: Int) {
       2 * demands.size <= limit * (limit + 1)
     }
   } by {
-    needs_a_choice_for_each(rival.ties, demands, limit)
+    needs_a_combination_for_each(rival.ties, demands, limit)
   }
 }
