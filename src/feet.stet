@@ -23,6 +23,17 @@ pub spec fn is_fewest_reaches(count: Int, presses: [Press], pedals: Int) -> Bool
   }
 }
 
+pub data Step { from: Size, to: Size }
+
+// She steps from one pedal to another if this row and the next take one each, and not the same one.
+pub fn step_after(presses: [Press], row: Size) -> Step? {
+  if presses[row] is :one(from) and presses.get(row + 1) is some(:one(to)) and to != from {
+    return Step { from, to }
+  }
+
+  none
+}
+
 // A step from one pedal to another weighs 1, and a row that takes both weighs `together_weight`.
 fn links_in(presses: [Press], together_weight: Int) -> List<Link> {
   claim every split: Split {
@@ -41,8 +52,8 @@ fn links_in(presses: [Press], together_weight: Int) -> List<Link> {
 
     if press is :two(left, right) {
       weights.get_or_insert((left, right), 0) += together_weight
-    } else if press is :one(pedal) and presses.get(row + 1) is some(:one(next)) and next != pedal {
-      weights.get_or_insert((min(pedal, next), max(pedal, next)), 0) += 1
+    } else if step_after(presses, row) is some(step) {
+      weights.get_or_insert((min(step.from, step.to), max(step.from, step.to)), 0) += 1
     }
   }
 

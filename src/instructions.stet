@@ -90,37 +90,35 @@ fn tie_up_section(plan: Plan) -> Text {
   text
 }
 
-fn footwork(plan: Plan) -> Text {
-  presses = plan.treadling.presses
-  var text = "", steps = 0, changes = 0
-  for row, press in presses {
-    if press is :one(pedal) and presses.get(row + 1) is some(:one(next)) and next != pedal {
-      steps += 1
-      if plan.foot_for(pedal) != plan.foot_for(next) { changes += 1 }
-    }
+fn changes_of_feet(plan: Plan) -> Text {
+  var steps = 0, changes = 0
+  for row in 0..plan.grid.height() {
+    step = feet.step_after(plan.treadling.presses, row) else continue
+    steps += 1
+    if plan.foot_for(step.from) != plan.foot_for(step.to) { changes += 1 }
   }
 
-  if steps > 0 {
-    text.add("  Steps from one pedal to another that change feet: {changes} of {steps}.\n")
-  }
+  if steps == 0 { return "" }
+  "  Steps from one pedal to another that change feet: {changes} of {steps}.\n"
+}
 
+fn both_feet(plan: Plan) -> Text {
   doubles = plan.treadling.two_pedal_rows()
-  if doubles > 0 {
-    text.add("  Rows that take both feet: {doubles} of {presses.size}.\n")
-  }
+  if doubles == 0 { return "" }
+  "  Rows that take both feet: {doubles} of {plan.grid.height()}.\n"
+}
 
-  reaches = feet.rows_that_reach(presses, plan.left_pedals)
-  if reaches > 0 {
-    text.add("  Rows where one foot reaches across: {reaches} of {presses.size}. ")
-    text.add("Put your left foot on the lower number.\n")
-  }
+fn reaching(plan: Plan) -> Text {
+  reaches = feet.rows_that_reach(plan.treadling.presses, plan.left_pedals)
+  if reaches == 0 { return "" }
+  "  Rows where one foot reaches across: {reaches} of {plan.grid.height()}. "
+    + "Put your left foot on the lower number.\n"
+}
 
-  if doubles > 0 and plan.was_cut_short {
-    text.add("  The search was cut short. ")
-    text.add("A higher --effort may find fewer rows that take both feet.\n")
-  }
-
-  text
+// If no row takes both feet, a longer search has nothing to gain.
+fn search_warning(plan: Plan) -> Text {
+  if not plan.was_cut_short or plan.treadling.two_pedal_rows() == 0 { return "" }
+  "  The search was cut short. A higher --effort may find fewer rows that take both feet.\n"
 }
 
 fn wrapping(plan: Plan) -> Text {
@@ -212,7 +210,9 @@ fn sequence_section(plan: Plan, notation: Notation) -> Text {
     :card => card(plan, listed)
   })
 
-  text + repeating(listed, plan.grid.height(), "rows") + footwork(plan) + wrapping(plan)
+  text.add(repeating(listed, plan.grid.height(), "rows"))
+  text.add(changes_of_feet(plan) + both_feet(plan) + reaching(plan))
+  text + search_warning(plan) + wrapping(plan)
 }
 
 pub fn describe(float: Float) -> Text {
