@@ -91,17 +91,14 @@ fn best_split(pedal_count: Size, links: [Link]) -> List<Foot> {
   splits.max_by(feet => ease(feet, links)) else panic("there is always a split")
 }
 
-// Gives each pedal, when it's first pressed, the foot that's free, and then improves on that.
-fn good_split(pedal_count: Size, presses: [Press], links: [Link]) -> List<Foot> {
+// Gives each pedal, when it's first pressed, the foot that's free.
+fn guessed_split(pedal_count: Size, presses: [Press]) -> List<Foot> {
   var chosen = Map<Size, Foot>(), free = Foot.left
   for press in presses {
     for pedal in press.pedals() { free = chosen.get_or_insert(pedal, free).other() }
   }
 
-  // With light pairs, a pedal can cross a partner on its way to a better split. That pass is also
-  // what keeps a split that she was given before pairs came first, if it's already best.
-  guess = List.filled_by(pedal_count, pedal => chosen.get(pedal) else Foot.left)
-  improved(improved(guess, links_in(presses, together_weight: 2)), links)
+  List.filled_by(pedal_count, pedal => chosen.get(pedal) else Foot.left)
 }
 
 // Moves one pedal at a time across for as long as that helps.
@@ -118,6 +115,89 @@ fn improved(start: [Foot], links: [Link]) -> List<Foot> {
     pedal = gains.find_where(gain => gain > 0) else return feet
     feet[pedal] = feet[pedal].other()
   }
+}
+
+// In `good_split`'s first pass, keeping a pair apart is worth only this many changes of feet.
+const light_pair_weight = 2
+
+// Finds a split that moving one pedal can't improve. At their full weight, pairs would stop a pedal
+// from crossing its partner on the way to a better split, so a first pass makes them light.
+fn good_split(pedal_count: Size, presses: [Press], links: [Link]) -> List<Foot> {
+  rough = improved(guessed_split(pedal_count, presses), links_in(presses, light_pair_weight))
+  improved(rough, links)
+}
+
+// Gives each pedal a foot, so as to keep pairs apart, and after that to change feet at each step.
+fn split_pedals(pedal_count: Size, presses: [Press]) -> List<Foot> {
+  claim if pedal_count <= 16 {
+    result.size == pedal_count
+      and is_fewest_reaches(reaches_if_split(presses, result), presses, pedal_count)
+  }
+
+  // There are fewer steps than rows, so keeping one pair apart outweighs every change of feet.
+  links = links_in(presses, together_weight: presses.size)
+  if pedal_count > most_pedals_to_try_all { return good_split(pedal_count, presses, links) }
+
+  feet = best_split(pedal_count, links)
+  proof pairs_come_first(presses, links, feet)
+  feet
+}
+
+// Lists the pedals in the order that she first presses them, and leaves out any that she never
+// does.
+fn by_first_use(pedal_count: Size, presses: [Press]) -> List<Size> {
+  claim result.size <= pedal_count and every pedal in result { pedal < pedal_count }
+  claim every press in presses {
+    every pedal in 0..pedal_count {
+      if press.is_on(pedal) { result.has(pedal) }
+    }
+  }
+
+  claim if every pedal in 0..pedal_count {
+    any press in presses { press.is_on(pedal) }
+  } {
+    result.size == pedal_count
+  }
+
+  var first_rows = Map<Size, Size>()
+  for row, press in presses {
+    invariant every done in presses[..row] {
+      every pedal: Size {
+        if done.is_on(pedal) { first_rows.has(pedal) }
+      }
+    }
+
+    for pedal in press.pedals() { _ = first_rows.get_or_insert(pedal, row) }
+  }
+
+  in_use = List.filled_by(pedal_count, pedal => Size(pedal)).filter(pedal => first_rows.has(pedal))
+  in_use.sorted_by(pedal => first_rows[pedal])
+}
+
+// `order` has the pedals from left to right, and the left foot has the first `left_pedals`.
+data Lineup { order: List<Size>, left_pedals: Size }
+
+// Whichever foot has the first pedal becomes her left, and each foot meets its pedals from the
+// middle outward.
+fn line_up(pedals: [Size], feet: [Foot]) -> Lineup {
+  claim result.order.size == pedals.size
+  claim every pedal: Size { result.order.has(pedal) == pedals.has(pedal) }
+  claim has_one_foot_to_a_side(result, feet)
+
+  var left = List<Size>(), right = List<Size>()
+  for at, pedal in pedals {
+    invariant left.size + right.size == at
+    invariant every done: Size {
+      pedals[..at].has(done) == (left.has(done) or right.has(done))
+    }
+
+    invariant every done in left { feet[done] == feet[pedals[0]] }
+    invariant every done in right { feet[done] != feet[pedals[0]] }
+
+    if feet[pedal] == feet[pedals[0]] { left.push(pedal) } else { right.push(pedal) }
+  }
+
+  Lineup { order: left.reversed() + right, left_pedals: left.size }
 }
 
 // Moves the pedals without changing what any row lifts. `order` has the old number of each pedal.
@@ -166,7 +246,7 @@ pub fn rows_that_reach(presses: [Press], left_pedals: Size) -> Int {
   presses.count(press => press is :two(a, b) and (a < left_pedals) == (b < left_pedals))
 }
 
-// She starts with her left foot, and each foot meets its pedals from the middle outward.
+// Shares the pedals between her feet, and renumbers them from left to right.
 pub fn arrange(before: Treadling) -> Arrangement {
   proved require before.is_sound()
   claim result.treadling.ties.size <= before.ties.size and result.treadling.lifts_as(before)
@@ -181,58 +261,10 @@ pub fn arrange(before: Treadling) -> Arrangement {
     )
   }
 
-  // There are fewer steps than rows, so keeping one pair apart outweighs every change of feet.
-  links = links_in(before.presses, together_weight: before.presses.size)
   count = before.ties.size
-  feet = if count <= most_pedals_to_try_all {
-    best_split(count, links)
-  } else {
-    good_split(count, before.presses, links)
-  }
-
-  prove if count <= 16 {
-    is_fewest_reaches(reaches_if_split(before.presses, feet), before.presses, count)
-  } by {
-    pairs_come_first(before.presses, links, feet)
-  }
-
-  var first_rows = Map<Size, Size>()
-  for row, press in before.presses {
-    invariant every done in before.presses[..row] {
-      every pedal: Size {
-        if done.is_on(pedal) { first_rows.has(pedal) }
-      }
-    }
-
-    for pedal in press.pedals() { _ = first_rows.get_or_insert(pedal, row) }
-  }
-
-  in_use = List.filled_by(count, pedal => Size(pedal)).filter(pedal => first_rows.has(pedal))
-  by_first_use = in_use.sorted_by(pedal => first_rows[pedal])
-  var left = List<Size>(), right = List<Size>()
-  for at, pedal in by_first_use {
-    invariant left.size + right.size == at
-    invariant every done in by_first_use[..at] { left.has(done) or right.has(done) }
-    invariant every done in left { feet[done] == feet[by_first_use[0]] }
-    invariant every done in right { feet[done] != feet[by_first_use[0]] }
-
-    if feet[pedal] == feet[by_first_use[0]] { left.push(pedal) } else { right.push(pedal) }
-  }
-
-  order = left.reversed() + right
-  treadling = reordered(before, order)
-  prove if count <= 16 {
-    is_fewest_reaches(rows_that_reach(treadling.presses, left.size), treadling.presses, order.size)
-  } by {
-    sides_are_kept(treadling.presses, before.presses, order, feet, left.size)
-    numbers_are_ignored(
-      treadling.presses,
-      before.presses,
-      order,
-      rows_that_reach(treadling.presses, left.size),
-      count,
-    )
-  }
-
-  Arrangement { treadling, left_pedals: left.size }
+  feet = split_pedals(count, before.presses)
+  lineup = line_up(by_first_use(count, before.presses), feet)
+  treadling = reordered(before, lineup.order)
+  proof renumbering_adds_no_reach(treadling.presses, before.presses, lineup, feet)
+  Arrangement { treadling, left_pedals: lineup.left_pedals }
 }

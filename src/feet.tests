@@ -113,7 +113,7 @@ test "with too many pedals to try every split, moving one across doesn't help" {
   }
 }
 
-test "with too many pedals to try every split, one that was already best stays" {
+test "with too many pedals to try every split, the pass with light pairs settles which she gets" {
   presses: List<Press> = [:one(2), :one(0), :one(1), :one(0), :one(3), :two(1, 2)]
   after = arranged(17, presses + List.filled_by(13, at => Press.one(4 + at)))
   sides = after.treadling.presses[..5].map(press => press.pedals()[0] < after.left_pedals)

@@ -83,22 +83,17 @@ spec fn is_renumbered(after: [Press], before: [Press], order: [Size]) -> Bool {
   }
 }
 
-proof fn sides_are_kept(
-  after: [Press],
-  before: [Press],
-  order: [Size],
-  feet: [Foot],
-  left_pedals: Size,
-) {
-  require is_renumbered(after, before, order), every pedal in order { pedal < feet.size }
-  require every x, a in order {
-    every y, b in order {
-      if (x < left_pedals) == (y < left_pedals) { feet[a] == feet[b] }
+spec fn has_one_foot_to_a_side(lineup: Lineup, feet: [Foot]) -> Bool {
+  every x, a in lineup.order {
+    every y, b in lineup.order {
+      if (x < lineup.left_pedals) == (y < lineup.left_pedals) { feet.get(a) == feet.get(b) }
     }
   }
+}
 
-  claim after.count(press => press is :two(a, b) and (a < left_pedals) == (b < left_pedals))
-    <= reaches_if_split(before, feet)
+proof fn sides_are_kept(after: [Press], before: [Press], lineup: Lineup, feet: [Foot]) {
+  require is_renumbered(after, before, lineup.order), has_one_foot_to_a_side(lineup, feet)
+  claim rows_that_reach(after, lineup.left_pedals) <= reaches_if_split(before, feet)
 }
 
 spec fn foot_before(feet: [Foot], order: [Size], pedal: Int) -> Foot {
@@ -127,6 +122,29 @@ proof fn numbers_are_ignored(
       after,
       press => press is :two(a, b) and same.feet.get(a) == same.feet.get(b),
       press => press is :two(a, b) and other.feet.get(a) == other.feet.get(b),
+    )
+  }
+}
+
+// If the split was the best for the pedals as they were numbered, it still is once they're lined
+// up.
+proof fn renumbering_adds_no_reach(after: [Press], before: [Press], lineup: Lineup, feet: [Foot]) {
+  require is_renumbered(after, before, lineup.order), has_one_foot_to_a_side(lineup, feet)
+
+  spec was_best = (every pedal in lineup.order { pedal < feet.size })
+    and is_fewest_reaches(reaches_if_split(before, feet), before, feet.size)
+  claim if was_best {
+    is_fewest_reaches(rows_that_reach(after, lineup.left_pedals), after, lineup.order.size)
+  }
+
+  if was_best {
+    sides_are_kept(after, before, lineup, feet)
+    numbers_are_ignored(
+      after,
+      before,
+      lineup.order,
+      rows_that_reach(after, lineup.left_pedals),
+      feet.size,
     )
   }
 }
