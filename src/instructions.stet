@@ -127,15 +127,57 @@ fn wrapping(plan: Plan) -> Text {
   "  Turns to wrap: {wraps} of {turns}. Pass the shuttle around the edge thread by hand.\n"
 }
 
+// The listed rows before which she wraps this edge in the first round.
+fn rows_to_wrap(plan: Plan, listed: Size, edge: Side) -> List<Int> {
+  claim every row: Int {
+    result.has(row) == (0 < row < listed and plan.route.wraps[row] == edge)
+  }
+
+  // Going round and round the card, she wraps every turn that the whole cloth needs, and no other.
+  spec round = plan.grid.repeat.round()
+  claim if plan.can_be_told_briefly() and listed == min(round, plan.grid.height()) {
+    every row, wrap in plan.route.wraps {
+      if row % round > 0 { result.has(row % round) == (wrap == edge) }
+    }
+  }
+
+  var rows = List<Int>()
+  for row in 0..listed {
+    if plan.route.wraps[row] == edge { rows.push(row) }
+  }
+
+  rows
+}
+
+// Tells her to wrap an edge before each of these listed rows. `exception` ends the sentence.
+data WrapNote { edge: Side, rows: List<Int>, exception: Text = "" }
+
+// The turn between rounds is told with the first row, though no turn comes before the cloth's own.
+fn wrap_notes(plan: Plan, listed: Size) -> List<WrapNote> {
+  var notes = List<WrapNote>()
+  if plan.wrap_between_rounds() is some(edge) {
+    notes.push(WrapNote { edge, rows: [0], exception: ", except the first time" })
+  }
+
+  for edge in Side.all {
+    notes.push(WrapNote { edge, rows: rows_to_wrap(plan, listed, edge) })
+  }
+
+  notes
+}
+
 fn sentences(plan: Plan, listed: Size) -> Text {
+  var endings: List<Text> = List.filled(listed, "")
+  for note in wrap_notes(plan, listed) {
+    for row in note.rows { endings[row] = wrap_reminder(note.edge) + note.exception }
+  }
+
   var text = ""
   digits = "{listed}".size
-  for row in 0..listed {
+  for row, ending in endings {
     number = "{row + 1}".pad_start(digits)
-    text.add("  row {number}: {pedals_pressed(plan, row)}, lifting {frames_lifted(plan, row)}")
-    wrap = plan.wrap_in_round(row)
-    exception = if row == 0 and wrap is not none { ", except the first time" } else { "" }
-    text.add("{wrap_reminder(wrap)}{exception}\n")
+    text.add("  row {number}: {pedals_pressed(plan, row)}, ")
+    text.add("lifting {frames_lifted(plan, row)}{ending}\n")
   }
 
   text
@@ -152,39 +194,14 @@ fn card_entry(press: Press) -> Text {
   }
 }
 
-// The listed rows before which she wraps this edge, apart from the turn between rounds.
-fn rows_to_wrap(plan: Plan, listed: Size, edge: Side) -> List<Int> {
-  claim every row: Int {
-    result.has(row) == (0 < row < listed and plan.route.wraps[row] == edge)
-  }
-
-  // Going round and round the card, she wraps every turn that the whole cloth needs, and no other.
-  spec round = plan.grid.repeat.round()
-  claim if plan.can_be_told_briefly() and listed == min(round, plan.grid.height()) {
-    every row, wrap in plan.route.wraps {
-      if row % round > 0 { result.has(row % round) == (wrap == edge) }
-    }
-  }
-
-  var rows = List<Int>()
-  for row in 1..listed {
-    if plan.wrap_in_round(row) == edge { rows.push(row) }
-  }
-
-  rows
-}
-
 // The card holds only pedals, and without these lines she couldn't hold her edges.
 fn card_wraps(plan: Plan, listed: Size) -> Text {
   var text = ""
-  if plan.wrap_in_round(0) is some(edge) {
-    text.add("  Wrap the {edge.name} edge before row 1 of the card, except the first time.\n")
-  }
-
-  for edge in Side.all {
-    for rows in rows_to_wrap(plan, listed, edge).chunks(20) {
+  for note in wrap_notes(plan, listed) {
+    for rows in note.rows.chunks(20) {
       noun = if rows.size == 1 { "row" } else { "rows" }
-      text.add("  Wrap the {edge.name} edge before {noun} {numbered(rows)} of the card.\n")
+      text.add("  Wrap the {note.edge.name} edge before {noun} {numbered(rows)} ")
+      text.add("of the card{note.exception}.\n")
     }
   }
 

@@ -62,8 +62,10 @@ pub spec fn Plan.can_be_told_briefly(self) -> Bool {
   round = @grid.repeat.round()
   (every thread, frame in frames { frame == frames[thread % @grid.repeat.threads] })
     and (every row, press in presses { press == presses[row % round] })
+    and @route.wraps[0] is none
     and every row, wrap in @route.wraps {
-      wrap == if row == 0 { none } else { @wrap_in_round(row % round) }
+      is_between_rounds = row > 0 and row % round == 0
+      wrap == if is_between_rounds { @wrap_between_rounds() } else { @route.wraps[row % round] }
     }
 }
 
@@ -172,9 +174,8 @@ pub fn Plan.pedal_under(self, foot: Foot, row: Size) -> Size? {
   }
 }
 
-// The edge to wrap before this row of any round. For a round's first row it's the turn between
-// rounds, which the cloth's own first row doesn't have.
-pub fn Plan.wrap_in_round(self, row: Size) -> Side? {
+// The edge to wrap as she goes from the end of one round to the start of the next.
+pub fn Plan.wrap_between_rounds(self) -> Side? {
   round = @grid.repeat.round()
-  @route.wraps[if row == 0 and round < @grid.height() { round } else { row }]
+  if round < @grid.height() { @route.wraps[round] } else { none }
 }

@@ -21,7 +21,8 @@ proof fn wraps_repeat(plan: Plan, row: Int) {
   require 0 < row < plan.grid.rows.size
 
   spec round = plan.grid.repeat.round()
-  claim plan.route.wraps[row] == plan.wrap_in_round(row % round)
+  claim plan.route.wraps[row]
+    == if row % round == 0 { plan.wrap_between_rounds() } else { plan.route.wraps[row % round] }
 
   // The same turn in the first round is at the same edge, and between the same two rows.
   first = if row % round == 0 { round } else { row % round }
@@ -48,7 +49,8 @@ proof fn everything_repeats(plan: Plan) {
   }
 
   prove every row in 1..plan.grid.rows.size {
-    plan.route.wraps[row] == plan.wrap_in_round(row % round)
+    plan.route.wraps[row]
+      == if row % round == 0 { plan.wrap_between_rounds() } else { plan.route.wraps[row % round] }
   } by {
     wraps_repeat(plan, row)
   }
