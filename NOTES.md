@@ -30,7 +30,7 @@
 
 **Frames, pedals and feet**
 - A pedal raises its frames, as on a jack loom, so two pedals raise all the frames of both.
-- A thread that never rises still takes a frame.
+- A row that lifts nothing takes no pedal. A thread that never rises still takes a frame.
 - Each row's pedals are chosen first, and then shared between the feet. So where two different pairs
   lift the same frames, the pair isn't chosen to spare a reach.
 - The feet may have different numbers of pedals.
@@ -41,6 +41,8 @@
 
 **The page**
 - The threads on each frame are counted just if the cloth is larger than its grid, either way.
+- The shuttle starts from the left if both sides need as many wraps.
+- The card has twenty rows to a line.
 - A cloth one thread wide has that thread at both edges.
 - Below the card, the wrap between rounds comes first, on a line of its own. Then come the left edge's
   rows and the right edge's, up to twenty to a line.
@@ -48,8 +50,12 @@
 - Loose stretches go by the cloth's cells, whatever is wrapped. They run across the joins between
   repeats, and end at the cloth's edges.
 - A thread that crosses two or more others and never changes face is flagged, however short it is.
+- Loose stretches are alike if they run the same way, are equally long and start on the same cell of
+  the grid. Only the first of each kind is listed.
 
 **The picture**
+- The swatch leaves out whole repeats and rounds for as long as two remain, and at least 24 threads or
+  rows, so its edges are the cloth's. The subtitle and the legend count the whole cloth.
 - A loose stretch that's partly in the swatch is outlined as far as the swatch goes, however short
   that part is. Its tooltip gives the whole stretch.
 - The labels "beater" and "shuttle" stay with their parts. From the side the shuttle is out of sight
