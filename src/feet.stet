@@ -191,6 +191,7 @@ fn line_up(pedals: [Size], feet: [Foot]) -> Lineup {
       pedals[..at].has(done) == (left.has(done) or right.has(done))
     }
 
+    // The left side has the first pedal's foot, and the right side has the other.
     invariant every done in left { feet[done] == feet[pedals[0]] }
     invariant every done in right { feet[done] != feet[pedals[0]] }
 

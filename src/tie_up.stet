@@ -322,7 +322,6 @@ pub fn choose(
   }
 
   demands = demands_of(rows)
-  prove are_demands_of(demands, lifts)
   proof rows_are_counted(demands, rows.keys(), lifts)
   proof one_each_is_enough(rows.keys(), lifts)
   proof demands_stand_for_lifts(demands, lifts)

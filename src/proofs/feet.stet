@@ -138,6 +138,7 @@ proof fn renumbering_adds_no_reach(after: [Press], before: [Press], lineup: Line
   }
 
   if was_best {
+    // The lineup reaches no more often than the split did, and its rivals are the split's rivals.
     sides_are_kept(after, before, lineup, feet)
     numbers_are_ignored(
       after,

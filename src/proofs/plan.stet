@@ -14,6 +14,7 @@ proof fn its_pedals_are_enough(plan: Plan) {
   prove every row, cells in plan.grid.rows { can_make(ties, cells) } by {
     match plan.treadling.presses[row] {
       :rest => { prove not cells.has(true) }
+      // One pedal counts as a pair with itself.
       :one(pedal) => { prove is_union(ties[pedal], ties[pedal], cells) }
       :two(left, right) => { prove is_union(ties[left], ties[right], cells) }
     }

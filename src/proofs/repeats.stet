@@ -39,6 +39,8 @@ proof fn everything_repeats(plan: Plan) {
   claim plan.can_be_told_briefly()
 
   round = plan.grid.repeat.round()
+
+  // Threads a repeat apart have the same column, so they share a frame.
   threading_repeats(plan)
 
   // A row is the same as its like in the first round, so it's pressed the same way.

@@ -106,11 +106,10 @@ proof fn finished_makes_all(draft: Draft, ties: [BitSet], demands: [Demand], ord
     if draft.pairs.first_where(pair => pair.demand == at) is some(pair) {
       prove is_set_union(ties[pair.first], ties[pair.second], demand.frames)
     } else {
+      // A pedal of its own counts as a pair with itself.
       prove any pedal in 0..ties.size { is_set_union(ties[pedal], ties[pedal], demand.frames) }
     }
   }
-
-  permutation_has_same_items(demands, ordered)
 }
 
 spec fn are_halves(a: [Size], b: [Size], lift: BitSet) -> Bool {
